@@ -1,0 +1,3 @@
+# Pencil and Paper Processor
+
+Makes worksheets for tracing a tiny processor by hand, and explains wrong answers.

@@ -1,0 +1,41 @@
+import ./plain { assemble, bytes_of, plain_step }
+
+fn after(source: Str, before: Row) -> Row? { assemble(source).step(before) }
+
+test "carry and overflow are separate" {
+  expect after("add 100", Row { a: 200 }) == Row { a: 44, carry: true, next: 2 }
+  expect after("add 100", Row { a: 100 }) == Row { a: 200, overflow: true, next: 2 }
+  expect after("add 128", Row { a: 128 })
+    == Row { a: 0, zero: true, carry: true, overflow: true, next: 2 }
+  expect after("sbc 5", Row { a: 5, carry: true }) == Row { a: 255, carry: true, next: 2 }
+}
+
+test "a jump counts bytes from the instruction after it" {
+  expect after("inc; jnz -4", Row { next: 2 }) == Row { next: 0 }
+  expect after("jc 6", Row { carry: true }) == Row { carry: true, next: 8 }
+  expect after("jc 6", Row {}) == Row { next: 2 }
+}
+
+test "nothing runs at HALT, inside an instruction or outside the program" {
+  expect after("inc; halt", Row { next: each(-2, 1, 2, 4) }) is none
+}
+
+test "a student's value that isn't a byte is kept until it's calculated with" {
+  expect after("inc", Row { a: 300 }) == Row { a: 300, b: 1, next: 2 }
+  expect after("add 10", Row { a: 300 }) == Row { a: 54, carry: true, next: 2 }
+  expect after("add 10", Row { a: -5 }) == Row { a: 5, next: 2 }
+}
+
+test "every instruction matches the plain processor, for every operand and register" {
+  op = each(Op.all)
+  for operand in 0..256 {
+    program = Program.of([Instruction { op, operand: u8(operand) }])
+    bytes = bytes_of(program)
+    for value in 0..256 {
+      for carry in [false, true] {
+        before = Row { a: value, b: 255 - value, carry, zero: value % 3 == 0, overflow: value > 99 }
+        expect program.step(before) == plain_step(bytes, before)
+      }
+    }
+  }
+}
