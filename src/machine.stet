@@ -2,6 +2,8 @@
 // V (overflow). Every instruction is two bytes: an opcode and an operand.
 must not panic
 
+import ./misunderstandings { Variant, correct }
+
 pub const instruction_size = 2
 pub const max_instructions = 16
 
@@ -30,7 +32,7 @@ pub fn Op.is_jump(self) -> Bool { self is :jz | :jnz | :jc | :jnc | :jv | :jnv }
 pub data Instruction { op: Op, operand: u8 = 0 }
 
 // A jump's operand is a signed distance in bytes.
-pub fn Instruction.offset(self) -> Int { signed(@operand) }
+pub fn Instruction.offset(self) -> i8 { i8.wrap(@operand) }
 
 pub fn Instruction.bytes(self) -> [u8; 2] { [u8(Int(@op)), @operand] }
 
@@ -73,55 +75,79 @@ pub data Row {
   next: Value = 0,
 }
 
-// Runs the instruction at `before.next`. Returns none if that's HALT, or there's none there.
-pub fn Program.step(self, before: Row) -> Row? {
+// Runs the instruction at `before.next`, as someone with the variant's misunderstandings would.
+// Returns none if that's HALT or there's none there, or if an unwrapped result is too big for a
+// box.
+pub fn Program.step(self, before: Row, variant: Variant = correct) -> Row? {
   instruction = try @fetch(before.next)
-  var row = Row { ..before, next: before.next + instruction_size }
-  operand = instruction.operand
+  row = Row { ..before, next: before.next + instruction_size }
   match instruction.op {
-    :halt => return none
-    :lda => row.a = operand
-    :ldb => row.b = operand
-    :add | :adc | :sub | :sbc | :cmp => row = calculate(row, instruction)
-    :inc | :dec => {
-      row.b = u8.wrap(row.b + if instruction.op == :inc { 1 } else { -1 })
-      row.zero = row.b == 0
-    }
-    :jz | :jnz | :jc | :jnc | :jv | :jnv => if is_condition_met(instruction.op, row) {
-      row.next += instruction.offset()
+    :halt => none
+    :lda => Row { ..row, a: instruction.operand }
+    :ldb => Row { ..row, b: instruction.operand }
+    :add | :adc | :sub | :sbc | :cmp => calculate(row, instruction, variant)
+    :inc => count(row, 1, variant)
+    :dec => count(row, -1, variant)
+    :jz | :jnz | :jc | :jnc | :jv | :jnv => if is_taken(instruction.op, row, variant) {
+      Row { ..row, next: destination(before.next, instruction.offset(), variant) }
+    } else {
+      row
     }
   }
-
-  row
 }
 
 // Adds to A, subtracts from it or compares it, and sets all three flags.
-fn calculate(before: Row, instruction: Instruction) -> Row {
+fn calculate(before: Row, instruction: Instruction, variant: Variant) -> Row? {
   Instruction { op, operand } = instruction
-  carry_in = Int(op is :adc | :sbc and before.carry)
-  direction = if op is :add | :adc { 1 } else { -1 }
+  subtracts = op is :sub | :sbc | :cmp
+  direction = if subtracts { -1 } else { 1 }
+  carry_in = Int(op is :adc | :sbc and before.carry and not variant.has(:forgets_carry))
   exact = before.a + direction * (Int(operand) + carry_in)
   signed_exact = signed(u8.wrap(before.a)) + direction * (signed(operand) + carry_in)
-  kept = Int(u8.wrap(exact))
-  Row {
-    ..before,
-    a: if op == :cmp { before.a } else { kept },
-    zero: kept == 0,
-    carry: kept != exact,
-    overflow: not -128 <= signed_exact <= 127,
-  }
+  kept = try keep(exact, variant)
+
+  var carry = not 0 <= exact <= 255
+  if variant.has(:borrow_reversed) and subtracts { carry = not carry }
+  if variant.has(:carry_not_set) { carry = false }
+  if variant.has(:carry_sticks) { carry = carry or before.carry }
+
+  var overflow = not -128 <= signed_exact <= 127
+  if variant.has(:overflow_is_carry) { overflow = carry }
+  if variant.has(:overflow_not_set) { overflow = false }
+
+  stores = op != :cmp or variant.has(:compare_stores)
+  Row { ..before, a: if stores { kept } else { before.a }, zero: kept == 0, carry, overflow }
 }
 
-fn is_condition_met(op: Op, row: Row) -> Bool {
-  flag = if op is :jz | :jnz {
-    row.zero
-  } else if op is :jc | :jnc {
-    row.carry
-  } else {
-    row.overflow
+fn count(before: Row, change: i8, variant: Variant) -> Row? {
+  exact = before.b + change
+  kept = try keep(exact, variant)
+  carry = if variant.has(:count_sets_carry) { not 0 <= exact <= 255 } else { before.carry }
+  Row { ..before, b: kept, zero: kept == 0, carry }
+}
+
+// Returns what goes in a register for an exact result.
+fn keep(exact: Int, variant: Variant) -> Value? {
+  if variant.has(:no_wrap) { return Value.of(exact) }
+  if variant.has(:stops_at_limit) { return exact.clamp(0, 255) }
+  Int(u8.wrap(exact))
+}
+
+fn is_taken(op: Op, row: Row, variant: Variant) -> Bool {
+  flag = match op {
+    :jz | :jnz => row.zero
+    :jc | :jnc => row.carry
+    else => row.overflow
   }
 
-  flag == (op is :jz | :jc | :jv)
+  is_met = flag == (op is :jz | :jc | :jv)
+  variant.has(:always_jumps) or is_met != variant.has(:test_reversed)
+}
+
+fn destination(address: Value, offset: i8, variant: Variant) -> Int {
+  if variant.has(:jump_to_number) and offset >= 0 { return Int(offset) }
+  base = if variant.has(:jump_from_self) { address } else { address + instruction_size }
+  base + if variant.has(:jump_by_lines) { Int(offset) * instruction_size } else { Int(offset) }
 }
 
 fn signed(byte: u8) -> Int { i8.wrap(byte) }

@@ -1,3 +1,4 @@
+import ./misunderstandings { Misunderstanding }
 import ./plain { assemble, bytes_of, plain_step }
 
 fn after(source: Str, before: Row) -> Row? { assemble(source).step(before) }
@@ -38,4 +39,37 @@ test "every instruction matches the plain processor, for every operand and regis
       }
     }
   }
+}
+
+// Returns an instruction, the row before it, and what someone with the misunderstanding writes.
+fn worked_example(misunderstanding: Misunderstanding) -> (Str, Row, Row) {
+  match misunderstanding {
+    :forgets_carry => ("adc 5", Row { a: 10, carry: true }, Row { a: 15, next: 2 })
+    :carry_not_set => ("add 100", Row { a: 200 }, Row { a: 44, next: 2 })
+    :carry_sticks => ("add 1", Row { carry: true }, Row { a: 1, carry: true, next: 2 })
+    :borrow_reversed => ("sub 3", Row { a: 5 }, Row { a: 2, carry: true, next: 2 })
+    :count_sets_carry => ("dec", Row { b: 3, carry: true }, Row { b: 2, next: 2 })
+    :overflow_is_carry => ("sub 5", Row {}, Row { a: 251, carry: true, overflow: true, next: 2 })
+    :overflow_not_set => ("add 100", Row { a: 100 }, Row { a: 200, next: 2 })
+    :no_wrap => ("add 56", Row { a: 200 }, Row { a: 256, carry: true, next: 2 })
+    :stops_at_limit => ("sub 9", Row { a: 5 }, Row { zero: true, carry: true, next: 2 })
+    :compare_stores => ("cmp 3", Row { a: 5 }, Row { a: 2, next: 2 })
+    :jump_from_self => ("inc; jnz 6", Row { next: 2 }, Row { next: 8 })
+    :jump_to_number => ("inc; jnz 6", Row { next: 2 }, Row { next: 6 })
+    :jump_by_lines => ("inc; jnz 6", Row { next: 2 }, Row { next: 16 })
+    :always_jumps => ("jc 4", Row {}, Row { next: 6 })
+    :test_reversed => ("jc 4", Row { carry: true }, Row { carry: true, next: 2 })
+  }
+}
+
+test "each misunderstanding makes the mistake that it describes" {
+  misunderstanding = each(Misunderstanding.all)
+  (source, before, written) = worked_example(misunderstanding)
+  expect assemble(source).step(before, misunderstanding.alone()) == written
+  expect after(source, before) != written
+}
+
+test "misunderstandings combine" {
+  both = Misunderstanding.no_wrap.alone().plus(:carry_not_set)
+  expect assemble("add 100").step(Row { a: 200 }, both) == Row { a: 300, next: 2 }
 }

@@ -1,14 +1,24 @@
 // pencil makes worksheets for tracing a tiny processor by hand, and marks them.
 import cli
-import ./machine
+import unicode
+import ./misunderstandings { Misunderstanding }
 
 // Makes worksheets for tracing a tiny processor by hand, and explains wrong answers.
-data Options {}
+type Command =
+  | list  // list the misunderstandings that it knows
 
-Options is cli.Cli
+Command is cli.Cli
+
+fn list_misunderstandings() {
+  rows: List<List<Text>> = Misunderstanding.all.map(each => [each.label(), "{each.habit}"])
+  Console.print(unicode.format_table(rows, [:left, :left]).trim_end())
+}
 
 fn main() -> u8 {
-  _ = cli.read<Options>("pencil") catch e { return cli.report(e) }
-  for op in machine.Op.all { Console.print(op.mnemonic) }
+  command = cli.read<Command>("pencil") catch e { return cli.report(e) }
+  match command {
+    :list => list_misunderstandings()
+  }
+
   0
 }

@@ -1,0 +1,50 @@
+// The misunderstandings that students commonly have. machine.stet says what each one does.
+must not panic
+
+pub table Misunderstanding | habit: Str {
+  forgets_carry            | "leaves C out of ADC and SBC"
+  carry_not_set            | "writes C = 0 even when the result doesn't fit"
+  carry_sticks             | "never puts C back to 0"
+  borrow_reversed          | "writes C the wrong way round after subtracting"
+  count_sets_carry         | "lets INC and DEC change C"
+  overflow_is_carry        | "copies C into V"
+  overflow_not_set         | "writes V = 0 even after a signed overflow"
+  no_wrap                  | "keeps a result that's above 255 or below 0"
+  stops_at_limit           | "stops at 255 or 0 instead of wrapping"
+  compare_stores           | "puts CMP's result in A"
+  jump_from_self           | "counts a jump from the jump's own address"
+  jump_to_number           | "takes a forward jump's number as its address"
+  jump_by_lines            | "counts a jump in instructions, not bytes"
+  always_jumps             | "jumps whatever the flag is"
+  test_reversed            | "jumps exactly when the jump shouldn't be taken"
+}
+
+// The name that the teacher reads and types.
+pub fn Misunderstanding.label(self) -> Text { @name.replace("_", "-") }
+
+// The misunderstandings that one variant of the processor has. The real processor has none.
+pub type Variant { bits: u16 }
+
+Variant is Equal
+
+pub const correct = Variant { bits: 0 }
+
+pub fn Misunderstanding.alone(self) -> Variant { correct.plus(self) }
+
+pub fn Variant.plus(self, added: Misunderstanding) -> Variant {
+  claim every each: Misunderstanding { result.has(each) == (@has(each) or each == added) }
+
+  Variant { bits: @bits | (u16(1) << Int(added)) }
+}
+
+pub fn Variant.has(self, wanted: Misunderstanding) -> Bool { (@bits >> Int(wanted)) & 1 == 1 }
+
+pub fn Variant.members(self) -> List<Misunderstanding> {
+  Misunderstanding.all.filter(each => @has(each))
+}
+
+pub fn Variant.label(self) -> Text { @members().map(each => each.label()).join(" + ") }
+
+pub fn Variant.habit(self) -> Text { @members().map(each => each.habit).join(", and ") }
+
+expect Misunderstanding.no_wrap.alone().plus(:carry_not_set).label() == "carry-not-set + no-wrap"
