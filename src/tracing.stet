@@ -1,0 +1,68 @@
+// Runs a whole program from the start, for a limited number of steps.
+must only panic explicitly
+
+import ./machine { Program, Row, Value }
+import ./misunderstandings { Variant }
+
+// What goes in a worksheet's answer boxes: the registers when the program halts.
+pub data Answer { a: Value, b: Value }
+
+// The row that's reached from `row` in at most `steps` steps.
+pub spec fn row_reached(program: Program, row: Row, steps: Int, variant: Variant) -> Row {
+  if steps <= 0 { return row }
+  following = program.step(row, variant) else return row
+  row_reached(program, following, steps - 1, variant)
+}
+
+pub spec fn last_row(program: Program, steps: Int, variant: Variant) -> Row {
+  row_reached(program, Row {}, steps, variant)
+}
+
+// Returns none unless the program reaches HALT within the steps.
+pub fn answer(program: Program, steps: Size, variant: Variant) -> Answer? {
+  claim result
+    == if program.halts_at(last_row(program, steps, variant).next) {
+      some(Answer {
+        a: last_row(program, steps, variant).a,
+        b: last_row(program, steps, variant).b,
+      })
+    } else {
+      none
+    }
+
+  var row = Row {}
+  for done in 0..steps {
+    invariant row_reached(program, row, steps - done, variant) == last_row(program, steps, variant)
+
+    row = program.step(row, variant) else break
+  }
+
+  if program.halts_at(row.next) { Answer { a: row.a, b: row.b } } else { none }
+}
+
+// The row that a trace's row at this index is worked out from.
+pub fn row_before(rows: [Row], index: Size) -> Row {
+  proved require index <= rows.size
+
+  if index == 0 { Row {} } else { rows[index - 1] }
+}
+
+// Returns a row for each step, until the program stops or the steps run out.
+pub fn trace(program: Program, steps: Size, variant: Variant) -> List<Row> {
+  claim result.size <= steps
+  claim every i, row in result { program.step(row_before(result, i), variant) == row }
+  claim row_before(result, result.size) == last_row(program, steps, variant)
+
+  var rows = List<Row>(), row = Row {}
+  while rows.size < steps {
+    invariant rows.size <= steps and row == row_before(rows, rows.size)
+    invariant every i, each in rows { program.step(row_before(rows, i), variant) == each }
+    invariant row_reached(program, row, steps - rows.size, variant)
+      == last_row(program, steps, variant)
+
+    row = program.step(row, variant) else break
+    rows.push(row)
+  }
+
+  rows
+}
