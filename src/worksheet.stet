@@ -1,0 +1,53 @@
+// A candidate program that's known to halt within its stated number of steps.
+must only panic explicitly
+
+import ./candidates { Seed, Steps }
+import ./machine { Program, Row }
+import ./misunderstandings { Misunderstanding, correct }
+import ./tracing { Answer, last_row, row_before }
+
+pub type Worksheet {
+  pub readonly seed: Seed,
+  pub readonly steps: Steps,
+  pub readonly program: Program,
+  pub readonly answer: Answer,
+}
+  claim ends_with(@program, last_row(@program, @steps, correct), @answer)
+
+spec fn ends_with(program: Program, row: Row, answer: Answer) -> Bool {
+  program.halts_at(row.next) and row.a == answer.a and row.b == answer.b
+}
+
+// Returns none if the seed's program doesn't halt in time.
+pub fn Worksheet.of(seed: Seed, steps: Steps) -> Worksheet? {
+  claim if result is some(sheet) { sheet.seed == seed and sheet.steps == steps }
+
+  program = candidates.propose(seed, steps)
+  Worksheet { seed, steps, program, answer: try tracing.answer(program, steps, correct) }
+}
+
+pub fn Worksheet.key(self) -> List<Row> {
+  claim every i, row in result { @program.step(row_before(result, i)) == row }
+  claim result.size <= @steps and ends_with(@program, row_before(result, result.size), @answer)
+
+  tracing.trace(@program, @steps, correct)
+}
+
+// A student with this misunderstanding also reaches HALT in time, and so has no reason to suspect
+// it, but gets a different answer.
+pub spec fn changes_answer(sheet: Worksheet, misunderstanding: Misunderstanding) -> Bool {
+  right = last_row(sheet.program, sheet.steps, correct)
+  theirs = last_row(sheet.program, sheet.steps, misunderstanding.alone())
+  sheet.program.halts_at(theirs.next) and (theirs.a != right.a or theirs.b != right.b)
+}
+
+// Returns the answer that this misunderstanding leads to, if it's a wrong one.
+pub fn Worksheet.wrong_answer(self, misunderstanding: Misunderstanding) -> Answer? {
+  claim (result is not none) == changes_answer(self, misunderstanding)
+  claim if result is some(answer) {
+    ends_with(@program, last_row(@program, @steps, misunderstanding.alone()), answer)
+  }
+
+  theirs = try tracing.answer(@program, @steps, misunderstanding.alone())
+  if theirs == @answer { none } else { theirs }
+}
