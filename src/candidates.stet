@@ -12,7 +12,7 @@ pub const seed_count = 1 << 30
 
 pub type Seed = Int where 0 <= it < seed_count
 
-// Five steps have room for a carry and a jump, and sixty fill two pages.
+// Five steps have room for a carry and a jump, and sixty are about an hour of tracing.
 pub type Steps = Int where 5 <= it <= 60
 
 // An entry that's repeated is drawn more often.

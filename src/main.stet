@@ -1,23 +1,91 @@
 // pencil makes worksheets for tracing a tiny processor by hand, and marks them.
 import cli
+import io
+import system
 import unicode
+import ./candidates { Steps }
 import ./misunderstandings { Misunderstanding }
+import ./pages
+import ./screening { Request, SheetCount }
+import ./sheet_code
+import ./worksheet { Worksheet }
 
 // Makes worksheets for tracing a tiny processor by hand, and explains wrong answers.
 type Command =
-  | list  // list the misunderstandings that it knows
+  | make(Make)         // print new worksheets, and then their keys
+  | sheet(code: Text)  // print a worksheet again, from the code on it
+  | key(code: Text)    // print a worksheet's key
+  | list               // list the misunderstandings that it knows
+
+data Make {
+  sheets: SheetCount = 1,           // how many different worksheets to make
+  steps: Steps = 14,                // the most steps that a program may take
+  targets: List<Misunderstanding>,  // a misunderstanding that every sheet has to catch
+  seed: Int?,                       // with the same options, repeats an earlier run
+  no_keys: Bool,                    // print only the worksheets
+}
 
 Command is cli.Cli
+Make is cli.Cli { sheets as "-n --sheets", targets as "-t --target" }
 
-fn list_misunderstandings() {
+const usual_targets: List<Misunderstanding> = [:forgets_carry, :overflow_is_carry, :jump_from_self]
+const page_break = "\u{c}"
+
+type Failure { exit_code: u8, message: Text }
+
+fn make(options: Make) {
+  targets = if options.targets.is_empty() { usual_targets } else { options.targets }
+  seed = options.seed else Random.below(1_000_000)
+  request = Request { sheets: options.sheets, steps: options.steps, targets, seed }
+  selection = screening.select(request) catch too_few {
+    fail Failure {
+      exit_code: 1,
+      message: "found {too_few.found} of {request.sheets.with_noun("worksheet", "worksheets")} in "
+        + "{too_few.screened.with_commas()} programs; allow more --steps or name fewer targets",
+    }
+  }
+
+  io.with_stdout(add => {
+    for index, sheet in selection.sheets {
+      if index > 0 { add(page_break) }
+      add(pages.worksheet_page(sheet))
+    }
+
+    if not options.no_keys {
+      for sheet in selection.sheets { add(page_break + pages.key_page(sheet, targets)) }
+    }
+  })
+
+  io.print_error("Screened {selection.screened.with_commas()} programs, with --seed {seed}.")
+}
+
+fn find_sheet(code: Str) -> Worksheet {
+  sheet_code.find_sheet(code)
+    else fail Failure { exit_code: 2, message: "no worksheet has the code {code}" }
+}
+
+fn misunderstanding_table() -> Text {
   rows: List<List<Text>> = Misunderstanding.all.map(each => [each.label(), "{each.habit}"])
-  Console.print(unicode.format_table(rows, [:left, :left]).trim_end())
+  unicode.format_table(rows, [:left, :left])
+}
+
+fn run(command: Command) {
+  match command {
+    :make(options) => make(options)
+    :sheet(code) => io.write_stdout(pages.worksheet_page(find_sheet(code)))
+    :key(code) => io.write_stdout(pages.key_page(find_sheet(code), []))
+    :list => io.write_stdout(misunderstanding_table())
+  }
 }
 
 fn main() -> u8 {
   command = cli.read<Command>("pencil") catch e { return cli.report(e) }
-  match command {
-    :list => list_misunderstandings()
+  run(command) catch e {
+    return match e {
+      Failure(failure) =>
+        io.report(failure.exit_code, "pencil: {system.unquoted_line(failure.message)}")
+      io.Error(error) => io.report(3, "pencil: {error}")
+    }
   }
 
   0

@@ -14,8 +14,10 @@ const batch_size = 2048
 const batches_per_round = 64
 const round_size = batch_size * batches_per_round
 
+pub type SheetCount = Int where 1 <= it <= seed_count
+
 pub data Request {
-  sheets: Size,
+  sheets: SheetCount,
   steps: Steps,
   targets: List<Misunderstanding>,
   seed: Int,

@@ -1,0 +1,43 @@
+// These tests run the real main on a simulated machine.
+import server/scenarios { CommandResult, run_command }
+
+const printed_sheet: Str = embed "../test/expected/sheet.txt"
+const printed_key: Str = embed "../test/expected/key.txt"
+
+fn with_tool(scene: fn()) { scenarios.run(main, autostart: false, scene) }
+
+test "a sheet and its key are printed from the code" with scenarios {
+  with_tool(() => {
+    expect run_command("sheet PFTK8-Q7CZD") == CommandResult { stdout: printed_sheet }
+    expect run_command("key pftk8q7czd") == CommandResult { stdout: printed_key }
+    expect run_command("key PFTK8-Q7CZE")
+      == CommandResult { exit_code: 2, stderr: "pencil: no worksheet has the code PFTK8-Q7CZE\n" }
+  })
+}
+
+test "make prints the worksheets and then the keys, each on a page of its own" with scenarios {
+  set_time_limit(120s)
+  with_tool(() => {
+    made = run_command("make --sheets 2 --seed 1")
+    expect made.stderr == "Screened 131,072 programs, with --seed 1.\n"
+    printed = made.stdout.split_text(page_break).list()
+    expect printed.map(page => page[..3]) == ["PEN", "PEN", "KEY", "KEY"]
+    expect printed[0] == printed_sheet
+    expect printed[2].replace(" (* is targeted)", "").replace(" *", "") == printed_key
+    expect printed[3].count(" *\n") == 3
+    for page in printed {
+      expect page.lines().size <= 60 and page.lines().all(line => line.size <= 80)
+    }
+
+    expect run_command("make -n 2 --seed 1 --no-keys").stdout == printed[..2].join(page_break)
+  })
+}
+
+test "a request that's out of range is refused" with scenarios {
+  with_tool(() => {
+    for options in ["--steps 4", "--steps 61", "--sheets 0", "--target laziness"] {
+      refused = run_command("make {options}")
+      expect refused.exit_code == 2 and refused.stdout == ""
+    }
+  })
+}
