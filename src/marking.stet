@@ -1,0 +1,112 @@
+// Marks one student's trace a row at a time, from the student's own values.
+must only panic explicitly
+
+import ./explaining { explain }
+import ./machine { Program, Row }
+import ./misunderstandings { Variant, correct }
+import ./tracing
+
+// A row of the student's. If it has gaps, each blank or unreadable box holds the expected value.
+pub data Entry { row: Row, has_gaps: Bool = false }
+
+pub type Verdict =
+  | right    // It matches the key.
+  | follows  // It's right, given the student's earlier slips.
+  | slip
+
+pub data Mark {
+  before: Row,
+  expected: Row,
+  written: Entry,
+  verdict: Verdict,
+  explanations: List<Variant>,
+}
+
+pub type Paper {
+  pub readonly program: Program,
+  pub readonly key: List<Row>,
+  pub readonly marks: List<Mark> = [],
+}
+  // An explanation reproduces the whole of a wrong row.
+  claim every mark in @marks {
+    every variant in mark.explanations {
+      mark.verdict == :slip
+        and not mark.written.has_gaps
+        and @program.step(mark.before, variant) == mark.written.row
+    }
+  }
+
+  // Nobody loses a mark for a row that follows from their last one, or that's on the key.
+  claim every i, mark in @marks {
+    if mark.verdict == :slip and not mark.written.has_gaps {
+      @program.step(if i == 0 { Row {} } else { @marks[i - 1].written.row }) != mark.written.row
+        and @key.get(i) != mark.written.row
+    }
+  }
+
+pub fn Paper.new(program: Program, steps: Size) -> Paper {
+  Paper { program, key: tracing.trace(program, steps, correct) }
+}
+
+// The row that the student's next one is worked out from, which is their own last one. But nothing
+// follows from a wrong address where no instruction runs, so there the expected one is used.
+pub fn Paper.before(self) -> Row {
+  claim if @marks.last() is some(last) {
+    result == Row { ..last.written.row, next: result.next }
+      and if @program.step(last.written.row) is not none { result == last.written.row }
+  } else {
+    result == Row {}
+  }
+
+  last = @marks.last() else return Row {}
+  own = last.written.row
+  if @program.step(own) is none and last.verdict == :slip {
+    Row { ..own, next: last.expected.next }
+  } else {
+    own
+  }
+}
+
+// What the student's next row should be, or none if their trace has ended.
+pub fn Paper.expected(self) -> Row? { @program.step(@before()) }
+
+pub fn Paper.add(edit self, written: Entry) {
+  require @expected() is not none
+
+  claim @marks.size == (old @marks).size + 1 and @marks[..@marks.size - 1] == old @marks
+  claim @marks.last() is some(mark)
+    and mark.written == written
+    and mark.before == (old self).before()
+    and mark.expected == (old self).expected()
+    and mark.verdict == (old self).verdict(written)
+
+  before = @before()
+  expected = @expected() else panic("the trace hasn't ended")
+  verdict = @verdict(written)
+  var explanations = List<Variant>()
+  if verdict == :slip and not written.has_gaps {
+    explanations = explain(@program, before, written.row)
+  }
+
+  @marks.push(Mark { before, expected, written, verdict, explanations })
+}
+
+pub fn Paper.verdict(self, written: Entry) -> Verdict {
+  if written.has_gaps { return :slip }
+  if @key.get(@marks.size) == written.row { return :right }
+  if @expected() == written.row or @recovers(written.row) { :follows } else { :slip }
+}
+
+// A student who miscopies a row, and carries on from what they meant, has made only one slip.
+fn Paper.recovers(self, row: Row) -> Bool {
+  @marks.last() is some(last) and last.verdict == :slip and @program.step(last.expected) == row
+}
+
+// Takes back the last row. Returns false if there's none.
+pub fn Paper.undo(edit self) -> Bool { @marks.pop() is not none }
+
+pub fn Paper.slips(self) -> Int { @marks.count(mark => mark.verdict == :slip) }
+
+pub fn Paper.has_halted(self) -> Bool {
+  @marks.last() is some(last) and (@program.halts_at(last.written.row.next) or @expected() is none)
+}

@@ -1,0 +1,79 @@
+import ./plain { assemble, bytes_of, plain_step }
+import ./worksheet { Worksheet }
+
+const triple = "ldb 3; lda 0; adc 100; dec; jnz -6; halt"
+
+// Adds `count` rows that are just as expected.
+fn Paper.carry_on(edit self, count: Int) {
+  for _ in 0..count { @add(Entry { row: @expected() else return }) }
+}
+
+fn paper_after(rows: Int) -> Paper {
+  var paper = Paper.new(assemble(triple), 14)
+  paper.carry_on(rows)
+  paper
+}
+
+test "a slip that's carried on counts once" {
+  var paper = paper_after(2)
+  paper.add(Entry { row: Row { a: 101, b: 3, next: 6 } })
+  paper.carry_on(20)
+  expect paper.marks.map(mark => mark.verdict)[..5] == [:right, :right, :slip, :follows, :follows]
+  expect paper.slips() == 1 and paper.has_halted()
+  expect paper.marks.last()?.written.row.a == 45
+}
+
+test "a miscopied row counts once, even after another slip" {
+  var paper = paper_after(2)
+  paper.add(Entry { row: Row { a: 101, b: 3, next: 6 } })
+  paper.add(Entry { row: Row { a: 110, b: 2, next: 8 } })
+  paper.add(Entry { row: Row { a: 101, b: 2, next: 4 } })
+  expect paper.marks.map(mark => mark.verdict)[2..] == [:slip, :slip, :follows]
+}
+
+test "after an address where nothing runs, the student's registers are still used" {
+  var paper = paper_after(2)
+  paper.add(Entry { row: Row { a: 7, b: 3, next: each(-2, 5, 10, 12) } })
+  expect paper.expected() == Row { a: 7, b: 2, next: 8 }
+}
+
+test "a row with a gap is a slip, and isn't explained" {
+  var paper = paper_after(4)
+  paper.add(Entry { row: Row { a: 100, b: 2, next: 2 }, has_gaps: true })
+  expect paper.slips() == 1 and paper.marks[4].explanations.is_empty()
+
+  expect paper.undo()
+  paper.add(Entry { row: Row { a: 100, b: 2, next: 2 } })
+  expect paper.marks[4].explanations.map(variant => variant.label()) == ["jump-from-self"]
+}
+
+type Slip = a(u8) | b(u8) | zero | carry | overflow | next(u8)
+
+fn Slip.applied_to(self, row: Row) -> Row {
+  match self {
+    :a(a) => Row { ..row, a }
+    :b(b) => Row { ..row, b }
+    :zero => Row { ..row, zero: not row.zero }
+    :carry => Row { ..row, carry: not row.carry }
+    :overflow => Row { ..row, overflow: not row.overflow }
+    :next(next) => Row { ..row, next: next % 32 }
+  }
+}
+
+// The student is the plain processor, which either goes on from the slip or ignores it.
+test "one slip anywhere costs exactly one mark" (seed: u16, slip: Slip, is_carried: Bool) {
+  sheet = Worksheet.of(seed, 14) else return
+  bytes = bytes_of(sheet.program)
+  for slip_at, key_row in sheet.key() {
+    var paper = Paper.new(sheet.program, 14), row = Row {}
+    for index in 0..30 {
+      meant = plain_step(bytes, row) else break
+      if paper.expected() is none { break }
+      written = if index == slip_at { slip.applied_to(meant) } else { meant }
+      paper.add(Entry { row: written })
+      row = if is_carried { written } else { meant }
+    }
+
+    expect paper.slips() == Int(slip.applied_to(key_row) != key_row)
+  }
+}
