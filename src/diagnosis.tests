@@ -1,0 +1,49 @@
+import ./marking { Entry }
+import ./misunderstandings { Misunderstanding, correct }
+import ./plain { assemble }
+import ./screening { Request }
+import ./tracing
+
+// The student works each step as the variant at that position would.
+fn findings_for(source: Str, variants: [Variant]) -> List<Finding> {
+  var paper = Paper.new(assemble(source), 14)
+  for variant in variants {
+    paper.add(Entry { row: paper.program.step(paper.before(), variant) else panic("it ended") })
+  }
+
+  diagnose(paper)
+}
+
+test "a right row settles which of two explanations is likely" {
+  always = Misunderstanding.always_jumps.alone()
+  expect findings_for("jc 2; inc; jnc 2; inc; halt", [always]).size == 2
+  expect findings_for("jc 2; inc; jnc 2; inc; halt", [always, always])
+    == [Finding { variant: always, explained: [1], contradicted: [] }]
+}
+
+test "a mistake that's avoided as often as it's made isn't called likely" {
+  forgets = Misunderstanding.forgets_carry.alone()
+  findings = findings_for("sub 1; adc 5; adc 5; halt", [correct, correct, forgets])
+  expect findings == [Finding { variant: forgets, explained: [3], contradicted: [2] }]
+  expect not findings[0].is_likely()
+}
+
+test "a student with a targeted misunderstanding is found to have it, and no other" {
+  set_time_limit(120s)
+  target = each(Misunderstanding.all)
+  for sheet in screening.select(Request {
+    sheets: 40,
+    steps: 14,
+    targets: [target],
+    seed: 2,
+  }).sheets {
+    var paper = Paper.new(sheet.program, sheet.steps)
+    for row in tracing.trace(sheet.program, sheet.steps, target.alone()) {
+      paper.add(Entry { row })
+    }
+
+    findings = diagnose(paper)
+    expect findings.map(finding => finding.variant) == [target.alone()]
+    expect findings[0].is_likely() and findings[0].explained.size == paper.slips()
+  }
+}
