@@ -7,15 +7,17 @@ import ./candidates { Steps }
 import ./misunderstandings { Misunderstanding }
 import ./pages
 import ./screening { Request, SheetCount }
+import ./session { Session }
 import ./sheet_code
 import ./worksheet { Worksheet }
 
 // Makes worksheets for tracing a tiny processor by hand, and explains wrong answers.
 type Command =
-  | make(Make)         // print new worksheets, and then their keys
-  | sheet(code: Text)  // print a worksheet again, from the code on it
-  | key(code: Text)    // print a worksheet's key
-  | list               // list the misunderstandings that it knows
+  | make(Make)             // print new worksheets, and then their keys
+  | sheet(code: Text)      // print a worksheet again, from the code on it
+  | key(code: Text)        // print a worksheet's key
+  | mark(file: cli.File?)  // mark students' rows, typed in or read from a file
+  | list                   // list the misunderstandings that it knows
 
 data Make {
   sheets: SheetCount = 1,           // how many different worksheets to make
@@ -59,6 +61,38 @@ fn make(options: Make) {
   io.print_error("Screened {selection.screened.with_commas()} programs, with --seed {seed}.")
 }
 
+// At a terminal, a mistyped line can be typed again. Elsewhere it ends the run, because skipping it
+// would put each later row against the wrong step.
+fn mark(file: Path?) {
+  is_typed = file is none and Terminal.is_terminal(:input)
+  var input = io.reader_or_stdin(file) catch e { fail unreadable(e) }
+  var marking = Session.new(), line_number = 0
+  if is_typed { io.print_error(session.instructions) }
+
+  while not marking.is_done {
+    if is_typed { _ = Stderr.write(marking.prompt()) }
+    read = input.read_line() catch e { fail unreadable(e) }
+    line = read else break
+    line_number += 1
+
+    var output = "", refused: Text? = none
+    marking.take_line(line.utf8_lossy(), edit output) catch refusal { refused = refusal.message }
+    io.write_stdout(output)
+    if refused is some(message) {
+      if not is_typed {
+        fail Failure { exit_code: 2, message: "line {line_number}: {message}" }
+      }
+
+      io.print_error(message)
+    }
+  }
+
+  if is_typed { io.print_error("") }
+  io.write_stdout(marking.finish())
+}
+
+fn unreadable(error: io.Error) -> Failure { Failure { exit_code: 2, message: "{error}" } }
+
 fn find_sheet(code: Str) -> Worksheet {
   sheet_code.find_sheet(code)
     else fail Failure { exit_code: 2, message: "no worksheet has the code {code}" }
@@ -74,6 +108,7 @@ fn run(command: Command) {
     :make(options) => make(options)
     :sheet(code) => io.write_stdout(pages.worksheet_page(find_sheet(code)))
     :key(code) => io.write_stdout(pages.key_page(find_sheet(code), []))
+    :mark(file) => mark(file?.path())
     :list => io.write_stdout(misunderstanding_table())
   }
 }

@@ -1,5 +1,5 @@
 // These tests run the real main on a simulated machine.
-import server/scenarios { CommandResult, run_command }
+import server/scenarios { CommandResult, run_command, start_command }
 
 const printed_sheet: Str = embed "../test/expected/sheet.txt"
 const printed_key: Str = embed "../test/expected/key.txt"
@@ -39,5 +39,41 @@ test "a request that's out of range is refused" with scenarios {
       refused = run_command("make {options}")
       expect refused.exit_code == 2 and refused.stdout == ""
     }
+  })
+}
+
+const typed_papers: Str = embed "../test/expected/papers.txt"
+const marked_papers: Str = embed "../test/expected/marks.txt"
+
+test "papers are marked, and their slips explained" with scenarios {
+  with_tool(() => {
+    expect run_command("mark", input: typed_papers) == CommandResult { stdout: marked_papers }
+  })
+}
+
+test "a bad line in a file ends the run, and is named" with scenarios {
+  with_tool(() => {
+    expect run_command("mark", input: "ok\n") == CommandResult {
+      exit_code: 2,
+      stderr: "pencil: line 1: start a paper first, with: paper CODE NAME\n",
+    }
+
+    stopped = run_command("mark", input: "paper PFTK8-Q7CZD\n\nz=2\nok\n")
+    expect stopped.exit_code == 2 and not stopped.stdout.contains("right")
+    expect stopped.stderr == "pencil: line 3: Z, C and V take 0, 1 or ?\n"
+    expect run_command("mark missing")
+      == CommandResult { exit_code: 2, stderr: "pencil: \"missing\": no such file or folder\n" }
+  })
+}
+
+test "at a terminal, the expected row is shown and a bad line can be typed again" with scenarios {
+  with_tool(() => {
+    pencil = start_command("mark", has_terminal: true)
+    pencil.type_text("paper PFTK8-Q7CZD Ada\rz=2\rok\rdone\r")
+    expect pencil.wait_for_exit(1m) == 0
+    shown = pencil.terminal_output()
+    expect shown.contains("   2  CMP 235      125    0 0 1 1    4  ? ")
+    expect shown.contains("Z, C and V take 0, 1 or ?")
+    expect shown.contains("Ada: 0 slips in 1 row, and didn't reach HALT.")
   })
 }

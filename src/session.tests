@@ -1,0 +1,41 @@
+fn Session.reply(edit self, line: Str) -> Text {
+  var output = ""
+  @take_line(line, edit output)
+  output
+}
+
+test "after a mistyped code, nothing is marked against the last sheet" {
+  var session = Session.new()
+  _ = session.reply("paper PFTK8-Q7CZD Ada")
+  expect session.reply("paper PFTK8-Q7CZE Bo") fails Refusal { .. }
+  expect session.reply(each("ok", "undo", "paper same Bo")) fails Refusal { .. }
+}
+
+test "a name can't send the terminal a command" {
+  var session = Session.new()
+  expect not session.reply("paper PFTK8-Q7CZD \u{1b}[2J").has(0x1b)
+}
+
+table Line | text: Str {
+  paper    | "paper PFTK8-Q7CZD"
+  same     | "paper same"
+  expected | "ok"
+  huge     | "a=1000000000 b=-1000000000"
+  lost     | "next=-7"
+  halted   | "next=26"
+  back     | "next=2"
+  gap      | "c=?"
+  undo     | "undo"
+}
+
+test "any lines in any order are marked or refused" (lines: List<Line>, noise: Text) {
+  var session = Session.new()
+  _ = session.reply("paper PFTK8-Q7CZD")
+  for line in lines {
+    _ = session.reply(line.text) catch _ { "" }
+    expect not session.prompt().is_empty()
+  }
+
+  _ = session.reply(noise) catch _ { "" }
+  _ = session.finish()
+}
