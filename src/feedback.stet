@@ -1,5 +1,6 @@
 // Words the marks and the findings for the teacher.
 import unicode/wrapping
+import ./class_tally { Tally }
 import ./diagnosis { Finding }
 import ./machine { Program, Row }
 import ./marking { Mark, Paper }
@@ -74,6 +75,15 @@ fn finding_sentence(finding: Finding) -> Text {
   }
 
   "{strength} {finding.variant.habit()} ({steps(finding.explained)}{doubt})"
+}
+
+pub fn class_summary(tally: Tally) -> Text {
+  var text = "The class: {tally.papers} papers, {tally.flawless} finished without a slip.\n"
+  for (misunderstanding, names) in tally.groups() {
+    text.add(paragraph(2, "Likely {misunderstanding.habit} ({names.size}): {names.join(", ")}"))
+  }
+
+  text
 }
 
 // Wraps a sentence to 80 columns, with a hanging indent.

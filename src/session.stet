@@ -1,5 +1,6 @@
 // A marking session, which takes the teacher's lines and returns what to print.
 import printf
+import ./class_tally { Tally }
 import ./diagnosis { diagnose }
 import ./feedback
 import ./marking { Paper }
@@ -24,7 +25,7 @@ type Student { name: Text, paper: Paper }
 pub type Session {
   sheet: Worksheet? = none,
   student: Student? = none,
-  papers: Size = 0,
+  tally: Tally = Tally.new(),
   pub readonly is_done: Bool = false,
 }
 
@@ -63,9 +64,8 @@ fn Session.start_paper(edit self, details: Str, edit output: Text) {
     },
   }
 
-  @papers += 1
   name = if typed_name.is_empty() {
-    "Paper {@papers}"
+    "Paper {@tally.papers + 1}"
   } else {
     printf.replace_control_chars(typed_name)
   }
@@ -101,11 +101,16 @@ fn Session.undo(edit self) -> Text {
 }
 
 fn Session.finish_paper(edit self) -> Text {
-  student = @student.take() else return ""
-  feedback.paper_summary(student.name, student.paper, diagnose(student.paper))
+  Student { name, paper } = @student.take() else return ""
+  findings = diagnose(paper)
+  @tally.add(name, paper.slips() == 0 and paper.has_halted(), findings)
+  feedback.paper_summary(name, paper, findings)
 }
 
-pub fn Session.finish(edit self) -> Text { @finish_paper() }
+pub fn Session.finish(edit self) -> Text {
+  last_paper = @finish_paper()
+  if @tally.papers > 1 { last_paper + feedback.class_summary(@tally) } else { last_paper }
+}
 
 // Shows the expected row, so that the teacher only has to compare it with the paper.
 pub fn Session.prompt(self) -> Text {

@@ -55,3 +55,6 @@ Paper 3: 2 slips in 7 rows, and didn't reach HALT.
   Perhaps writes C = 0 even when the result doesn't fit, and keeps a result
     that's above 255 or below 0 (step 7; but not step 2)
 
+The class: 3 papers, 0 finished without a slip.
+  Likely leaves C out of ADC and SBC (1): Ada Lovelace
+  Likely counts a jump from the jump's own address (1): Bo
