@@ -4,20 +4,23 @@ import io
 import system
 import unicode
 import ./candidates { Steps }
-import ./misunderstandings { Misunderstanding }
+import ./misunderstandings { Misunderstanding, correct }
+import ./notation
 import ./pages
 import ./screening { Request, SheetCount }
 import ./session { Session }
 import ./sheet_code
+import ./tracing
 import ./worksheet { Worksheet }
 
 // Makes worksheets for tracing a tiny processor by hand, and explains wrong answers.
 type Command =
-  | make(Make)             // print new worksheets, and then their keys
-  | sheet(code: Text)      // print a worksheet again, from the code on it
-  | key(code: Text)        // print a worksheet's key
-  | mark(file: cli.File?)  // mark students' rows, typed in or read from a file
-  | list                   // list the misunderstandings that it knows
+  | make(Make)                // print new worksheets, and then their keys
+  | sheet(code: Text)         // print a worksheet again, from the code on it
+  | key(code: Text)           // print a worksheet's key
+  | mark(file: cli.File?)     // mark students' rows, typed in or read from a file
+  | trace(code: Text, Trace)  // print the rows that a student would write, ready for mark
+  | list                      // list the misunderstandings that it knows
 
 data Make {
   sheets: SheetCount = 1,           // how many different worksheets to make
@@ -27,7 +30,12 @@ data Make {
   no_keys: Bool,                    // print only the worksheets
 }
 
+data Trace {
+  misunderstandings: List<Misunderstanding>,  // a misunderstanding that the student has
+}
+
 Command is cli.Cli
+Trace is cli.Cli { misunderstandings as "--as" }
 Make is cli.Cli { sheets as "-n --sheets", targets as "-t --target" }
 
 const usual_targets: List<Misunderstanding> = [:forgets_carry, :overflow_is_carry, :jump_from_self]
@@ -98,6 +106,19 @@ fn find_sheet(code: Str) -> Worksheet {
     else fail Failure { exit_code: 2, message: "no worksheet has the code {code}" }
 }
 
+fn imagined_paper(sheet: Worksheet, options: Trace) -> Text {
+  var variant = correct
+  for misunderstanding in options.misunderstandings { variant = variant.plus(misunderstanding) }
+
+  name = if variant == correct { "Key" } else { variant.label() }
+  var text = "paper {sheet_code.code_of(sheet)} {name}\n"
+  for row in tracing.trace(sheet.program, sheet.steps, variant) {
+    text.add("{notation.cells(row).join(" ")}\n")
+  }
+
+  text
+}
+
 fn misunderstanding_table() -> Text {
   rows: List<List<Text>> = Misunderstanding.all.map(each => [each.label(), "{each.habit}"])
   unicode.format_table(rows, [:left, :left])
@@ -109,6 +130,7 @@ fn run(command: Command) {
     :sheet(code) => io.write_stdout(pages.worksheet_page(find_sheet(code)))
     :key(code) => io.write_stdout(pages.key_page(find_sheet(code), []))
     :mark(file) => mark(file?.path())
+    :trace(code, options) => io.write_stdout(imagined_paper(find_sheet(code), options))
     :list => io.write_stdout(misunderstanding_table())
   }
 }

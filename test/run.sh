@@ -1,6 +1,7 @@
 #!/bin/sh
-# Tests the output and exit codes of the built program, $PROGRAM. It runs in an empty folder.
-set -eu
+# Takes a class of forty through the built program, $PROGRAM. It runs in an empty folder.
+set -e
+set -u
 
 # Runs a command, saves what it prints in the files out and err, and checks its exit code.
 expect_exit() {
@@ -20,3 +21,30 @@ expect_text() {
 
 expect_exit 0 "$PROGRAM" --help
 expect_text out usage
+
+expect_exit 0 "$PROGRAM" make --sheets 40 --seed 7
+sed -n 's/.* Sheet \([^ ]*\) .*/\1/p' out | sort -u > codes
+[ "$(wc -l < codes)" -eq 40 ]
+
+for code in $(cat codes); do
+  "$PROGRAM" trace "$code"
+  for target in forgets-carry overflow-is-carry jump-from-self; do
+    "$PROGRAM" trace "$code" --as "$target"
+  done
+done > papers
+
+expect_exit 0 "$PROGRAM" mark papers
+expect_text out 'The class: 160 papers, 40 finished without a slip.'
+expect_text out 'Likely leaves C out of ADC and SBC (40)'
+expect_text out 'Likely copies C into V (40)'
+expect_text out "Likely counts a jump from the jump's own address (40)"
+
+# The longest worksheet, with every misunderstanding targeted.
+every_target=$("$PROGRAM" list | sed 's/ .*//; s/^/--target /')
+expect_exit 0 "$PROGRAM" make --steps 60 --seed 7 $every_target
+[ "$(grep -c ' \*$' out)" -eq 15 ]
+
+# A search that can't succeed gives up, and prints no worksheet.
+expect_exit 1 "$PROGRAM" make --steps 5 --seed 7 --target jump-to-number
+expect_text err 'found 0 of 1 worksheet in 16,777,216 programs'
+[ ! -s out ]
