@@ -49,12 +49,18 @@ fn Writer.number(edit self) -> Int { 5 * @rng.between(1, 50) }
 fn Writer.write_loop(edit self, room: Int, steps: Steps) {
   require 6 <= room <= max_instructions
 
-  body = @rng.between(1, min(room - 3, steps / 3))
-  outside = @rng.below(room - 2 - body)
-  ahead = @rng.below(outside + 1)
-  passes_that_fit = (steps - 2 - outside) / (body + 2)
+  // LDA and LDB take two steps, and each pass takes two more than its body.
+  body = @rng.between(1, min(room - 4, (steps - 6) / 2 + 1))
+  most_passes = max(2, (steps - 4) / (body + 2))
+  passes = @rng.between(max(2, most_passes - 1), most_passes)
+  spare_steps = steps - 2 - passes * (body + 2)
+  outside = (spare_steps + @rng.between(-1, 1)).clamp(1, room - 3 - body)
 
-  @write(:ldb, max(2, passes_that_fit + @rng.below(2)))
+  // An instruction comes between LDB and the loop, or a student who jumps back too far would reload
+  // B for ever.
+  ahead = @rng.between(1, outside)
+
+  @write(:ldb, passes)
   @write_run(ahead, may_count: false)
   @write_run(body, may_count: false)
   @write(:dec, 0)

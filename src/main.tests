@@ -22,8 +22,13 @@ test "make prints the worksheets and then the keys, each on a page of its own" w
     expect made.stderr == "Screened 131,072 programs, with --seed 1.\n"
     printed = made.stdout.split_text(page_break).list()
     expect printed.map(page => page[..3]) == ["PEN", "PEN", "KEY", "KEY"]
-    expect printed[0] == printed_sheet
-    expect printed[2].replace(" (* is targeted)", "").replace(" *", "") == printed_key
+    for index in 0..2 {
+      code = printed[index].words().get(5) else panic("a sheet has a code")
+      unstarred = printed[index + 2].replace(" (* is targeted)", "").replace(" *", "")
+      expect printed[index] == run_command("sheet {code}").stdout
+      expect unstarred == run_command("key {code}").stdout
+    }
+
     expect printed[3].count(" *\n") == 3
     for page in printed {
       expect page.lines().size <= 60 and page.lines().all(line => line.size <= 80)

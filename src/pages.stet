@@ -136,19 +136,10 @@ fn wrong_answer_table(sheet: Worksheet, targets: [Misunderstanding]) -> Text {
     lines.push([
       "{answer.a}",
       "{answer.b}",
-      "{first_wrong_step(sheet, cause)}",
+      "{sheet.first_wrong_step(cause)}",
       "{cause.habit}{star}",
     ])
   }
 
   unicode.format_table(lines, [:right, :right, :right, :left])
-}
-
-fn first_wrong_step(sheet: Worksheet, cause: Misunderstanding) -> Int {
-  key = sheet.key()
-  for index, row in key {
-    if sheet.program.step(row_before(key, index), cause.alone()) != row { return index + 1 }
-  }
-
-  panic("a wrong answer comes from a wrong row")
 }

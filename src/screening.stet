@@ -97,11 +97,13 @@ fn catches_all(sheet: Worksheet, targets: [Misunderstanding]) -> Bool {
 
 // The smaller rank is the better sheet, and an earlier field matters more.
 data Rank {
-  // Targets whose wrong answer some other misunderstanding also gives.
   confusable_targets: Int,
 
   // How far the key falls short of filling three quarters of the rows.
   wasted_rows: Int,
+
+  // Straight programs catch a little more, so without this hardly any sheet would jump backward.
+  lacks_loop: Bool,
 
   // Misunderstandings, targeted or not, that have no wrong answer of their own.
   unseen: Int,
@@ -112,10 +114,29 @@ Rank is Ordered
 fn rank(sheet: Worksheet, targets: [Misunderstanding]) -> Rank {
   answers: List<Answer?> = Misunderstanding.all.map(each => sheet.wrong_answer(each))
   Rank {
-    confusable_targets: targets.count(target => not is_unique(answers[Int(target)], answers)),
+    confusable_targets: targets.count(target => is_confusable(sheet, target, targets, answers)),
     wasted_rows: max(sheet.steps * 3 / 4 - sheet.key().size, 0),
+    lacks_loop: not sheet.program.instructions()
+      .any(each => each.op.is_jump() and each.offset() < 0),
     unseen: answers.count(answer => not is_unique(answer, answers)),
   }
+}
+
+// Whether the key could mislead the teacher about this target: another target has its wrong answer,
+// or any other misunderstanding has that answer and first goes wrong at the same step.
+fn is_confusable(
+  sheet: Worksheet,
+  target: Misunderstanding,
+  targets: [Misunderstanding],
+  answers: [Answer?],
+) -> Bool {
+  proved require answers.size == Misunderstanding.all.size
+
+  Misunderstanding.all.any(other => {
+    other != target
+      and answers[Int(other)] == answers[Int(target)]
+      and (targets.has(other) or sheet.first_wrong_step(other) == sheet.first_wrong_step(target))
+  })
 }
 
 fn is_unique(answer: Answer?, answers: [Answer?]) -> Bool {

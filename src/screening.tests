@@ -12,7 +12,7 @@ fn expect_plain_answer(sheet: Worksheet) {
   expect sheet.answer == Answer { a: row.a, b: row.b }
 }
 
-test "a class of forty gets different sheets, whose answers tell the targets apart" {
+test "a class of forty gets different loops, whose answers tell the targets apart" {
   set_time_limit(120s)
   sheets = select(Request { sheets: 40, steps: 14, targets: usual, seed: 1 }).sheets
   expect Set.of(sheets.map(sheet => bytes_of(sheet.program))).size == 40
@@ -20,6 +20,7 @@ test "a class of forty gets different sheets, whose answers tell the targets apa
     expect_plain_answer(sheet)
     expect Set.of(usual.filter_map(target => sheet.wrong_answer(target))).size == 3
     expect 10 <= sheet.key().size <= 14
+    expect not sheet.key().map(row => row.next).is_sorted()
   }
 }
 

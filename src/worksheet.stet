@@ -51,3 +51,15 @@ pub fn Worksheet.wrong_answer(self, misunderstanding: Misunderstanding) -> Answe
   theirs = try tracing.answer(@program, @steps, misunderstanding.alone())
   if theirs == @answer { none } else { theirs }
 }
+
+// Counts from 1. The misunderstanding has to change the answer.
+pub fn Worksheet.first_wrong_step(self, misunderstanding: Misunderstanding) -> Int {
+  var row = Row {}
+  for step in 1..=@steps {
+    right = @program.step(row) else break
+    if @program.step(row, misunderstanding.alone()) != right { return step }
+    row = right
+  }
+
+  panic("a wrong answer comes from a wrong row")
+}
