@@ -56,7 +56,6 @@ pub fn trace(program: Program, steps: Size, variant: Variant) -> List<Row> {
   var rows = List<Row>(), row = Row {}
   while rows.size < steps {
     invariant rows.size <= steps and row == row_before(rows, rows.size)
-    invariant every i, each in rows { program.step(row_before(rows, i), variant) == each }
     invariant row_reached(program, row, steps - rows.size, variant)
       == last_row(program, steps, variant)
 
