@@ -14,3 +14,30 @@
 4. An explanation is offered only if it reproduces the student's row exactly.
 5. Later rows are marked from the student's own values, so one slip counts once.
 6. A paper is marked against the program that's printed on it, and no other.
+
+## Other rules
+Worksheets
+- HALT isn't a step and has no row. The stated number of steps is a limit, from 5 to 60, so that the
+  number of rows doesn't give the trace away. At the usual 14, a sheet fits a page of 60 lines.
+- The best sheets are those whose key tells the targets apart. Then come those that fill three
+  quarters of their rows, those with a loop, and those that catch the most other misunderstandings.
+- `make` prints nothing and gives up once about 17 million programs in a row yield no new sheet.
+- A key leaves out a misunderstanding that gives the right answer, or doesn't reach HALT in time.
+  Marking still explains its rows.
+- A code ignores case and hyphens, and reads O as 0, and I and L as 1.
+- A seed has to go on proposing the same program, or sheets that are already printed are refused
+  (all but about 1 in 512, which would be marked against the wrong program).
+
+Marking
+- Boxes are decimal. A, B and Next may be anything up to a billion either way, so a student's 300 is
+  carried on as 300. A later sum with it has to wrap, and sets C if the result isn't a byte.
+- After a slip, the next row is also right if it follows from what the slip should have been.
+- After a wrong Next where nothing runs, any further row is marked from the student's registers and
+  flags, at the address that they should have written.
+- A row with a `?` is one slip and gets no explanation. The blank is taken as the expected value.
+- Rows after HALT aren't marked. Missing rows aren't slips, but the paper "didn't reach HALT".
+- Two misunderstandings are offered together only if no single one fits the row.
+- An explanation is "likely" if it fits more wrong rows than there are right rows that it would have
+  got wrong, and for one of its rows no other does better. Ties are all listed. The best one for a
+  row is otherwise "perhaps", which the class tally leaves out.
+- At a terminal, a bad line can be typed again. In a file or a pipe it ends the run.

@@ -1,3 +1,83 @@
 # Pencil and Paper Processor
 
-Makes worksheets for tracing a tiny processor by hand, and explains wrong answers.
+`pencil` makes worksheets for tracing a tiny invented processor by hand. It marks them too, and
+explains wrong rows by rerunning them with common misunderstandings built in.
+
+Build it with `stet release -o out/pencil`, and put out/ on your PATH.
+
+## Making worksheets
+
+    pencil make --sheets 40 > class.txt
+    pencil make --steps 20 --target no-wrap --target jump-by-lines
+    pencil list
+
+The first prints forty different worksheets and then their keys, as plain text with a form feed
+between pages. It screens 131,072 programs to choose them, in about a twentieth of a second. Unless
+you name others from `pencil list`, every sheet catches forgets-carry, overflow-is-carry and
+jump-from-self. `--no-keys` leaves out the keys, and `--seed` repeats an earlier run.
+
+The processor has two byte registers, flags for zero, carry and overflow, and relative jumps. Each
+[worksheet](test/expected/sheet.txt) has all of its rules. Each [key](test/expected/key.txt) has the
+right rows, and the wrong answer that each misunderstanding leads to.
+
+Nothing is saved. The code at the top of a sheet is enough to mark it or print it again:
+
+    pencil sheet PFT03-G70JX
+    pencil key PFT03-G70JX
+
+## Marking
+
+Run `pencil mark`. It shows each row that it expects, and you type what the student wrote.
+
+| Type | For |
+|-|-|
+| `paper PFT03-G70JX Ada` | a new paper. `paper same Bo` uses the last sheet again |
+| `175 0 0 0 0 2` | a row: A, B, Z, C, V and Next, with `?` for a blank |
+| `ok` | the expected row |
+| `a=65 c=0` | the expected row, apart from these boxes |
+| `undo` | taking back the last row |
+| `done` | ending, with a tally of the class's misunderstandings |
+
+The same lines can come from a pipe or a file (`pencil mark FILE`), where `#` starts a comment line:
+
+    $ printf 'paper PFT03-G70JX Ada\n175 0 0 0 0 2\nok\nok\nok\na=65\nok\n' | pencil mark
+    Ada, sheet PFT03-G70JX
+    Step  Instruction    A    B Z C V Next
+       1  LDA 175      175    0 0 0 0    2  right
+       2  LDB 2        175    2 0 0 0    4  right
+       3  SUB 195      236    2 0 1 0    6  right
+       4  JV +6        236    2 0 1 0    8  right
+       5  ADC 85        65    2 0 1 0   10  SLIP: A should be 66
+            fits a student who leaves C out of ADC and SBC
+       6  JC +2         65    2 0 1 0   14  right, from their own values
+    Ada: 1 slip in 6 rows, and didn't reach HALT.
+      Likely leaves C out of ADC and SBC (step 5)
+
+To see what a student with some misunderstanding would hand in:
+
+    pencil trace PFT03-G70JX --as jump-from-self | pencil mark
+
+The exit code is 1 if too few worksheets can be found, 2 for bad input, and 3 if output was lost.
+
+## How sure it is
+
+Proved:
+- Each instruction does what the worksheet's rules say, and a key is those steps in order.
+- Every worksheet reaches HALT within its stated number of steps, with the key's answer. (Each
+  candidate is run, and no worksheet can be made from one that doesn't halt.)
+- An explanation is attached only to a complete, wrong row that it reproduces in every box. The
+  search for explanations misses no single misunderstanding that does.
+- A complete row is never a slip if it follows from the student's own last row, or matches the key.
+
+Checked on every run:
+- On each sheet that `make` chooses, a student with any one targeted misunderstanding also reaches
+  HALT in time, but with a different A or B.
+- A code is accepted only if the sheet that it leads to has that very code.
+
+Only tested:
+- That each misunderstanding does what its description says, that instructions are fetched from
+  their printed addresses, and that the printed bytes give the same trace on a second processor.
+- That a wrong row is a slip, and that one slip anywhere costs exactly one mark.
+- That a code with one wrong symbol is refused.
+- Finding enough good sheets, choosing the likely explanations, reading what's typed, and all that's
+  printed.
