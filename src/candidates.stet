@@ -16,8 +16,8 @@ pub type Seed = Int where 0 <= it < seed_count
 pub type Steps = Int where 5 <= it <= 60
 
 // An entry that's repeated is drawn more often.
-const calculations: [Op; 8] = [:add, :add, :adc, :adc, :sub, :sub, :sbc, :cmp]
-const jumps: [Op; 8] = [:jc, :jc, :jnc, :jv, :jv, :jnv, :jz, :jnz]
+pub const calculations: [Op; 8] = [:add, :add, :adc, :adc, :sub, :sub, :sbc, :cmp]
+pub const jumps: [Op; 8] = [:jc, :jc, :jnc, :jv, :jv, :jnv, :jz, :jnz]
 
 pub fn propose(seed: Seed, steps: Steps) -> Program {
   var writer = Writer { rng: random.new(seed), program: Program.of([]) }
