@@ -4,15 +4,17 @@ must only panic explicitly
 import parallel
 import random
 import ./candidates { Seed, Steps, seed_count }
+import ./lanes
 import ./machine { Program }
 import ./misunderstandings { Misunderstanding }
-import ./tracing { Answer }
+import ./sieve { Passed }
 import ./worksheet { Worksheet, changes_answer }
 
-// Candidates are screened a round at a time, and a core takes one batch of a round at a time.
-const batch_size = 2048
-const batches_per_round = 64
-const round_size = batch_size * batches_per_round
+// Candidates are screened a round at a time, and a core takes one part of a round at a time. The
+// sheets that are chosen depend on the size of a round, but not on its parts.
+const round_size = 131_072
+const parts_per_round = 4
+const part_size = round_size / parts_per_round
 
 pub type SheetCount = Int where 1 <= it <= seed_count
 
@@ -48,7 +50,7 @@ pub fn select(request: Request) -> Selection {
 
     idle_rounds += 1
     for found in screen_round(request, (start + screened) % seed_count) {
-      if programs.add(found.sheet.program) {
+      if programs.add(candidates.propose(found.seed, request.steps)) {
         passed.push(found)
         idle_rounds = 0
       }
@@ -58,7 +60,10 @@ pub fn select(request: Request) -> Selection {
   }
 
   passed.sort_by(found => found.rank)
-  sheets = passed[..request.sheets].map(found => found.sheet)
+  sheets = passed[..request.sheets].map(found => {
+    Worksheet.of(found.seed, request.steps)
+      else panic("screening passed a program that doesn't halt")
+  })
 
   // This last check lets the search above be changed freely.
   for sheet in sheets {
@@ -70,75 +75,18 @@ pub fn select(request: Request) -> Selection {
   Selection { sheets, screened }
 }
 
-type Passed { sheet: Worksheet, rank: Rank }
-
+// A part leaves a sheet out only if it has enough better ones, and then this is the last round.
 fn screen_round(request: Request, first: Seed) -> List<Passed> {
-  batches = parallel.filled_by(batches_per_round, batch => {
-    var passed = List<Passed>()
-    for index in 0..batch_size {
-      seed = (first + batch * batch_size + index) % seed_count
-      sheet = Worksheet.of(seed, request.steps) else continue
-      if catches_all(sheet, request.targets) {
-        passed.push(Passed { sheet, rank: rank(sheet, request.targets) })
-      }
-    }
-
-    passed
+  parts = parallel.filled_by(parts_per_round, part => {
+    start = (first + part * part_size) % seed_count
+    sieve.best_of(start, part_size / lanes.width, request.steps, request.targets, request.sheets)
   })
 
-  batches.join([])
+  parts.join([])
 }
 
 fn catches_all(sheet: Worksheet, targets: [Misunderstanding]) -> Bool {
   claim result == every target in targets { changes_answer(sheet, target) }
 
   targets.all(target => sheet.wrong_answer(target) is not none)
-}
-
-// The smaller rank is the better sheet, and an earlier field matters more.
-data Rank {
-  confusable_targets: Int,
-
-  // How far the key falls short of filling three quarters of the rows.
-  wasted_rows: Int,
-
-  // Straight programs catch a little more, so without this hardly any sheet would jump backward.
-  lacks_loop: Bool,
-
-  // Misunderstandings, targeted or not, that have no wrong answer of their own.
-  unseen: Int,
-}
-
-Rank is Ordered
-
-fn rank(sheet: Worksheet, targets: [Misunderstanding]) -> Rank {
-  answers: List<Answer?> = Misunderstanding.all.map(each => sheet.wrong_answer(each))
-  Rank {
-    confusable_targets: targets.count(target => is_confusable(sheet, target, targets, answers)),
-    wasted_rows: max(sheet.steps * 3 / 4 - sheet.key().size, 0),
-    lacks_loop: not sheet.program.instructions()
-      .any(each => each.op.is_jump() and each.offset() < 0),
-    unseen: answers.count(answer => not is_unique(answer, answers)),
-  }
-}
-
-// Whether the key could mislead the teacher about this target: another target has its wrong answer,
-// or any other misunderstanding has that answer and first goes wrong at the same step.
-fn is_confusable(
-  sheet: Worksheet,
-  target: Misunderstanding,
-  targets: [Misunderstanding],
-  answers: [Answer?],
-) -> Bool {
-  proved require answers.size == Misunderstanding.all.size
-
-  Misunderstanding.all.any(other => {
-    other != target
-      and answers[Int(other)] == answers[Int(target)]
-      and (targets.has(other) or sheet.first_wrong_step(other) == sheet.first_wrong_step(target))
-  })
-}
-
-fn is_unique(answer: Answer?, answers: [Answer?]) -> Bool {
-  answer is not none and answers.count(other => other == answer) == 1
 }

@@ -1,5 +1,6 @@
 import ./machine { Row }
 import ./plain { bytes_of, plain_step }
+import ./tracing { Answer }
 
 const usual: List<Misunderstanding> = [:forgets_carry, :overflow_is_carry, :jump_from_self]
 

@@ -1,0 +1,357 @@
+// Finds the best worksheets among a range of seeds. Candidates go through a series of tests, the
+// cheapest first, and those that pass one are packed into a full batch for the next.
+import arrays
+import masks
+import cpu/simd512
+import ./candidates { Seed, Steps, seed_count }
+import ./lane_candidates { Shape }
+import ./lane_machine { Outcomes }
+import ./lanes { Batch, LaneSet, Lanes, first_lanes, for_each_lane, opcode, width }
+import ./machine { Op, Program, max_instructions }
+import ./misunderstandings { Misunderstanding, Variant, correct }
+
+// The smaller rank is the better sheet. It's the sum of these costs, of which any one outweighs all
+// that come after it.
+pub type Rank = Int
+
+// For each target that the key could mislead the teacher about: another target has its wrong
+// answer, or any other misunderstanding has that answer and first goes wrong at the same step.
+const confusable_target_cost = 1 << 16
+
+// For each row by which the key falls short of filling three quarters of the rows.
+const wasted_row_cost = 1 << 8
+
+// Straight programs catch a little more, so without this hardly any sheet would jump backward.
+const no_loop_cost = 1 << 4
+
+// For each misunderstanding, targeted or not, that has no wrong answer of its own.
+const unseen_cost = 1
+
+pub data Passed { seed: Seed, rank: Rank }
+
+// Returns the `wanted` best of the different programs that halt and catch every target, or all of
+// them if there are fewer. The best are first, and of equals the one with the earlier seed.
+pub fn best_of(
+  first: Seed,
+  batches: Size,
+  steps: Steps,
+  targets: [Misunderstanding],
+  wanted: Size,
+) -> List<Passed> {
+  require wanted > 0
+
+  order = rarest_first.filter(each => targets.has(each))
+  var sieve = Sieve {
+    steps,
+    targets,
+    order,
+    wanted,
+    waiting: List.filled(order.size + 2, Batch {}),
+  }
+
+  // Loops usually fill the list, and then straight programs needn't be proposed at all.
+  for shape in Shape.all {
+    sieve.shape = shape
+    if sieve.can_win() { sieve.sift(first, batches) }
+  }
+
+  sieve.passed
+}
+
+// Only speed depends on this order.
+const rarest_first: [Misunderstanding; 15] = [
+  :jump_to_number,
+  :overflow_not_set,
+  :jump_by_lines,
+  :count_sets_carry,
+  :overflow_is_carry,
+  :jump_from_self,
+  :compare_stores,
+  :carry_sticks,
+  :forgets_carry,
+  :borrow_reversed,
+  :carry_not_set,
+  :always_jumps,
+  :no_wrap,
+  :stops_at_limit,
+  :test_reversed,
+]
+
+type Sieve {
+  steps: Steps,
+  targets: [Misunderstanding],
+
+  // The targets with no repeats, in the order that they're tried.
+  order: List<Misunderstanding>,
+
+  wanted: Size,
+  shape: Shape = :looping,
+
+  // The candidates that are waiting at each stage: to be run correctly, then with each target, and
+  // last to be ranked.
+  waiting: List<Batch>,
+
+  passed: List<Passed> = [],
+  programs: Set<Program> = Set(),
+
+  // There are already enough sheets of this rank or better. A tie loses to them, since each shape
+  // is sifted in order and the two shapes never tie.
+  cutoff: Rank = Int.max_value(),
+}
+
+fn Sieve.shape_cost(self) -> Rank {
+  if @shape == :straight { no_loop_cost } else { 0 }
+}
+
+// What a candidate's other costs have to add up to less than.
+fn Sieve.allowance(self) -> Rank { @cutoff - @shape_cost() }
+
+// Someone who always jumps never gets out of a loop.
+fn Sieve.can_win(self) -> Bool {
+  @allowance() > 0 and not (@shape == :looping and @order.has(:always_jumps))
+}
+
+fn Sieve.sift(edit self, first: Seed, batches: Size) {
+  var proposed = Batch {}, seeds = [u32(0); 2 * width], count = 0
+  for batch in 0..batches {
+    start = (first + batch * width) % seed_count
+    for_each_lane(lane_candidates.seeds_with_shape(start, @steps, @shape), lane => {
+      seeds[count] = u32((start + lane) % seed_count)
+      count += 1
+    })
+
+    if count >= width {
+      @propose(edit proposed, seeds[..width])
+      seeds.copy_items(width, 0, width)
+      count -= width
+    }
+  }
+
+  if count > 0 { @propose(edit proposed, seeds[..count]) }
+  for stage in 0..@waiting.size {
+    if @waiting[stage].size > 0 { @run_stage(stage) }
+  }
+
+  @keep_best()
+}
+
+fn Sieve.propose(edit self, edit batch: Batch, seeds: [u32]) {
+  batch.seeds[..seeds.size].copy_from(seeds)
+  lane_candidates.propose_all(edit batch, @steps, @shape)
+  chosen = promising(batch, @order, u8(@allowance().clamp(0, 255))) & first_lanes(seeds.size)
+  var left = chosen
+  while left != 0 {
+    left = @waiting[0].fill_from(batch, left)
+    if @waiting[0].size == width { @run_stage(0) }
+  }
+}
+
+// Empties a stage, and passes on the candidates that get through it.
+fn Sieve.run_stage(edit self, stage: Size) {
+  if stage == @waiting.size - 1 {
+    @rank_finalists()
+  } else {
+    var left = first_lanes(@waiting[stage].size)
+      & if stage == 0 {
+        most_wasted = (@allowance() - 1) / wasted_row_cost
+        work_out_keys(edit @waiting[0], @steps, u8(max(@steps * 3 / 4 - most_wasted, 0)))
+      } else {
+        var outcomes = Outcomes {}
+        catches(@waiting[stage], @steps, @order[stage - 1], edit outcomes)
+      }
+
+    while left != 0 {
+      left = @waiting[stage + 1].fill_from(@waiting[stage], left)
+      if @waiting[stage + 1].size == width { @run_stage(stage + 1) }
+    }
+  }
+
+  @waiting[stage].size = 0
+}
+
+fn Sieve.rank_finalists(edit self) {
+  batch = @waiting[@waiting.size - 1]
+  costs = costs_of(batch, @steps, @shape, @targets)
+  for lane in 0..batch.size {
+    if costs[lane] < @allowance() and @programs.add(batch.program(lane)) {
+      @passed.push(Passed { seed: batch.seed(lane), rank: costs[lane] + @shape_cost() })
+    }
+  }
+
+  if @passed.size >= @wanted + @wanted / 2 { @keep_best() }
+}
+
+fn Sieve.keep_best(edit self) {
+  @passed.sort_by(found => found.rank)
+  if @passed.size >= @wanted {
+    @passed.truncate(@wanted)
+    @cutoff = @passed[@wanted - 1].rank
+  }
+}
+
+// What a program has to have, for some misunderstandings to make any difference to its answer.
+const adds_carry: u8 = 1
+const reads_carry: u8 = 2
+const reads_overflow: u8 = 4
+const compares: u8 = 8
+const jumps_forward: u8 = 16
+
+// An INC or a DEC, whose next instruction doesn't just replace the flags or halt.
+const keeps_count_flags: u8 = 32
+
+table needs(misunderstanding: Misunderstanding) -> u8 {
+  :forgets_carry                          => adds_carry
+  :carry_not_set or :carry_sticks or :borrow_reversed => reads_carry
+  :count_sets_carry                       => reads_carry | keeps_count_flags
+  :overflow_is_carry or :overflow_not_set => reads_overflow
+  :compare_stores                         => compares
+  :jump_to_number                         => jumps_forward
+  else                                    => 0
+}
+
+table features(op: Op) -> u8 {
+  :adc or :sbc => adds_carry | reads_carry
+  :cmp         => compares
+  :inc or :dec => keeps_count_flags
+  :jc or :jnc  => reads_carry | jumps_forward
+  :jv or :jnv  => reads_overflow | jumps_forward
+  :jz or :jnz  => jumps_forward
+  else         => 0
+}
+
+const features_table: [u8; 16] = arrays.filled_by(code => features(Op.all[code]))
+
+// The features that an instruction leaves to the one before it.
+const leaves_table: [u8; 16] = arrays.filled_by(code => {
+  if Op.all[code] is :add | :sub | :cmp | :halt { ~keeps_count_flags } else { u8(255) }
+})
+
+// Goes by the listings alone. A program is ruled out if it can't catch some target, or if it has to
+// leave too many misunderstandings unseen.
+simd fn promising(batch: Batch, targets: [Misunderstanding], too_many_unseen: u8) -> LaneSet {
+  simd512.enable()
+  var needed = u8(0)
+  for target in targets { needed |= needs(target) }
+
+  var has = [u8(0); width], loops = [u8(0); width]
+  for slot in 1..max_instructions - 1 {
+    for lane in 0..width {
+      op = batch.opcodes[slot][lane]
+      found = features_table[op % 16] & leaves_table[batch.opcodes[slot + 1][lane] % 16]
+      is_backward = (op == opcode(:jnz)) & (batch.operands[slot][lane] >= 128)
+      has[lane] |= if is_backward { 0 } else { found }
+      loops[lane] = if is_backward { 1 } else { loops[lane] }
+    }
+  }
+
+  // A loop never shows always-jumps.
+  var unseen = [u8(0); width]
+  for lane in 0..width { unseen[lane] = loops[lane] +% unseen_table[has[lane] % 64] }
+  masks.bitmask_x64(lane => (has[lane] & needed == needed) & (unseen[lane] < too_many_unseen))
+}
+
+// How many misunderstandings need more than these features.
+const unseen_table: [u8; 64] = arrays.filled_by(has => {
+  u8(Misunderstanding.all.count(each => needs(each) & u8(has) != needs(each)))
+})
+
+// Fills in the right answers, and returns the programs that halt, with enough rows.
+simd fn work_out_keys(edit batch: Batch, steps: Steps, fewest_rows: u8) -> LaneSet {
+  simd512.enable()
+  var outcomes = Outcomes {}
+  lane_machine.run_correctly(batch, steps, edit outcomes)
+  batch.right_a = outcomes.a
+  batch.right_b = outcomes.b
+  batch.key_size = outcomes.right_rows
+  masks.bitmask_x64(lane => {
+    (outcomes.next[lane] == batch.halt_address[lane]) & (outcomes.right_rows[lane] >= fewest_rows)
+  })
+}
+
+inline fn is_caught(batch: Batch, outcomes: Outcomes, lane: lanes.Lane) -> Bool {
+  difference = (outcomes.a[lane] ^ batch.right_a[lane]) | (outcomes.b[lane] ^ batch.right_b[lane])
+  (outcomes.next[lane] == batch.halt_address[lane]) & (difference | outcomes.excess[lane] != 0)
+}
+
+// The programs that still halt with this misunderstanding, but with a wrong answer.
+simd fn catches(
+  batch: Batch,
+  steps: Steps,
+  misunderstanding: Misunderstanding,
+  edit outcomes: Outcomes,
+) -> LaneSet {
+  simd512.enable()
+  lane_machine.run_with(batch, steps, misunderstanding, edit outcomes)
+  masks.bitmask_x64(lane => is_caught(batch, outcomes, lane))
+}
+
+// Each program's rank, apart from its shape's cost.
+simd fn costs_of(
+  batch: Batch,
+  steps: Steps,
+  shape: Shape,
+  targets: [Misunderstanding],
+) -> [Rank; width] {
+  simd512.enable()
+  var targeted = correct
+  for target in targets { targeted = targeted.plus(target) }
+
+  // `rivals` is 0 for a wrong answer that's in bytes, since only those can be the same as another.
+  var outcomes = [Outcomes {}; 15], rivals = [[u8(1); width]; 15], caught = [[u8(0); width]; 15]
+  for index, each in Misunderstanding.all {
+    if shape == :looping and each == :always_jumps { continue }
+    lane_machine.run_with(batch, steps, each, edit outcomes[index])
+    outcome = outcomes[index]
+    var is_wrong = [u8(0); width], apart = [u8(0); width]
+    for lane in 0..width {
+      is_wrong[lane] = if is_caught(batch, outcome, lane) { 1 } else { 0 }
+      apart[lane] = (is_wrong[lane] ^ 1) | outcome.excess[lane]
+    }
+
+    caught[index] = is_wrong
+    rivals[index] = apart
+  }
+
+  var unseen = [u8(0); width], confusable = [[u8(0); width]; 15]
+  for index in 0..15 {
+    var is_unseen = [u8(0); width], is_confusable = [u8(0); width]
+    for lane in 0..width { is_unseen[lane] = caught[index][lane] ^ 1 }
+    mine = outcomes[index]
+    for other, each in Misunderstanding.all {
+      if other == index { continue }
+      theirs = outcomes[other]
+      step_bits: u8 = if targeted.has(each) { 0 } else { 255 }
+      for lane in 0..width {
+        difference = (mine.a[lane] ^ theirs.a[lane])
+          | (mine.b[lane] ^ theirs.b[lane])
+          | rivals[index][lane]
+          | rivals[other][lane]
+        step_difference = (mine.right_rows[lane] ^ theirs.right_rows[lane]) & step_bits
+        is_unseen[lane] = if difference == 0 { 1 } else { is_unseen[lane] }
+        is_confusable[lane] = if difference | step_difference == 0 {
+          1
+        } else {
+          is_confusable[lane]
+        }
+      }
+    }
+
+    confusable[index] = is_confusable
+    for lane in 0..width { unseen[lane] = unseen[lane] +% is_unseen[lane] }
+  }
+
+  var costs = [0; width]
+  for lane in 0..width {
+    wasted_rows = max(steps * 3 / 4 - batch.key_size[lane], 0)
+    costs[lane] = wasted_rows * wasted_row_cost + Int(unseen[lane]) * unseen_cost
+  }
+
+  for target in targets {
+    is_confusable = confusable[Int(target)]
+    for lane in 0..width {
+      costs[lane] += Int(is_confusable[lane]) * confusable_target_cost
+    }
+  }
+
+  costs
+}
