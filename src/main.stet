@@ -1,6 +1,7 @@
 // pencil makes worksheets for tracing a tiny processor by hand, and marks them.
 import cli
 import io
+import parallel
 import system
 import unicode
 import ./candidates { Steps }
@@ -40,6 +41,7 @@ Make is cli.Cli { sheets as "-n --sheets", targets as "-t --target" }
 
 const usual_targets: List<Misunderstanding> = [:forgets_carry, :overflow_is_carry, :jump_from_self]
 const page_break = "\u{c}"
+const keys_at_once = 256
 
 type Failure { exit_code: u8, message: Text }
 
@@ -56,17 +58,38 @@ fn make(options: Make) {
   }
 
   io.with_stdout(add => {
+    var page = List<u8>()
     for index, sheet in selection.sheets {
-      if index > 0 { add(page_break) }
-      add(pages.worksheet_page(sheet))
+      page.clear()
+      if index > 0 { page.extend(page_break) }
+      pages.add_worksheet_page(edit page, sheet)
+      add(page)
     }
 
     if not options.no_keys {
-      for sheet in selection.sheets { add(page_break + pages.key_page(sheet, targets)) }
+      // A key runs its program with every misunderstanding, which is worth sharing among the cores.
+      for some_sheets in selection.sheets.chunks(keys_at_once) {
+        for key in parallel.map(some_sheets, sheet => key_page(sheet, targets)) {
+          add(page_break)
+          add(key)
+        }
+      }
     }
   })
 
   io.print_error("Screened {selection.screened.with_commas()} programs, with --seed {seed}.")
+}
+
+fn worksheet_page(sheet: Worksheet) -> List<u8> {
+  var page = List<u8>()
+  pages.add_worksheet_page(edit page, sheet)
+  page
+}
+
+fn key_page(sheet: Worksheet, targets: [Misunderstanding]) -> List<u8> {
+  var page = List<u8>()
+  pages.add_key_page(edit page, sheet, targets)
+  page
 }
 
 // At a terminal, a mistyped line can be typed again. Elsewhere it ends the run, because skipping it
@@ -127,8 +150,8 @@ fn misunderstanding_table() -> Text {
 fn run(command: Command) {
   match command {
     :make(options) => make(options)
-    :sheet(code) => io.write_stdout(pages.worksheet_page(find_sheet(code)))
-    :key(code) => io.write_stdout(pages.key_page(find_sheet(code), []))
+    :sheet(code) => io.write_stdout(worksheet_page(find_sheet(code)))
+    :key(code) => io.write_stdout(key_page(find_sheet(code), []))
     :mark(file) => mark(file?.path())
     :trace(code, options) => io.write_stdout(imagined_paper(find_sheet(code), options))
     :list => io.write_stdout(misunderstanding_table())

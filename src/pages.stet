@@ -1,10 +1,10 @@
 // Lays out worksheets and keys as plain text, at most 80 columns wide.
-import unicode
-import ./machine { Program, Row, instruction_size }
+import ./machine { Instruction, Program, Row, instruction_size }
 import ./misunderstandings { Misunderstanding }
-import ./notation { assembly, cells, headings }
+import ./notation { cells, headings, padded_assembly }
+import ./printing { add_right_aligned, width_of }
 import ./sheet_code { code_of }
-import ./tracing { row_before }
+import ./tracing { Answer, row_before }
 import ./worksheet { Worksheet }
 
 const rules = """
@@ -34,39 +34,47 @@ const listing_width = 27
 // The widths of Step, Instruction and then each Column.
 const box_widths = [4, 17, 10, 10, 5, 5, 5, 10]
 
-pub fn worksheet_page(sheet: Worksheet) -> Text {
-  """
-    PENCIL AND PAPER PROCESSOR   Sheet {code_of(sheet)}   Name {"_".repeat(25)}
+// The rules as they're printed, beside a listing that's still blank.
+const rule_lines: List<Text> =
+  rules.lines().map(line => "{" ".repeat(listing_width)}| {line}".trim_end() + "\n")
 
-    {side_by_side(listing(sheet.program), rules.lines())}
-    Run the instruction at Next, and write the registers and flags after it. Go on
-    until Next is the address of HALT. That takes at most {sheet.steps} steps.
+// A sheet's grid is the top of this one, which has the most steps.
+const tallest_grid = grid(60)
+const grid_line_size = tallest_grid.bytes.find_or_end('\n') + 1
 
-    {grid(sheet.steps)}
-    At HALT, A = __________ and B = __________
+const name_blank = "_".repeat(25)
 
-    """
-}
+pub fn add_worksheet_page(edit out: List<u8>, sheet: Worksheet) {
+  out.extend("PENCIL AND PAPER PROCESSOR   Sheet {code_of(sheet)}   Name {name_blank}\n\n")
 
-fn listing(program: Program) -> List<Text> {
-  var lines: List<Text> = ["Address  Bytes  Program"]
-  for index, instruction in program.instructions() {
-    address = "{index * instruction_size}".pad_start(7)
-    bytes = instruction.bytes().map(byte => byte.hex(2).upper_ascii()).join(" ")
-    lines.push("{address}  {bytes}  {assembly(instruction)}")
+  // There are more rules than any listing has lines.
+  for index, rule in rule_lines {
+    start = out.size
+    if index == 0 { out.extend("Address  Bytes  Program") }
+    if sheet.program.instructions().get(index - 1) is some(instruction) {
+      add_listing_line(edit out, (index - 1) * instruction_size, instruction)
+    }
+
+    out.extend(rule.bytes[out.size - start..])
   }
 
-  lines
+  out.extend("\nRun the instruction at Next, and write the registers and flags after it. Go on\n")
+  out.extend("until Next is the address of HALT. That takes at most {sheet.steps} steps.\n\n")
+  out.extend(tallest_grid.bytes[..(2 + 2 * sheet.steps) * grid_line_size])
+  out.extend("\nAt HALT, A = __________ and B = __________\n")
 }
 
-fn side_by_side(left: [Text], right: [Str]) -> Text {
-  var text = ""
-  for index in 0..max(left.size, right.size) {
-    line = "{(left.get(index) else "").pad_end(listing_width)}| {right.get(index) else ""}"
-    text.add("{line.trim_end()}\n")
+const hex_digits = "0123456789ABCDEF"
+
+fn add_listing_line(edit out: List<u8>, address: Int, instruction: Instruction) {
+  add_right_aligned(edit out, address, 7)
+  out.push(' ')
+  for byte in instruction.bytes() {
+    out.extend([' ', hex_digits[byte / 16], hex_digits[byte % 16]])
   }
 
-  text
+  out.extend("  ")
+  out.put_le64(padded_assembly(instruction))
 }
 
 // A row that's to be filled in is two lines high, to leave room for handwriting.
@@ -94,52 +102,67 @@ fn grid_line(step: Str, instruction: Str, values: [Text], fill: u8) -> Text {
   line + "\n"
 }
 
-pub fn key_page(sheet: Worksheet, targets: [Misunderstanding]) -> Text {
-  """
-    KEY to sheet {code_of(sheet)}: A = {sheet.answer.a} and B = {sheet.answer.b}
-
-    {trace_table(sheet.program, sheet.key())}
-    Likely explanations of wrong answers{if targets.is_empty() { "" } else { " (* is targeted)" }}
-
-    {wrong_answer_table(sheet, targets)}
-    """
+pub fn add_key_page(edit out: List<u8>, sheet: Worksheet, targets: [Misunderstanding]) {
+  out.extend("KEY to sheet {code_of(sheet)}: A = {sheet.answer.a} and B = {sheet.answer.b}\n\n")
+  add_trace_table(edit out, sheet.program, sheet.key())
+  out.extend("\nLikely explanations of wrong answers")
+  if not targets.is_empty() { out.extend(" (* is targeted)") }
+  out.extend("\n\n")
+  add_wrong_answer_table(edit out, sheet, targets)
 }
 
-fn trace_table(program: Program, rows: [Row]) -> Text {
-  var lines: List<List<Text>> = [["Step", "At", "Instruction"] + headings()]
+// In both tables, A and B are as wide as their widest numbers, and columns are two spaces apart.
+fn add_trace_table(edit out: List<u8>, program: Program, rows: [Row]) {
+  var a_width = 1, b_width = 1
+  for row in rows {
+    a_width = max(a_width, width_of(row.a))
+    b_width = max(b_width, width_of(row.b))
+  }
+
+  out.extend("Step  At  Instruction  ")
+  add_register_headings(edit out, a_width, b_width)
+  out.extend("  Z  C  V  Next\n")
   for index, row in rows {
     address = row_before(rows, index).next
     instruction = program.fetch(address) else panic("a trace's row has an instruction")
-    lines.push(["{index + 1}", "{address}", assembly(instruction)] + cells(row))
+    add_right_aligned(edit out, index + 1, 4)
+    add_right_aligned(edit out, address, 4)
+    out.extend("  ")
+    out.put_le64(padded_assembly(instruction))
+    add_right_aligned(edit out, row.a, 5 + a_width)
+    add_right_aligned(edit out, row.b, 2 + b_width)
+    for flag in [row.zero, row.carry, row.overflow] { out.extend([' ', ' ', '0' + u8(Int(flag))]) }
+    add_right_aligned(edit out, row.next, 6)
+    out.push('\n')
   }
+}
 
-  unicode.format_table(lines, [
-    :right,
-    :right,
-    :left,
-    :right,
-    :right,
-    :right,
-    :right,
-    :right,
-    :right,
-  ])
+fn add_register_headings(edit out: List<u8>, a_width: Int, b_width: Int) {
+  out.grow_by(a_width - 1, ' ')
+  out.push('A')
+  out.grow_by(b_width + 1, ' ')
+  out.push('B')
 }
 
 // Sorted by answer, so that the teacher can look one up.
-fn wrong_answer_table(sheet: Worksheet, targets: [Misunderstanding]) -> Text {
-  wrong =
-    Misunderstanding.all.filter_map(each => sheet.wrong_answer(each).map(answer => (answer, each)))
-  var lines: List<List<Text>> = [["A", "B", "From step", "The student"]]
-  for (answer, cause) in wrong.sorted_by(((answer, _)) => (answer.a, answer.b)) {
-    star = if targets.has(cause) { " *" } else { "" }
-    lines.push([
-      "{answer.a}",
-      "{answer.b}",
-      "{sheet.first_wrong_step(cause)}",
-      "{cause.habit}{star}",
-    ])
+fn add_wrong_answer_table(edit out: List<u8>, sheet: Worksheet, targets: [Misunderstanding]) {
+  var wrong = List<(Answer, Misunderstanding)>(), a_width = 1, b_width = 1
+  for cause in Misunderstanding.all {
+    answer = sheet.wrong_answer(cause) else continue
+    wrong.push((answer, cause))
+    a_width = max(a_width, width_of(answer.a))
+    b_width = max(b_width, width_of(answer.b))
   }
 
-  unicode.format_table(lines, [:right, :right, :right, :left])
+  wrong.sort_by(((answer, _)) => (answer.a, answer.b))
+  add_register_headings(edit out, a_width, b_width)
+  out.extend("  From step  The student\n")
+  for (answer, cause) in wrong {
+    add_right_aligned(edit out, answer.a, a_width)
+    add_right_aligned(edit out, answer.b, 2 + b_width)
+    add_right_aligned(edit out, sheet.first_wrong_step(cause), 11)
+    out.extend("  ")
+    out.extend(cause.habit)
+    out.extend(if targets.has(cause) { " *\n" } else { "\n" })
+  }
 }
