@@ -1,5 +1,6 @@
 // Weighs a paper's explanations against the whole paper. One row may fit several misunderstandings,
 // or fit one by chance, and the other rows show which the student really has.
+import ./explaining { may_misread }
 import ./marking { Paper }
 import ./misunderstandings { Variant }
 
@@ -24,24 +25,25 @@ pub fn diagnose(paper: Paper) -> List<Finding> {
     for variant in mark.explanations { offered.push_unique(variant) }
   }
 
-  findings = offered.map(variant => weigh(paper, variant)).sorted_by(finding => -finding.weight())
-  var best_weights = Map<Int, Int>(), kept = List<Finding>()
-  for finding in findings {
-    var is_best = false
-    for step in finding.explained {
-      if best_weights.get_or_insert(step, finding.weight()) == finding.weight() { is_best = true }
-    }
+  var findings = offered.map(variant => weigh(paper, variant))
+  if findings.size <= 1 { return findings }
+  findings.sort_by(finding => -finding.weight())
 
-    if is_best { kept.push(finding) }
+  var best_weights = List.filled(paper.marks.size + 1, Int.min_value())
+  for finding in findings {
+    for step in finding.explained {
+      best_weights[step] = max(best_weights[step], finding.weight())
+    }
   }
 
-  kept
+  findings.retain(finding => finding.explained.any(step => best_weights[step] == finding.weight()))
+  findings
 }
 
 fn weigh(paper: Paper, variant: Variant) -> Finding {
   var explained = List<Int>(), contradicted = List<Int>()
   for index, mark in paper.marks {
-    if mark.written.has_gaps { continue }
+    if mark.written.has_gaps or not may_misread(variant, mark.instruction.op) { continue }
     reproduces = paper.program.step(mark.before, variant) == mark.written.row
     if reproduces and mark.verdict == :slip { explained.push(index + 1) }
     if not reproduces and mark.written.row == mark.expected { contradicted.push(index + 1) }

@@ -2,6 +2,7 @@ import ./marking { Entry }
 import ./misunderstandings { Misunderstanding, correct }
 import ./plain { assemble }
 import ./screening { Request }
+import ./students
 import ./tracing
 
 // The student works each step as the variant at that position would.
@@ -46,4 +47,43 @@ test "a student with a targeted misunderstanding is found to have it, and no oth
     expect findings.map(finding => finding.variant) == [target.alone()]
     expect findings[0].is_likely() and findings[0].explained.size == paper.slips()
   }
+}
+
+// The plain diagnosis, which reruns every row.
+fn plain_diagnose(paper: Paper) -> List<Finding> {
+  var offered = List<Variant>()
+  for mark in paper.marks {
+    for variant in mark.explanations { offered.push_unique(variant) }
+  }
+
+  findings =
+    offered.map(variant => plain_weigh(paper, variant)).sorted_by(finding => -finding.weight())
+  var best_weights = Map<Int, Int>(), kept = List<Finding>()
+  for finding in findings {
+    var is_best = false
+    for step in finding.explained {
+      if best_weights.get_or_insert(step, finding.weight()) == finding.weight() { is_best = true }
+    }
+
+    if is_best { kept.push(finding) }
+  }
+
+  kept
+}
+
+fn plain_weigh(paper: Paper, variant: Variant) -> Finding {
+  var explained = List<Int>(), contradicted = List<Int>()
+  for index, mark in paper.marks {
+    if mark.written.has_gaps { continue }
+    reproduces = paper.program.step(mark.before, variant) == mark.written.row
+    if reproduces and mark.verdict == :slip { explained.push(index + 1) }
+    if not reproduces and mark.written.row == mark.expected { contradicted.push(index + 1) }
+  }
+
+  Finding { variant, explained, contradicted }
+}
+
+test "any paper is diagnosed as the plain version does" (seed: u16) {
+  paper = students.paper_by_chance(seed)
+  expect diagnose(paper) == plain_diagnose(paper)
 }

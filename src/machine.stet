@@ -29,6 +29,8 @@ pub table Op | mnemonic: Str {
 
 pub fn Op.is_jump(self) -> Bool { self is :jz | :jnz | :jc | :jnc | :jv | :jnv }
 
+pub fn Op.calculates(self) -> Bool { self is :add | :adc | :sub | :sbc | :cmp }
+
 pub data Instruction { op: Op, operand: u8 = 0 }
 
 // A jump's operand is a signed distance in bytes.

@@ -5,7 +5,7 @@ import parallel
 import system
 import unicode
 import ./candidates { Steps }
-import ./misunderstandings { Misunderstanding, correct }
+import ./misunderstandings { Misunderstanding, Variant, correct }
 import ./notation
 import ./pages
 import ./screening { Request, SheetCount }
@@ -125,14 +125,12 @@ fn mark(file: Path?) {
 fn unreadable(error: io.Error) -> Failure { Failure { exit_code: 2, message: "{error}" } }
 
 fn find_sheet(code: Str) -> Worksheet {
-  sheet_code.find_sheet(code)
+  sheet_code.find_sheet(code)?.sheet
     else fail Failure { exit_code: 2, message: "no worksheet has the code {code}" }
 }
 
 fn imagined_paper(sheet: Worksheet, options: Trace) -> Text {
-  var variant = correct
-  for misunderstanding in options.misunderstandings { variant = variant.plus(misunderstanding) }
-
+  variant = Variant.of(options.misunderstandings)
   name = if variant == correct { "Key" } else { variant.label() }
   var text = "paper {sheet_code.code_of(sheet)} {name}\n"
   for row in tracing.trace(sheet.program, sheet.steps, variant) {

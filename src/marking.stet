@@ -2,7 +2,7 @@
 must only panic explicitly
 
 import ./explaining { explain }
-import ./machine { Program, Row }
+import ./machine { Instruction, Program, Row }
 import ./misunderstandings { Variant, correct }
 import ./tracing
 
@@ -16,6 +16,7 @@ pub type Verdict =
 
 pub data Mark {
   before: Row,
+  instruction: Instruction,
   expected: Row,
   written: Entry,
   verdict: Verdict,
@@ -26,9 +27,15 @@ pub type Paper {
   pub readonly program: Program,
   pub readonly key: List<Row>,
   pub readonly marks: List<Mark> = [],
+
+  // What `before` and `expected` return, which is worked out once for each row.
+  start: Row = Row {},
+  following: Row?,
 }
+  tested claim @start == start_after(@program, @marks) and @following == @program.step(@start)
+
   // An explanation reproduces the whole of a wrong row.
-  claim every mark in @marks {
+  tested claim every mark in @marks {
     every variant in mark.explanations {
       mark.verdict == :slip
         and not mark.written.has_gaps
@@ -37,7 +44,7 @@ pub type Paper {
   }
 
   // Nobody loses a mark for a row that follows from their last one, or that's on the key.
-  claim every i, mark in @marks {
+  tested claim every i, mark in @marks {
     if mark.verdict == :slip and not mark.written.has_gaps {
       @program.step(if i == 0 { Row {} } else { @marks[i - 1].written.row }) != mark.written.row
         and @key.get(i) != mark.written.row
@@ -45,22 +52,26 @@ pub type Paper {
   }
 
 pub fn Paper.new(program: Program, steps: Size) -> Paper {
-  Paper { program, key: tracing.trace(program, steps, correct) }
+  Paper { program, key: tracing.trace(program, steps, correct), following: program.step(Row {}) }
 }
 
 // The row that the student's next one is worked out from, which is their own last one. But nothing
 // follows from a wrong address where no instruction runs, so there the expected one is used.
 pub fn Paper.before(self) -> Row {
-  claim if @marks.last() is some(last) {
+  tested claim if @marks.last() is some(last) {
     result == Row { ..last.written.row, next: result.next }
       and if @program.step(last.written.row) is not none { result == last.written.row }
   } else {
     result == Row {}
   }
 
-  last = @marks.last() else return Row {}
+  @start
+}
+
+fn start_after(program: Program, marks: [Mark]) -> Row {
+  last = marks.last() else return Row {}
   own = last.written.row
-  if @program.step(own) is none and last.verdict == :slip {
+  if last.verdict == :slip and program.step(own) is none {
     Row { ..own, next: last.expected.next }
   } else {
     own
@@ -68,13 +79,13 @@ pub fn Paper.before(self) -> Row {
 }
 
 // What the student's next row should be, or none if their trace has ended.
-pub fn Paper.expected(self) -> Row? { @program.step(@before()) }
+pub fn Paper.expected(self) -> Row? { @following }
 
 pub fn Paper.add(edit self, written: Entry) {
   require @expected() is not none
 
-  claim @marks.size == (old @marks).size + 1 and @marks[..@marks.size - 1] == old @marks
-  claim @marks.last() is some(mark)
+  tested claim @marks.size == (old @marks).size + 1 and @marks[..@marks.size - 1] == old @marks
+  tested claim @marks.last() is some(mark)
     and mark.written == written
     and mark.before == (old self).before()
     and mark.expected == (old self).expected()
@@ -82,13 +93,16 @@ pub fn Paper.add(edit self, written: Entry) {
 
   before = @before()
   expected = @expected() else panic("the trace hasn't ended")
+  instruction = @program.fetch(before.next) else panic("a step has an instruction")
   verdict = @verdict(written)
   var explanations = List<Variant>()
   if verdict == :slip and not written.has_gaps {
     explanations = explain(@program, before, written.row)
   }
 
-  @marks.push(Mark { before, expected, written, verdict, explanations })
+  @marks.push(Mark { before, instruction, expected, written, verdict, explanations })
+  @start = start_after(@program, @marks)
+  @following = @program.step(@start)
 }
 
 pub fn Paper.verdict(self, written: Entry) -> Verdict {
@@ -103,7 +117,12 @@ fn Paper.recovers(self, row: Row) -> Bool {
 }
 
 // Takes back the last row. Returns false if there's none.
-pub fn Paper.undo(edit self) -> Bool { @marks.pop() is not none }
+pub fn Paper.undo(edit self) -> Bool {
+  _ = @marks.pop() else return false
+  @start = start_after(@program, @marks)
+  @following = @program.step(@start)
+  true
+}
 
 pub fn Paper.slips(self) -> Int { @marks.count(mark => mark.verdict == :slip) }
 

@@ -39,6 +39,14 @@ pub fn Variant.plus(self, added: Misunderstanding) -> Variant {
 
 pub fn Variant.has(self, wanted: Misunderstanding) -> Bool { (@bits >> Int(wanted)) & 1 == 1 }
 
+pub fn Variant.of(members: [Misunderstanding]) -> Variant {
+  var variant = correct
+  for member in members { variant = variant.plus(member) }
+  variant
+}
+
+pub fn Variant.overlaps(self, other: Variant) -> Bool { @bits & other.bits != 0 }
+
 pub fn Variant.members(self) -> List<Misunderstanding> {
   Misunderstanding.all.filter(each => @has(each))
 }

@@ -4,9 +4,8 @@ import ./class_tally { Tally }
 import ./diagnosis { diagnose }
 import ./feedback
 import ./marking { Paper }
-import ./sheet_code { code_of }
+import ./sheet_code { Found }
 import ./typed_rows { parse_row }
-import ./worksheet { Worksheet }
 
 pub const instructions = """
   paper CODE NAME   starts a student's paper. For CODE, "same" is the last sheet
@@ -23,7 +22,7 @@ pub data Refusal { message: Text }
 type Student { name: Text, paper: Paper }
 
 pub type Session {
-  sheet: Worksheet? = none,
+  sheet: Found? = none,
   student: Student? = none,
   tally: Tally = Tally.new(),
   pub readonly is_done: Bool = false,
@@ -56,7 +55,7 @@ fn Session.start_paper(edit self, details: Str, edit output: Text) {
   (code, typed_name) = first_word(details)
   is_same = code.equals_no_case_ascii("same")
   if not is_same { @sheet = sheet_code.find_sheet(code) }
-  sheet = @sheet else fail Refusal {
+  Found { sheet, code: printed_code } = @sheet else fail Refusal {
     message: if is_same or code.is_empty() {
       "give the code that's on the sheet"
     } else {
@@ -70,7 +69,7 @@ fn Session.start_paper(edit self, details: Str, edit output: Text) {
     printf.replace_control_chars(typed_name)
   }
 
-  output.add(feedback.paper_heading(name, code_of(sheet)))
+  output.add(feedback.paper_heading(name, printed_code.utf8_lossy()))
   @student = Student { name, paper: Paper.new(sheet.program, sheet.steps) }
 }
 

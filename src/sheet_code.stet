@@ -5,8 +5,10 @@
 // (9), which notices if the seed no longer proposes what was printed. The tenth is a check symbol.
 must only panic explicitly
 
+import arrays
 import crc
 import ./candidates { Seed, Steps }
+import ./machine { instruction_size, max_instructions }
 import ./worksheet { Worksheet }
 
 // Crockford's base 32, which has no letters that look like digits.
@@ -15,48 +17,87 @@ const payload_symbols = 9
 const steps_shift = 9
 const seed_shift = 15
 
-pub fn code_of(sheet: Worksheet) -> Text {
+// Each symbol's position in the alphabet.
+type Digits = [u8; payload_symbols + 1]
+
+// A code as it's printed, with its hyphen.
+pub type Code = [u8; payload_symbols + 2]
+
+pub fn code_of(sheet: Worksheet) -> Text { spelled(digits_of(sheet)).utf8_lossy() }
+
+fn spelled(digits: Digits) -> Code {
+  var code = [u8('-'); payload_symbols + 2]
+  for place, digit in digits {
+    code[if place < 5 { place } else { place + 1 }] = alphabet[digit % 32]
+  }
+
+  code
+}
+
+fn digits_of(sheet: Worksheet) -> Digits {
   payload = (sheet.seed << seed_shift) | (sheet.steps << steps_shift) | fingerprint(sheet)
-  var code = "", check = 0
+  var digits = [u8(0); payload_symbols + 1], check = 0
   for place in 0..payload_symbols {
     digit = (payload >> (5 * (payload_symbols - 1 - place))) & 31
-    if place == 5 { code.push('-') }
-    code.push_char(Char(alphabet[digit]))
+    digits[place] = u8(digit)
 
     // The weights are odd, so any one wrong symbol changes the sum.
     check = (check + (2 * place + 1) * digit) % 32
   }
 
-  code.push_char(Char(alphabet[check]))
-  code
+  digits[payload_symbols] = u8(check)
+  digits
 }
 
 fn fingerprint(sheet: Worksheet) -> Int {
   claim 0 <= result < 1 << steps_shift
 
-  var sum = u32(0)
-  for instruction in sheet.program.instructions() { sum = crc.crc32(sum, instruction.bytes()) }
-  Int(sum) % (1 << steps_shift)
+  var bytes = [u8(0); max_instructions * instruction_size]
+  for index, instruction in sheet.program.slots {
+    bytes[index * instruction_size..][..instruction_size].copy_from(instruction.bytes())
+  }
+
+  Int(crc.crc32(0, bytes[..sheet.program.size * instruction_size])) % (1 << steps_shift)
 }
 
-// Returns the worksheet that has this code on it, or none if no worksheet does.
-pub fn find_sheet(typed: Str) -> Worksheet? {
-  claim if result is some(sheet) { normalized(code_of(sheet)) == normalized(typed) }
+pub data Found { sheet: Worksheet, code: Code }
 
-  symbols = normalized(typed)
-  if symbols.size != payload_symbols + 1 { return none }
+// Returns the worksheet that has this code on it, or none if no worksheet does.
+pub fn find_sheet(typed: [u8]) -> Found? {
+  claim if result is some(found) { read_digits(typed) == digits_of(found.sheet) }
+
+  digits = try read_digits(typed)
   var payload = u64(0)
-  for symbol in symbols.bytes[..payload_symbols] {
-    payload = (payload <<% 5) | u64(try alphabet.bytes.find(symbol))
-  }
+  for digit in digits[..payload_symbols] { payload = (payload <<% 5) | u64(digit) }
 
   seed = try Seed.of(payload >> seed_shift)
   steps = try Steps.of((payload >> steps_shift) & 63)
   sheet = try Worksheet.of(seed, steps)
-  if normalized(code_of(sheet)) == symbols { sheet } else { none }
+  if digits_of(sheet) == digits { Found { sheet, code: spelled(digits) } } else { none }
 }
 
-// Forgives case, a missing hyphen, and a letter that was read for the digit that it looks like.
-fn normalized(code: Str) -> Text {
-  code.upper_ascii().replace("-", "").replace("O", "0").replace("I", "1").replace("L", "1")
+const not_a_symbol: u8 = 255
+
+// Forgives case, and a letter that was read for the digit that it looks like.
+const digit_table: [u8; 256] = arrays.filled_by(byte => {
+  symbol = match u8(byte).upper_ascii() {
+    'O' => u8('0')
+    'I' | 'L' => u8('1')
+    other => other
+  }
+
+  u8(alphabet.bytes.find(symbol) else not_a_symbol)
+})
+
+// Hyphens may be anywhere, or missing.
+fn read_digits(typed: [u8]) -> Digits? {
+  var digits = [u8(0); payload_symbols + 1], count: Size = 0
+  for byte in typed {
+    if byte == '-' { continue }
+    if count >= digits.size or digit_table[byte] == not_a_symbol { return none }
+    digits[count] = digit_table[byte]
+    count += 1
+  }
+
+  if count == digits.size { digits } else { none }
 }

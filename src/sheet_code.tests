@@ -11,8 +11,9 @@ test "a code finds its own sheet, however it's spelled" {
   for sheet in some_sheets(each(5..=60)) {
     code = code_of(sheet)
     sloppy = code.lower_ascii().replace("-", "").replace("0", "o").replace("1", "l")
-    expect find_sheet(code)?.program == sheet.program
-    expect find_sheet(sloppy)?.program == sheet.program
+    expect find_sheet(code)?.sheet.program == sheet.program
+    expect find_sheet(sloppy)?.sheet.program == sheet.program
+    expect find_sheet(sloppy)?.code.utf8() == code
   }
 }
 
@@ -36,4 +37,67 @@ test "text that isn't a code is refused" {
 test "seeds go on proposing the same programs" {
   codes = [5, 14, 60].flat_map(steps => some_sheets(steps).map(sheet => code_of(sheet)))
   expect crc.crc32(0, codes.join(" ")) == 4_138_655_672
+}
+
+// The plain versions, which work on text.
+fn plain_code_of(sheet: Worksheet) -> Text {
+  payload = (sheet.seed << seed_shift) | (sheet.steps << steps_shift) | plain_fingerprint(sheet)
+  var code = "", check = 0
+  for place in 0..payload_symbols {
+    digit = (payload >> (5 * (payload_symbols - 1 - place))) & 31
+    if place == 5 { code.push('-') }
+    code.push_char(Char(alphabet[digit]))
+
+    // The weights are odd, so any one wrong symbol changes the sum.
+    check = (check + (2 * place + 1) * digit) % 32
+  }
+
+  code.push_char(Char(alphabet[check]))
+  code
+}
+
+fn plain_fingerprint(sheet: Worksheet) -> Int {
+  var sum = u32(0)
+  for instruction in sheet.program.instructions() { sum = crc.crc32(sum, instruction.bytes()) }
+  Int(sum) % (1 << steps_shift)
+}
+
+// Returns the worksheet that has this code on it, or none if no worksheet does.
+fn plain_find_sheet(typed: Str) -> Worksheet? {
+  symbols = normalized(typed)
+  if symbols.size != payload_symbols + 1 { return none }
+  var payload = u64(0)
+  for symbol in symbols.bytes[..payload_symbols] {
+    payload = (payload <<% 5) | u64(try alphabet.bytes.find(symbol))
+  }
+
+  seed = try Seed.of(payload >> seed_shift)
+  steps = try Steps.of((payload >> steps_shift) & 63)
+  sheet = try Worksheet.of(seed, steps)
+  if normalized(plain_code_of(sheet)) == symbols { sheet } else { none }
+}
+
+// Forgives case, a missing hyphen, and a letter that was read for the digit that it looks like.
+fn normalized(code: Str) -> Text {
+  code.upper_ascii().replace("-", "").replace("O", "0").replace("I", "1").replace("L", "1")
+}
+
+test "a code is written and read as the plain versions do" (
+  seed: Seed,
+  steps: Steps,
+  noise: Text,
+  at: u8,
+) {
+  sheet = Worksheet.of(seed, steps) else return
+  code = code_of(sheet)
+  expect code == plain_code_of(sheet)
+  (left, right) = (code[..at % 11], code[at % 11..])
+  for typed in [
+    noise,
+    "{left}{noise}{right}",
+    "{left}-{right}-",
+    "{left}{noise.first_bytes(1)}{right[1..]}",
+  ] {
+    expect find_sheet(typed)?.sheet.program == plain_find_sheet(typed)?.program
+  }
 }

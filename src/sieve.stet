@@ -8,7 +8,7 @@ import ./lane_candidates { Shape }
 import ./lane_machine { Outcomes }
 import ./lanes { Batch, LaneSet, Lanes, first_lanes, for_each_lane, opcode, width }
 import ./machine { Op, Program, max_instructions }
-import ./misunderstandings { Misunderstanding, Variant, correct }
+import ./misunderstandings { Misunderstanding, Variant }
 
 // The smaller rank is the better sheet. It's the sum of these costs, of which any one outweighs all
 // that come after it.
@@ -293,8 +293,7 @@ simd fn costs_of(
   targets: [Misunderstanding],
 ) -> [Rank; width] {
   simd512.enable()
-  var targeted = correct
-  for target in targets { targeted = targeted.plus(target) }
+  targeted = Variant.of(targets)
 
   // `rivals` is 0 for a wrong answer that's in bytes, since only those can be the same as another.
   var outcomes = [Outcomes {}; 15], rivals = [[u8(1); width]; 15], caught = [[u8(0); width]; 15]

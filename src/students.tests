@@ -1,0 +1,37 @@
+// Imagined students, for tests that compare the fast code with the plain code.
+import random { Rng }
+import ./machine { Row }
+import ./marking { Entry, Paper }
+import ./misunderstandings { Misunderstanding, Variant, correct }
+import ./worksheet { Worksheet }
+
+pub fn sheet_by_chance(edit rng: Rng) -> Worksheet {
+  loop {
+    if Worksheet.of(rng.below(1 << 30), rng.between(5, 60)) is some(sheet) { return sheet }
+  }
+}
+
+// The student has up to three misunderstandings, most of the time, and makes other slips too.
+pub fn paper_by_chance(seed: Int) -> Paper {
+  var rng = random.new(seed)
+  sheet = sheet_by_chance(edit rng)
+  variant = Variant.of(rng.sample(Misunderstanding.all, rng.below(4)))
+  var paper = Paper.new(sheet.program, sheet.steps)
+  for _ in 0..rng.below(120) {
+    var row =
+      sheet.program.step(paper.before(), if rng.chance(0.9) { variant } else { correct }) else break
+    match rng.below(40) {
+      0 => row.a += 1
+      1 => row.a = rng.between(-20_000, 20_000)
+      2 => row.b = rng.between(-20, 1100)
+      3 => row.next = rng.between(-3, 40)
+      4 => row.carry = not row.carry
+      5 => row = Row { a: 999_999, b: -7, zero: true, overflow: true, next: 1000 }
+      else => {}
+    }
+
+    paper.add(Entry { row, has_gaps: rng.chance(0.02) })
+  }
+
+  paper
+}
