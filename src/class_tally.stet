@@ -1,30 +1,52 @@
 // Collects who likely has each misunderstanding, so that the teacher knows what to go over.
 import ./diagnosis { Finding }
-import ./misunderstandings { Misunderstanding }
+import ./misunderstandings { Misunderstanding, correct }
+
+// The students who likely have one misunderstanding. Their names are joined by commas, with one
+// space between words.
+pub data Group { misunderstanding: Misunderstanding, size: Size = 0, names: List<u8> = [] }
 
 pub type Tally {
   pub readonly papers: Size = 0,
   pub readonly flawless: Size = 0,
-  names: Map<Misunderstanding, List<Text>> = Map(),
+
+  // In the order that they were first found.
+  groups: List<Group> = [],
 }
 
 pub fn Tally.new() -> Tally { Tally {} }
 
-pub fn Tally.add(edit self, name: Str, is_flawless: Bool, findings: [Finding]) {
+pub fn Tally.add(edit self, name: [u8], is_flawless: Bool, findings: [Finding]) {
   @papers += 1
   if is_flawless { @flawless += 1 }
-  for each in Misunderstanding.all {
-    if findings.any(finding => finding.is_likely() and finding.variant.has(each)) {
-      @names.get_or_insert(each, []).push(name)
-    }
+  var likely = correct
+  for finding in findings {
+    if finding.is_likely() { likely = likely.together_with(finding.variant) }
+  }
+
+  if likely == correct { return }
+  if name.contains("  ") {
+    spaced = name.words().list().join(" ")
+    likely.for_each(each => @add_names(each, 1, spaced))
+  } else {
+    likely.for_each(each => @add_names(each, 1, name))
   }
 }
 
-// Each misunderstanding that was found and who has it, the commonest first.
-pub fn Tally.groups(self) -> List<(Misunderstanding, List<Text>)> {
-  @names
-    .map((misunderstanding, names) => (misunderstanding, names))
-    .sorted_by(((_, names)) => -names.size)
+fn Tally.add_names(edit self, misunderstanding: Misunderstanding, count: Size, names: [u8]) {
+  index = @groups.find_where(group => group.misunderstanding == misunderstanding) else @groups.size
+  if index == @groups.size { @groups.push(Group { misunderstanding }) }
+  edit group = @groups[index]
+  if group.size > 0 { group.names.extend(", ") }
+  group.names.extend(names)
+  group.size += count
+}
+
+pub fn Tally.commonest_first(self) -> List<read Group> {
+  var groups = List<read Group>()
+  for group in @groups { groups.push(group) }
+  groups.sort_by(group => -group.size)
+  groups
 }
 
 test "a student is counted once, and only for what's likely" {
@@ -33,7 +55,8 @@ test "a student is counted once, and only for what's likely" {
   single = Finding { variant: no_wrap, explained: [1], contradicted: [] }
   var tally = Tally.new()
   tally.add("Ada", false, [single, pair])
-  tally.add("Bo", false, [single, Finding { ..pair, contradicted: [3] }])
-  groups = tally.groups().map(((each, names)) => "{each.label()}: {names.join(" ")}")
-  expect groups == ["no-wrap: Ada Bo", "carry-not-set: Ada"]
+  tally.add("Bo   Li", false, [single, Finding { ..pair, contradicted: [3] }])
+  groups = tally.commonest_first()
+    .map(group => "{group.misunderstanding.label()}: {group.names.utf8_lossy()}")
+  expect groups == ["no-wrap: Ada, Bo Li", "carry-not-set: Ada"]
 }

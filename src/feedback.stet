@@ -1,13 +1,19 @@
-// Words the marks and the findings for the teacher.
-import unicode/wrapping
+// Words the marks and the findings for the teacher, and adds them to the end of some output.
 import ./class_tally { Tally }
 import ./diagnosis { Finding }
-import ./machine { Program, Row }
+import ./machine { Instruction, Program, Row }
 import ./marking { Mark, Paper }
-import ./notation { Column, assembly, cells, headings }
+import ./misunderstandings { Variant }
+import ./notation { Column, assembly, cells, headings, padded_assembly }
+import ./printing { add_wrapped, in_four_columns }
 
-pub fn paper_heading(name: Str, code: Str) -> Text {
-  "{name}, sheet {code}\n{row_line("Step", "Instruction", headings())}\n"
+const heading_line = "\n{row_line("Step", "Instruction", headings())}\n"
+
+pub fn add_paper_heading(edit out: List<u8>, name: [u8], code: [u8]) {
+  out.extend(name)
+  out.extend(", sheet ")
+  out.extend(code)
+  out.extend(heading_line)
 }
 
 fn row_line(step: Str, instruction: Str, boxes: [Text]) -> Text {
@@ -28,71 +34,136 @@ pub fn expected_line(paper: Paper, expected: Row) -> Text {
   row_line("{paper.marks.size + 1}", instruction_at(paper.program, paper.before()), cells(expected))
 }
 
-pub fn last_mark_lines(paper: Paper) -> Text {
+pub fn add_last_mark(edit out: List<u8>, paper: Paper) {
   mark = paper.marks.last() else panic("a row has just been marked")
-  instruction = instruction_at(paper.program, mark.before)
-  var text =
-    "{row_line("{paper.marks.size}", instruction, cells(mark.written.row))}  {comment(mark)}\n"
-  for variant in mark.explanations {
-    text.add(paragraph(8, "fits a student who {variant.habit()}"))
-  }
-
-  if mark.verdict == :slip and mark.explanations.is_empty() and not mark.written.has_gaps {
-    text.add("        fits no known misunderstanding\n")
-  }
-
-  text
-}
-
-fn comment(mark: Mark) -> Text {
+  add_row(edit out, paper.marks.size, mark.instruction, mark.written.row)
   match mark.verdict {
-    :right => "right"
-    :follows => "right, from their own values"
-    :slip => {
-      wrong = Column.all.filter(column => column.of(mark.written.row) != column.of(mark.expected))
-      var faults = wrong.map(column => "{column.heading} should be {column.of(mark.expected)}")
-      if mark.written.has_gaps { faults.push("a blank is filled in here") }
-      "SLIP: {faults.join(", ")}"
-    }
+    :right => out.extend("  right\n")
+    :follows => out.extend("  right, from their own values\n")
+    :slip => add_slip(edit out, mark)
   }
 }
 
-pub fn paper_summary(name: Str, paper: Paper, findings: [Finding]) -> Text {
-  slips = paper.slips().with_noun("slip", "slips")
-  rows = paper.marks.size.with_noun("row", "rows")
-  var text =
-    "{name}: {slips} in {rows}{if paper.has_halted() { "" } else { ", and didn't reach HALT" }}.\n"
-  for finding in findings { text.add(paragraph(2, finding_sentence(finding))) }
-  text + "\n"
-}
+const blank_row = " ".repeat(38)
 
-fn finding_sentence(finding: Finding) -> Text {
-  strength = if finding.is_likely() { "Likely" } else { "Perhaps" }
-  doubt = if finding.contradicted.is_empty() {
-    ""
-  } else {
-    "; but not {steps(finding.contradicted)}"
+// Adds what `row_line` returns. If the numbers are small, each box is always in the same place.
+inline fn add_row(edit out: List<u8>, step: Int, instruction: Instruction, row: Row) {
+  boxes = (
+    in_four_columns(step),
+    in_four_columns(row.a),
+    in_four_columns(row.b),
+    in_four_columns(row.next),
+  )
+  (some(step_box), some(a), some(b), some(next)) = boxes else {
+    out.extend(row_line("{step}", assembly(instruction), cells(row)))
+    return
   }
 
-  "{strength} {finding.variant.habit()} ({steps(finding.explained)}{doubt})"
+  start = out.size
+  out.extend(blank_row)
+  edit line = out[start..][..blank_row.size]
+  line.store_le32(0, step_box)
+  line.store_le64(6, padded_assembly(instruction))
+  line.store_le32(18, a)
+  line.store_le32(23, b)
+  line[28] = digit(row.zero)
+  line[30] = digit(row.carry)
+  line[32] = digit(row.overflow)
+  line.store_le32(34, next)
 }
 
-pub fn class_summary(tally: Tally) -> Text {
-  var text = "The class: {tally.papers} papers, {tally.flawless} finished without a slip.\n"
-  for (misunderstanding, names) in tally.groups() {
-    text.add(paragraph(2, "Likely {misunderstanding.habit} ({names.size}): {names.join(", ")}"))
+inline fn digit(flag: Bool) -> u8 { '0' + u8(Int(flag)) }
+
+fn add_slip(edit out: List<u8>, mark: Mark) {
+  out.extend("  SLIP: ")
+  start = out.size
+  for column in Column.all {
+    if column.of(mark.written.row) == column.of(mark.expected) { continue }
+    if out.size > start { out.extend(", ") }
+    out.extend(column.heading)
+    out.extend(" should be ")
+    out.extend_number(column.of(mark.expected), 10)
   }
 
-  text
+  if mark.written.has_gaps {
+    if out.size > start { out.extend(", ") }
+    out.extend("a blank is filled in here")
+  }
+
+  out.push('\n')
+  for variant in mark.explanations {
+    add_wrapped(edit out, 8, (edit sentence) => {
+      sentence.extend("fits a student who ")
+      add_habits(edit sentence, variant)
+    })
+  }
+
+  if mark.explanations.is_empty() and not mark.written.has_gaps {
+    out.extend("        fits no known misunderstanding\n")
+  }
 }
 
-// Wraps a sentence to 80 columns, with a hanging indent.
-fn paragraph(indent: Size, sentence: Str) -> Text {
-  lines = wrapping.at_spaces(sentence, F64(78 - indent), word => F64(word.char_count()))
-  margin = " ".repeat(indent)
-  "{margin}{lines.join("\n{margin}  ")}\n"
+fn add_habits(edit out: List<u8>, variant: Variant) {
+  start = out.size
+  variant.for_each(member => {
+    if out.size > start { out.extend(", and ") }
+    out.extend(member.habit)
+  })
 }
 
-fn steps(numbers: [Int]) -> Text {
-  "{if numbers.size == 1 { "step" } else { "steps" }} {numbers.map(number => "{number}").join(", ")}"
+pub fn add_paper_summary(edit out: List<u8>, name: [u8], paper: Paper, findings: [Finding]) {
+  out.extend(name)
+  out.extend(": ")
+  add_count(edit out, paper.slips(), "slip")
+  out.extend(" in ")
+  add_count(edit out, paper.marks.size, "row")
+  out.extend(if paper.has_halted() { ".\n" } else { ", and didn't reach HALT.\n" })
+  for finding in findings {
+    add_wrapped(edit out, 2, (edit sentence) => add_finding(edit sentence, finding))
+  }
+
+  out.push('\n')
+}
+
+inline fn add_count(edit out: List<u8>, count: Int, noun: Str) {
+  if count < 1000 { out.extend_number(count, 10) } else { out.extend(count.with_commas()) }
+  out.push(' ')
+  out.extend(noun)
+  if count != 1 { out.push('s') }
+}
+
+fn add_finding(edit out: List<u8>, finding: Finding) {
+  out.extend(if finding.is_likely() { "Likely " } else { "Perhaps " })
+  add_habits(edit out, finding.variant)
+  out.extend(" (")
+  add_steps(edit out, finding.explained)
+  if not finding.contradicted.is_empty() {
+    out.extend("; but not ")
+    add_steps(edit out, finding.contradicted)
+  }
+
+  out.push(')')
+}
+
+fn add_steps(edit out: List<u8>, numbers: [Int]) {
+  out.extend(if numbers.size == 1 { "step " } else { "steps " })
+  for index, number in numbers {
+    if index > 0 { out.extend(", ") }
+    out.extend_number(number, 10)
+  }
+}
+
+// A large class's summary is long, so it's passed on a paragraph at a time.
+pub fn write_class_summary<E>(tally: Tally, write: fn([u8]) fails E) {
+  write("The class: {tally.papers} papers, {tally.flawless} finished without a slip.\n")
+  var out = List<u8>()
+  for group in tally.commonest_first() {
+    out.clear()
+    add_wrapped(edit out, 2, (edit sentence) => {
+      sentence.extend("Likely {group.misunderstanding.habit} ({group.size}): ")
+      sentence.extend(group.names)
+    })
+
+    write(out)
+  }
 }

@@ -5,6 +5,7 @@ import parallel
 import system
 import unicode
 import ./candidates { Steps }
+import ./feedback
 import ./misunderstandings { Misunderstanding, Variant, correct }
 import ./notation
 import ./pages
@@ -106,8 +107,8 @@ fn mark(file: Path?) {
     line = read else break
     line_number += 1
 
-    var output = "", refused: Text? = none
-    marking.take_line(line.utf8_lossy(), edit output) catch refusal { refused = refusal.message }
+    var output = List<u8>(), refused: Text? = none
+    marking.take_line(line, edit output) catch refusal { refused = refusal.message }
     io.write_stdout(output)
     if refused is some(message) {
       if not is_typed {
@@ -119,7 +120,12 @@ fn mark(file: Path?) {
   }
 
   if is_typed { io.print_error("") }
-  io.write_stdout(marking.finish())
+  var output = List<u8>()
+  marking.finish_paper(edit output)
+  io.write_stdout(output)
+  if marking.tally.papers > 1 {
+    feedback.write_class_summary(marking.tally, text => io.write_stdout(text))
+  }
 }
 
 fn unreadable(error: io.Error) -> Failure { Failure { exit_code: 2, message: "{error}" } }

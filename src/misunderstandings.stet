@@ -45,14 +45,24 @@ pub fn Variant.of(members: [Misunderstanding]) -> Variant {
   variant
 }
 
+pub fn Variant.together_with(self, other: Variant) -> Variant {
+  Variant { bits: @bits | other.bits }
+}
+
 pub fn Variant.overlaps(self, other: Variant) -> Bool { @bits & other.bits != 0 }
+
+pub inline fn Variant.for_each(self, visit: fn(Misunderstanding)) {
+  var left = @bits
+  while Misunderstanding.all.get(left.trailing_zeros()) is some(member) {
+    visit(member)
+    left &= left -% 1
+  }
+}
 
 pub fn Variant.members(self) -> List<Misunderstanding> {
   Misunderstanding.all.filter(each => @has(each))
 }
 
 pub fn Variant.label(self) -> Text { @members().map(each => each.label()).join(" + ") }
-
-pub fn Variant.habit(self) -> Text { @members().map(each => each.habit).join(", and ") }
 
 expect Misunderstanding.no_wrap.alone().plus(:carry_not_set).label() == "carry-not-set + no-wrap"

@@ -19,101 +19,105 @@ pub const instructions = """
 // Why a line was refused.
 pub data Refusal { message: Text }
 
-type Student { name: Text, paper: Paper }
-
 pub type Session {
   sheet: Found? = none,
-  student: Student? = none,
-  tally: Tally = Tally.new(),
+
+  // The paper that's being marked, and whose it is.
+  paper: Paper? = none,
+  name: List<u8> = [],
+
+  pub readonly tally: Tally = Tally.new(),
   pub readonly is_done: Bool = false,
 }
 
 pub fn Session.new() -> Session { Session {} }
 
 // There may be something to print even if the line is refused.
-pub fn Session.take_line(edit self, line: Str, edit output: Text) {
+pub fn Session.take_line(edit self, line: [u8], edit out: List<u8>) {
   (word, rest) = first_word(line)
-  if word.is_empty() or word.starts_with("#") { return }
-  match (word.lower_ascii(), rest) {
-    ("paper", _) => @start_paper(rest, edit output)
-    ("undo", "") => output.add(@undo())
-    ("done", "") => @is_done = true
-    else => output.add(@add_row(line))
+  if word.is_empty() or word[0] == '#' { return }
+  if word.equals_no_case_ascii("paper") {
+    @start_paper(rest, edit out)
+  } else if rest.is_empty() and word.equals_no_case_ascii("undo") {
+    @undo(edit out)
+  } else if rest.is_empty() and word.equals_no_case_ascii("done") {
+    @is_done = true
+  } else {
+    @add_row(line, edit out)
   }
 }
 
-fn first_word(line: Str) -> (Str, Str) {
+fn first_word(line: [u8]) -> ([u8], [u8]) {
   text = line.trim()
-  word = text.words().first() else ""
+  word = text.words().first() else text
   (word, text[word.size..].trim())
 }
 
-fn Session.start_paper(edit self, details: Str, edit output: Text) {
+fn Session.start_paper(edit self, details: [u8], edit out: List<u8>) {
   // The last paper and its sheet are put away even if this code is mistyped, so that the rows that
   // come next can't be marked against them.
-  output.add(@finish_paper())
+  @finish_paper(edit out)
   (code, typed_name) = first_word(details)
   is_same = code.equals_no_case_ascii("same")
   if not is_same { @sheet = sheet_code.find_sheet(code) }
-  Found { sheet, code: printed_code } = @sheet else fail Refusal {
+  found = @sheet else fail Refusal {
     message: if is_same or code.is_empty() {
       "give the code that's on the sheet"
     } else {
-      "no worksheet has the code {code}"
+      "no worksheet has the code {code.utf8_lossy()}"
     },
   }
 
-  name = if typed_name.is_empty() {
-    "Paper {@tally.papers + 1}"
+  @name.clear()
+  if typed_name.is_empty() {
+    @name.extend("Paper {@tally.papers + 1}")
+  } else if typed_name.all(byte => byte is ' '..='~') {
+    @name.extend(typed_name)
   } else {
-    printf.replace_control_chars(typed_name)
+    @name.extend(printf.replace_control_chars(typed_name.utf8_lossy()))
   }
 
-  output.add(feedback.paper_heading(name, printed_code.utf8_lossy()))
-  @student = Student { name, paper: Paper.new(sheet.program, sheet.steps) }
+  feedback.add_paper_heading(edit out, @name, found.code)
+  @paper = Paper.new(found.sheet.program, found.sheet.steps)
 }
 
-fn Session.add_row(edit self, line: Str) -> Text {
-  edit student = @student
-    else fail Refusal { message: "start a paper first, with: paper CODE NAME" }
+fn Session.add_row(edit self, line: [u8], edit out: List<u8>) {
+  edit paper = @paper else fail Refusal { message: "start a paper first, with: paper CODE NAME" }
 
   // A row after the end isn't marked, but anything else there is more likely a mistyped command.
-  expected = student.paper.expected()
-  entry = parse_row(line, expected else student.paper.before()) catch problem {
+  expected = paper.expected()
+  entry = parse_row(line.utf8_lossy(), expected else paper.before()) catch problem {
     fail Refusal { message: problem.message }
   }
 
   if expected is none {
-    return "      not marked, since the trace has reached HALT\n"
+    out.extend("      not marked, since the trace has reached HALT\n")
+    return
   }
 
-  student.paper.add(entry)
-  feedback.last_mark_lines(student.paper)
+  paper.add(entry)
+  feedback.add_last_mark(edit out, paper)
 }
 
-fn Session.undo(edit self) -> Text {
-  if edit @student is some(student) and student.paper.undo() {
-    return "      step {student.paper.marks.size + 1} is taken back\n"
+fn Session.undo(edit self, edit out: List<u8>) {
+  if edit @paper is some(paper) and paper.undo() {
+    out.extend("      step {paper.marks.size + 1} is taken back\n")
+    return
   }
 
   fail Refusal { message: "there's no row to take back" }
 }
 
-fn Session.finish_paper(edit self) -> Text {
-  Student { name, paper } = @student.take() else return ""
+pub fn Session.finish_paper(edit self, edit out: List<u8>) {
+  paper = @paper.take() else return
   findings = diagnose(paper)
-  @tally.add(name, paper.slips() == 0 and paper.has_halted(), findings)
-  feedback.paper_summary(name, paper, findings)
-}
-
-pub fn Session.finish(edit self) -> Text {
-  last_paper = @finish_paper()
-  if @tally.papers > 1 { last_paper + feedback.class_summary(@tally) } else { last_paper }
+  @tally.add(@name, paper.slips() == 0 and paper.has_halted(), findings)
+  feedback.add_paper_summary(edit out, @name, paper, findings)
 }
 
 // Shows the expected row, so that the teacher only has to compare it with the paper.
 pub fn Session.prompt(self) -> Text {
-  student = @student else return "> "
-  expected = student.paper.expected() else return "At HALT. Next paper, or done > "
-  "{feedback.expected_line(student.paper, expected)}  ? "
+  paper = @paper else return "> "
+  expected = paper.expected() else return "At HALT. Next paper, or done > "
+  "{feedback.expected_line(paper, expected)}  ? "
 }

@@ -1,7 +1,7 @@
 fn Session.reply(edit self, line: Str) -> Text {
-  var output = ""
+  var output = List<u8>()
   @take_line(line, edit output)
-  output
+  output.into_text() else panic("what's printed is UTF-8")
 }
 
 test "after a mistyped code, nothing is marked against the last sheet" {
@@ -37,5 +37,6 @@ test "any lines in any order are marked or refused" (lines: List<Line>, noise: T
   }
 
   _ = session.reply(noise) catch _ { "" }
-  _ = session.finish()
+  var output = List<u8>()
+  session.finish_paper(edit output)
 }

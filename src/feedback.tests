@@ -1,0 +1,85 @@
+import ./diagnosis { diagnose }
+import ./marking { Entry }
+import ./plain { assemble }
+import ./printing { plain_paragraph }
+import ./students
+
+// The plain versions, which make a Text for each part.
+fn plain_last_mark_lines(paper: Paper) -> Text {
+  mark = paper.marks.last() else panic("a row has just been marked")
+  instruction = instruction_at(paper.program, mark.before)
+  var text =
+    "{row_line("{paper.marks.size}", instruction, cells(mark.written.row))}  {comment(mark)}\n"
+  for variant in mark.explanations {
+    text.add(plain_paragraph(8, "fits a student who {habits(variant)}"))
+  }
+
+  if mark.verdict == :slip and mark.explanations.is_empty() and not mark.written.has_gaps {
+    text.add("        fits no known misunderstanding\n")
+  }
+
+  text
+}
+
+fn comment(mark: Mark) -> Text {
+  match mark.verdict {
+    :right => "right"
+    :follows => "right, from their own values"
+    :slip => {
+      wrong = Column.all.filter(column => column.of(mark.written.row) != column.of(mark.expected))
+      var faults = wrong.map(column => "{column.heading} should be {column.of(mark.expected)}")
+      if mark.written.has_gaps { faults.push("a blank is filled in here") }
+      "SLIP: {faults.join(", ")}"
+    }
+  }
+}
+
+fn plain_paper_summary(name: Str, paper: Paper, findings: [Finding]) -> Text {
+  slips = paper.slips().with_noun("slip", "slips")
+  rows = paper.marks.size.with_noun("row", "rows")
+  var text =
+    "{name}: {slips} in {rows}{if paper.has_halted() { "" } else { ", and didn't reach HALT" }}.\n"
+  for finding in findings { text.add(plain_paragraph(2, finding_sentence(finding))) }
+  text + "\n"
+}
+
+fn finding_sentence(finding: Finding) -> Text {
+  strength = if finding.is_likely() { "Likely" } else { "Perhaps" }
+  doubt = if finding.contradicted.is_empty() {
+    ""
+  } else {
+    "; but not {steps(finding.contradicted)}"
+  }
+
+  "{strength} {habits(finding.variant)} ({steps(finding.explained)}{doubt})"
+}
+
+fn steps(numbers: [Int]) -> Text {
+  "{if numbers.size == 1 { "step" } else { "steps" }} {numbers.map(number => "{number}").join(", ")}"
+}
+
+fn habits(variant: Variant) -> Text { variant.members().map(each => each.habit).join(", and ") }
+
+fn expect_plain_words(take given: Paper) {
+  var paper = given, out = List<u8>()
+  findings = diagnose(paper)
+  add_paper_summary(edit out, "Ada", paper, findings)
+  expect out.utf8() == plain_paper_summary("Ada", paper, findings)
+  while not paper.marks.is_empty() {
+    out.clear()
+    add_last_mark(edit out, paper)
+    expect out.utf8() == plain_last_mark_lines(paper)
+    _ = paper.undo()
+  }
+}
+
+test "any paper is worded as the plain versions do" (seed: u16) {
+  expect_plain_words(students.paper_by_chance(seed))
+}
+
+test "so is one with over a thousand rows" {
+  set_time_limit(120s)
+  var paper = Paper.new(assemble("inc; halt"), 5)
+  for _ in 0..1001 { paper.add(Entry { row: Row { a: 1 } }) }
+  expect_plain_words(paper)
+}
