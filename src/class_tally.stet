@@ -33,6 +33,13 @@ pub fn Tally.add(edit self, name: [u8], is_flawless: Bool, findings: [Finding]) 
   }
 }
 
+// Adds the papers that were marked next.
+pub fn Tally.append(edit self, later: Tally) {
+  @papers += later.papers
+  @flawless += later.flawless
+  for group in later.groups { @add_names(group.misunderstanding, group.size, group.names) }
+}
+
 fn Tally.add_names(edit self, misunderstanding: Misunderstanding, count: Size, names: [u8]) {
   index = @groups.find_where(group => group.misunderstanding == misunderstanding) else @groups.size
   if index == @groups.size { @groups.push(Group { misunderstanding }) }

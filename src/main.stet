@@ -1,14 +1,17 @@
 // pencil makes worksheets for tracing a tiny processor by hand, and marks them.
 import cli
+import cores
 import io
 import parallel
 import system
 import unicode
 import ./candidates { Steps }
+import ./class_tally { Tally }
 import ./feedback
 import ./misunderstandings { Misunderstanding, Variant, correct }
 import ./notation
 import ./pages
+import ./pieces { Cutter, Marked, Piece }
 import ./screening { Request, SheetCount }
 import ./session { Session }
 import ./sheet_code
@@ -97,35 +100,104 @@ fn key_page(sheet: Worksheet, targets: [Misunderstanding]) -> List<u8> {
 // would put each later row against the wrong step.
 fn mark(file: Path?) {
   is_typed = file is none and Terminal.is_terminal(:input)
-  var input = io.reader_or_stdin(file) catch e { fail unreadable(e) }
-  var marking = Session.new(), line_number = 0
-  if is_typed { io.print_error(session.instructions) }
+  input = io.reader_or_stdin(file) catch e { fail unreadable(e) }
+  if is_typed { mark_as_typed(input) } else { mark_in_pieces(input) }
+}
 
+fn mark_as_typed(take given: io.Reader) {
+  var input = given, marking = Session.new(), output = List<u8>()
+  io.print_error(session.instructions)
   while not marking.is_done {
-    if is_typed { _ = Stderr.write(marking.prompt()) }
+    _ = Stderr.write(marking.prompt())
     read = input.read_line() catch e { fail unreadable(e) }
     line = read else break
-    line_number += 1
 
-    var output = List<u8>(), refused: Text? = none
+    var refused: Text? = none
     marking.take_line(line, edit output) catch refusal { refused = refusal.message }
     io.write_stdout(output)
-    if refused is some(message) {
-      if not is_typed {
-        fail Failure { exit_code: 2, message: "line {line_number}: {message}" }
-      }
-
-      io.print_error(message)
-    }
+    output.clear()
+    if refused is some(message) { io.print_error(message) }
   }
 
-  if is_typed { io.print_error("") }
-  var output = List<u8>()
+  io.print_error("")
   marking.finish_paper(edit output)
   io.write_stdout(output)
-  if marking.tally.papers > 1 {
-    feedback.write_class_summary(marking.tally, text => io.write_stdout(text))
+  print_class_summary(marking.take_tally())
+}
+
+fn print_class_summary(tally: Tally) {
+  if tally.papers > 1 {
+    feedback.write_class_summary(tally, text => io.write_stdout(text))
   }
+}
+
+// What's been printed so far.
+type Progress { tally: Tally = Tally.new(), lines: Size = 0 }
+
+// Stops the cores after the line "done".
+type Done {}
+
+fn mark_in_pieces(take input: io.Reader) {
+  (progress, _) = cores.fold_stream(
+    Source { input },
+    Source.next,
+    :in_order,
+    Progress {},
+    (take piece) => piece.mark(),
+    (edit progress, take marked) => progress.print(marked),
+  ) catch Done(_) {
+    return
+  }
+
+  print_class_summary(progress.tally)
+}
+
+fn Progress.print(edit self, marked: Marked) {
+  io.write_stdout(marked.output)
+  @tally.append(marked.tally)
+  @lines += marked.lines_taken
+  match marked.ending {
+    :more => {}
+    :refused(message) => fail Failure { exit_code: 2, message: "line {@lines}: {message}" }
+    :done => {
+      print_class_summary(@tally)
+      fail Done {}
+    }
+  }
+}
+
+// A piece of this size makes enough output for one write, and still fits a core's cache.
+const piece_size = 16 * 1024
+
+const byte_order_mark = "\u{feff}"
+
+type Source { input: io.Reader, cutter: Cutter = Cutter.new() }
+
+fn Source.next(edit self) -> Piece? {
+  if @cutter.has_ended { return none }
+  end = @read_whole_lines() catch e { fail unreadable(e) }
+  if end == 0 { return @cutter.finish() }
+
+  lines = @input.buffered()[..end]
+  has_mark = @input.position() == 0 and lines.starts_with(byte_order_mark)
+  start = if has_mark { byte_order_mark.size } else { 0 }
+  (piece, size) = @cutter.cut(lines[start..])
+  @input.skip(start + size)
+  piece
+}
+
+// Returns the size of some whole lines at the front of the buffer, or 0 at the end of the input. It
+// waits for a pipe only if there are none.
+fn Source.read_whole_lines(edit self) -> Size {
+  if @input.size() is not none { _ = @input.fill(piece_size) }
+  var searched: Size = 0
+  while @input.fill(searched + 1) > searched {
+    more = @input.buffered()[searched..].first_items(piece_size)
+    if more.find_last('\n') is some(last) { return searched + last + 1 }
+    searched += more.size
+  }
+
+  searched
 }
 
 fn unreadable(error: io.Error) -> Failure { Failure { exit_code: 2, message: "{error}" } }

@@ -1,5 +1,5 @@
 // These tests run the real main on a simulated machine.
-import server/scenarios { CommandResult, run_command, start_command }
+import server/scenarios { CommandResult, run_command, start_command, write_file }
 
 const printed_sheet: Str = embed "../test/expected/sheet.txt"
 const printed_key: Str = embed "../test/expected/key.txt"
@@ -93,5 +93,26 @@ test "an imagined student's rows can be marked" with scenarios {
     marked = run_command("mark", input: rows).stdout
     expect marked.contains("Likely leaves C out of ADC and SBC")
     expect marked.contains("Likely counts a jump from the jump's own address")
+  })
+}
+
+test "a file of many pieces is marked in order, up to a bad line or done" with scenarios {
+  set_time_limit(120s)
+  with_tool(() => {
+    papers = "\u{feff}paper PFTK8-Q7CZD\r\n" + "paper same\nok\n#{"-".repeat(300)}\n".repeat(200)
+    write_file("whole", papers + "#{"-".repeat(40_000)}\nok")
+    whole = run_command("mark whole").stdout
+    headings = whole.lines().filter(line => line.contains(", sheet ")).map(line => copy line)
+    expect headings == List.filled_by(201, index => "Paper {index + 1}, sheet PFTK8-Q7CZD")
+    expect whole.ends_with(
+      "Paper 201: 0 slips in 2 rows, and didn't reach HALT.\n\n"
+        + "The class: 201 papers, 0 finished without a slip.\n"
+    )
+
+    expect run_command("mark", input: "{papers}ok\ndone\n{papers}")
+      == CommandResult { stdout: whole }
+    stopped = run_command("mark", input: "{papers}z=2\n{papers}")
+    expect stopped.stderr == "pencil: line 602: Z, C and V take 0, 1 or ?\n"
+    expect stopped.stdout.ends_with("right\n") and whole.starts_with(stopped.stdout)
   })
 }

@@ -26,7 +26,8 @@ pub type Session {
   paper: Paper? = none,
   name: List<u8> = [],
 
-  pub readonly tally: Tally = Tally.new(),
+  papers_started: Size = 0,
+  tally: Tally = Tally.new(),
   pub readonly is_done: Bool = false,
 }
 
@@ -53,24 +54,56 @@ fn first_word(line: [u8]) -> ([u8], [u8]) {
   (word, text[word.size..].trim())
 }
 
+fn is_same(code: [u8]) -> Bool { code.equals_no_case_ascii("same") }
+
+const paper_initials = ascii_set("pP")
+
+// Where a line that starts a paper is, and its code unless that's "same".
+pub data PaperLine { start: Size, end: Size, code: [u8]? }
+
+// Searches from the start or the end of a line.
+pub fn find_paper_line(lines: [u8], from: Size) -> PaperLine? {
+  var end = from
+  loop {
+    found = end + try lines[end..].find_in(paper_initials)
+    start = if lines[end..found].find_last('\n') is some(newline) { end + newline + 1 } else { end }
+    end = found + lines[found..].find_or_end('\n')
+    (word, rest) = first_word(lines[start..end])
+    if word.equals_no_case_ascii("paper") {
+      (code, _) = first_word(rest)
+      return PaperLine { start, end, code: if is_same(code) { none } else { code } }
+    }
+  }
+}
+
+// The session as it will be between papers, once this many more have been marked. `last_code` is
+// the last that any of them gave. The tally starts again.
+pub fn Session.skipping(self, papers: Size, last_code: [u8]?) -> Session {
+  sheet = if last_code is some(code) { sheet_code.find_sheet(code) } else { @sheet }
+  Session { sheet, papers_started: @papers_started + papers }
+}
+
+// Returns the tally of the papers that were finished since the last call.
+pub fn Session.take_tally(edit self) -> Tally { replace(edit @tally, Tally.new()) }
+
 fn Session.start_paper(edit self, details: [u8], edit out: List<u8>) {
   // The last paper and its sheet are put away even if this code is mistyped, so that the rows that
   // come next can't be marked against them.
   @finish_paper(edit out)
   (code, typed_name) = first_word(details)
-  is_same = code.equals_no_case_ascii("same")
-  if not is_same { @sheet = sheet_code.find_sheet(code) }
+  if not is_same(code) { @sheet = sheet_code.find_sheet(code) }
   found = @sheet else fail Refusal {
-    message: if is_same or code.is_empty() {
+    message: if is_same(code) or code.is_empty() {
       "give the code that's on the sheet"
     } else {
       "no worksheet has the code {code.utf8_lossy()}"
     },
   }
 
+  @papers_started += 1
   @name.clear()
   if typed_name.is_empty() {
-    @name.extend("Paper {@tally.papers + 1}")
+    @name.extend("Paper {@papers_started}")
   } else if typed_name.all(byte => byte is ' '..='~') {
     @name.extend(typed_name)
   } else {

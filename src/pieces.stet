@@ -1,0 +1,84 @@
+// Cuts a file or a pipe of typed lines into pieces that can be marked at the same time. A paper
+// depends on earlier ones only for their number and the last sheet, so cuts go between papers.
+import ./class_tally { Tally }
+import ./session { Session }
+
+pub type Ending =
+  | more
+  | done
+  | refused(Text)  // The last line that was taken was refused, for this reason.
+
+pub data Marked { output: List<u8>, tally: Tally, lines_taken: Size, ending: Ending }
+
+pub type Piece = whole_papers(Session, List<u8>) | marked(Marked)
+
+pub fn Piece.mark(take self) -> Marked {
+  match take self {
+    :marked(marked) => marked
+    :whole_papers(given, lines) => {
+      var session = given
+      mark_lines(edit session, lines, ends_paper: true)
+    }
+  }
+}
+
+// A marked row is about eight times as long as a typed one.
+const growth = 8
+
+fn mark_lines(edit session: Session, lines: [u8], ends_paper: Bool) -> Marked {
+  var output = List<u8>(), lines_taken: Size = 0, ending = Ending.more, at = 0
+  output.reserve(growth * lines.size)
+  while at < lines.size and not session.is_done {
+    end = at + lines[at..].find_or_end('\n')
+    lines_taken += 1
+    session.take_line(lines[at..end], edit output) catch refusal {
+      return Marked { output, tally: Tally.new(), lines_taken, ending: :refused(refusal.message) }
+    }
+
+    at = end + 1
+  }
+
+  if session.is_done { ending = :done }
+  if ends_paper or session.is_done { session.finish_paper(edit output) }
+  Marked { output, tally: session.take_tally(), lines_taken, ending }
+}
+
+pub type Cutter {
+  // The state at the end of the last piece, if nothing in that was refused.
+  session: Session = Session.new(),
+
+  // No more lines should be read.
+  pub readonly has_ended: Bool = false,
+}
+
+pub fn Cutter.new() -> Cutter { Cutter {} }
+
+// Takes a piece from the front of some whole lines, and returns it with its size. The last paper
+// may go on, so it's left for next time. If there's nothing before it, it's marked here, as far as
+// it goes, so that whoever is writing to a pipe gets an answer to each line.
+pub fn Cutter.cut(edit self, lines: [u8]) -> (Piece, Size) {
+  var papers: Size = 0, last_code: [u8]? = none, end: Size = 0
+  var current = session.find_paper_line(lines, 0)
+  while current is some(paper) {
+    end = paper.start
+    following = session.find_paper_line(lines, paper.end) else break
+    papers += 1
+    last_code = paper.code else last_code
+    current = following
+  }
+
+  if end == 0 {
+    marked = mark_lines(edit @session, lines, ends_paper: false)
+    @has_ended = marked.ending is not :more
+    return (:marked(marked), lines.size)
+  }
+
+  later = @session.skipping(papers, last_code)
+  (:whole_papers(replace(edit @session, later), copy lines[..end]), end)
+}
+
+// The piece that finishes the last paper, at the end of the input.
+pub fn Cutter.finish(edit self) -> Piece {
+  @has_ended = true
+  :marked(mark_lines(edit @session, [], ends_paper: true))
+}
