@@ -80,7 +80,7 @@ pub data Row {
 // Runs the instruction at `before.next`, as someone with the variant's misunderstandings would.
 // Returns none if that's HALT or there's none there, or if an unwrapped result is too big for a
 // box.
-pub fn Program.step(self, before: Row, variant: Variant = correct) -> Row? {
+pub inline fn Program.step(self, before: Row, variant: Variant = correct) -> Row? {
   instruction = try @fetch(before.next)
   row = Row { ..before, next: before.next + instruction_size }
   match instruction.op {
@@ -99,7 +99,7 @@ pub fn Program.step(self, before: Row, variant: Variant = correct) -> Row? {
 }
 
 // Adds to A, subtracts from it or compares it, and sets all three flags.
-fn calculate(before: Row, instruction: Instruction, variant: Variant) -> Row? {
+inline fn calculate(before: Row, instruction: Instruction, variant: Variant) -> Row? {
   Instruction { op, operand } = instruction
   subtracts = op is :sub | :sbc | :cmp
   direction = if subtracts { -1 } else { 1 }
@@ -121,7 +121,7 @@ fn calculate(before: Row, instruction: Instruction, variant: Variant) -> Row? {
   Row { ..before, a: if stores { kept } else { before.a }, zero: kept == 0, carry, overflow }
 }
 
-fn count(before: Row, change: i8, variant: Variant) -> Row? {
+inline fn count(before: Row, change: i8, variant: Variant) -> Row? {
   exact = before.b + change
   kept = try keep(exact, variant)
   carry = if variant.has(:count_sets_carry) { not 0 <= exact <= 255 } else { before.carry }
@@ -129,13 +129,13 @@ fn count(before: Row, change: i8, variant: Variant) -> Row? {
 }
 
 // Returns what goes in a register for an exact result.
-fn keep(exact: Int, variant: Variant) -> Value? {
+inline fn keep(exact: Int, variant: Variant) -> Value? {
   if variant.has(:no_wrap) { return Value.of(exact) }
   if variant.has(:stops_at_limit) { return exact.clamp(0, 255) }
   Int(u8.wrap(exact))
 }
 
-fn is_taken(op: Op, row: Row, variant: Variant) -> Bool {
+inline fn is_taken(op: Op, row: Row, variant: Variant) -> Bool {
   flag = match op {
     :jz | :jnz => row.zero
     :jc | :jnc => row.carry
@@ -146,7 +146,7 @@ fn is_taken(op: Op, row: Row, variant: Variant) -> Bool {
   variant.has(:always_jumps) or is_met != variant.has(:test_reversed)
 }
 
-fn destination(address: Value, offset: i8, variant: Variant) -> Int {
+inline fn destination(address: Value, offset: i8, variant: Variant) -> Int {
   if variant.has(:jump_to_number) and offset >= 0 { return Int(offset) }
   base = if variant.has(:jump_from_self) { address } else { address + instruction_size }
   base + if variant.has(:jump_by_lines) { Int(offset) * instruction_size } else { Int(offset) }

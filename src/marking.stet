@@ -52,7 +52,14 @@ pub type Paper {
   }
 
 pub fn Paper.new(program: Program, steps: Size) -> Paper {
-  Paper { program, key: tracing.trace(program, steps, correct), following: program.step(Row {}) }
+  var marks = List<Mark>()
+  marks.reserve(steps)
+  Paper {
+    program,
+    key: tracing.trace(program, steps, correct),
+    marks,
+    following: program.step(Row {}),
+  }
 }
 
 // The row that the student's next one is worked out from, which is their own last one. But nothing

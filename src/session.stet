@@ -3,9 +3,9 @@ import printf
 import ./class_tally { Tally }
 import ./diagnosis { diagnose }
 import ./feedback
-import ./marking { Paper }
+import ./marking { Entry, Paper }
 import ./sheet_code { Found }
-import ./typed_rows { parse_row }
+import ./typed_rows { parse_row, parse_usual_row }
 
 pub const instructions = """
   paper CODE NAME   starts a student's paper. For CODE, "same" is the last sheet
@@ -34,7 +34,19 @@ pub type Session {
 pub fn Session.new() -> Session { Session {} }
 
 // There may be something to print even if the line is refused.
-pub fn Session.take_line(edit self, line: [u8], edit out: List<u8>) {
+pub inline fn Session.take_line(edit self, line: [u8], edit out: List<u8>) {
+  // Most lines are rows, so try that before looking for a command.
+  if edit @paper is some(paper)
+      and paper.expected() is some(expected)
+      and parse_usual_row(without_return(line), expected) is some(row) {
+    paper.add(Entry { row })
+    feedback.add_last_mark(edit out, paper)
+  } else {
+    @take_other_line(line, edit out)
+  }
+}
+
+fn Session.take_other_line(edit self, line: [u8], edit out: List<u8>) {
   (word, rest) = first_word(line)
   if word.is_empty() or word[0] == '#' { return }
   if word.equals_no_case_ascii("paper") {
@@ -46,6 +58,10 @@ pub fn Session.take_line(edit self, line: [u8], edit out: List<u8>) {
   } else {
     @add_row(line, edit out)
   }
+}
+
+inline fn without_return(line: [u8]) -> [u8] {
+  if line.last() == '\r' { line[..line.size - 1] } else { line }
 }
 
 fn first_word(line: [u8]) -> ([u8], [u8]) {

@@ -54,6 +54,7 @@ pub fn trace(program: Program, steps: Size, variant: Variant) -> List<Row> {
   claim row_before(result, result.size) == last_row(program, steps, variant)
 
   var rows = List<Row>(), row = Row {}
+  rows.reserve(steps)
   while rows.size < steps {
     invariant rows.size <= steps and row == row_before(rows, rows.size)
     invariant row_reached(program, row, steps - rows.size, variant)

@@ -19,6 +19,52 @@ pub table RowProblem | message: Str {
   not_a_flag         | "Z, C and V take 0, 1 or ?"
 }
 
+// Reads the commonest lines quickly: "ok", or six boxes with one space between them and numbers of
+// up to three digits. Any other line is left to `parse_row`.
+pub inline fn parse_usual_row(line: [u8], expected: Row) -> Row? {
+  if line.size < 11 {
+    return if line.size == 2 and line[0] == 'o' and line[1] == 'k' { expected } else { none }
+  }
+
+  (a, a_size) = try leading_number(line.load_le32(0))
+  (b, b_size) = try leading_number(line.load_le32(a_size))
+  flags_at = a_size + b_size
+  next_size = line.size - flags_at - 6
+  if not 1 <= next_size <= 3 { return none }
+
+  // This has the space before the flags, and the first digit after them.
+  flags = line.load_le64(flags_at - 1)
+  if flags & 0x00ff_feff_feff_feff != 0x0020_3020_3020_3020 { return none }
+
+  ending = line.load_le32(line.size - 4) >> (8 * (4 - next_size))
+  (next, size) = try leading_number(ending | (u32(' ') << (8 * next_size)))
+  if size != next_size + 1 { return none }
+  Row {
+    a,
+    b,
+    zero: flags & (1 << 8) != 0,
+    carry: flags & (1 << 24) != 0,
+    overflow: flags & (1 << 40) != 0,
+    next,
+  }
+}
+
+type BoxSize = Int where 2 <= it <= 4
+
+// Reads one to three digits and a space from the low end of four bytes. Returns the number and how
+// many bytes that took. It has no branch on the number of digits, which can't be predicted.
+inline fn leading_number(bytes: u32) -> (Value, BoxSize)? {
+  values = bytes ^ 0x3030_3030
+  not_digits = (values | (values +% 0x0606_0606)) & 0xf0f0_f0f0
+  digits = not_digits.trailing_zeros() / 8
+  if not 1 <= digits <= 3 or u8.wrap(bytes >> (8 * digits)) != ' ' { return none }
+  aligned = values <<% (8 * (4 - digits))
+  (
+    100 * Int(u8.wrap(aligned >> 8)) + 10 * Int(u8.wrap(aligned >> 16)) + Int(aligned >> 24),
+    digits + 1,
+  )
+}
+
 pub fn parse_row(line: Str, expected: Row) -> Entry {
   var entry = Entry { row: expected }
   words = line.words().list()

@@ -24,3 +24,27 @@ test "a mistyped row is refused" {
   expect parse_row(each("a=", "a=2c", "b=1000000001", "next=1.5"), expected) fails :not_a_number
   expect parse_row("44 3 0 2 0 6", expected) fails :not_a_flag
 }
+
+test "the usual rows are read quickly" (a: u16, b: u16, next: u16, flags: (Bool, Bool, Bool)) {
+  (zero, carry, overflow) = flags
+  row = Row { a: a % 1000, b: b % 1000, zero, carry, overflow, next: next % 1000 }
+  expect parse_usual_row(cells(row).join(" "), expected) == row
+  expect parse_usual_row("ok", expected) == expected
+}
+
+test "with any one byte changed, added or removed, a row that's read quickly is read the same" {
+  typed = each("ok", "0 0 0 0 0 0", "255 17 1 0 1 26", "7 100 0 1 0 999").bytes
+  for at in 0..=typed.size {
+    for byte in 0..256 {
+      (left, right) = (typed[..at], typed[min(at + 1, typed.size)..])
+      for line in [
+        concat([left, [u8(byte)], right]),
+        concat([left, [u8(byte)], typed[at..]]),
+        concat([left, right]),
+      ] {
+        row = parse_usual_row(line, expected) else continue
+        expect parse_row(line.utf8_lossy(), expected) == Entry { row }
+      }
+    }
+  }
+}
