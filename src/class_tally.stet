@@ -55,15 +55,3 @@ pub fn Tally.commonest_first(self) -> List<read Group> {
   groups.sort_by(group => -group.size)
   groups
 }
-
-test "a student is counted once, and only for what's likely" {
-  no_wrap = Misunderstanding.no_wrap.alone()
-  pair = Finding { variant: no_wrap.plus(:carry_not_set), explained: [2], contradicted: [] }
-  single = Finding { variant: no_wrap, explained: [1], contradicted: [] }
-  var tally = Tally.new()
-  tally.add("Ada", false, [single, pair])
-  tally.add("Bo   Li", false, [single, Finding { ..pair, contradicted: [3] }])
-  groups = tally.commonest_first()
-    .map(group => "{group.misunderstanding.label()}: {group.names.utf8_lossy()}")
-  expect groups == ["no-wrap: Ada, Bo Li", "carry-not-set: Ada"]
-}

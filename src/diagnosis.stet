@@ -3,50 +3,67 @@
 import ./explaining { may_misread }
 import ./marking { Paper }
 import ./misunderstandings { Variant }
+import ./step_set { StepSet }
 
 pub data Finding {
   variant: Variant,
 
   // The wrong steps that the variant reproduces.
-  explained: List<Int>,
+  explained: StepSet,
 
   // The steps that the student got right, and the variant wouldn't have.
-  contradicted: List<Int>,
+  contradicted: StepSet,
 }
 
-fn Finding.weight(self) -> Int { @explained.size - @contradicted.size }
+fn Finding.weight(self) -> Int { @explained.size() - @contradicted.size() }
 
 pub fn Finding.is_likely(self) -> Bool { @weight() > 0 }
 
 // Returns the findings that are the best, or tie for best, for some wrong step. The best are first.
 pub fn diagnose(paper: Paper) -> List<Finding> {
-  var offered = List<Variant>()
+  var findings = List<Finding>()
   for mark in paper.marks {
-    for variant in mark.explanations { offered.push_unique(variant) }
-  }
-
-  var findings = offered.map(variant => weigh(paper, variant))
-  if findings.size <= 1 { return findings }
-  findings.sort_by(finding => -finding.weight())
-
-  var best_weights = List.filled(paper.marks.size + 1, Int.min_value())
-  for finding in findings {
-    for step in finding.explained {
-      best_weights[step] = max(best_weights[step], finding.weight())
+    for variant in mark.explanations {
+      if not findings.any(finding => finding.variant == variant) {
+        findings.push(weigh(paper, variant))
+      }
     }
   }
 
-  findings.retain(finding => finding.explained.any(step => best_weights[step] == finding.weight()))
+  if findings.size <= 1 { return findings }
+  findings.sort_by(finding => -finding.weight())
+
+  // The steps that are explained by better findings than this one, and by any so far.
+  var settled = StepSet.new(), seen = StepSet.new(), weight = findings[0].weight()
+  findings.retain(finding => {
+    if finding.weight() < weight { (settled, weight) = (seen, finding.weight()) }
+    seen.add_all(finding.explained)
+    not settled.has_all(finding.explained)
+  })
+
   findings
 }
 
 fn weigh(paper: Paper, variant: Variant) -> Finding {
-  var explained = List<Int>(), contradicted = List<Int>()
-  for index, mark in paper.marks {
-    if mark.written.has_gaps or not may_misread(variant, mark.instruction.op) { continue }
-    reproduces = paper.program.step(mark.before, variant) == mark.written.row
-    if reproduces and mark.verdict == :slip { explained.push(index + 1) }
-    if not reproduces and mark.written.row == mark.expected { contradicted.push(index + 1) }
+  var explained = StepSet.new(), contradicted = StepSet.new()
+  for block in 0..paper.marks.size by 64 {
+    // Picking out the rows that matter first saves a branch that can't be predicted for each row.
+    marks = paper.marks[block..].first_items(64)
+    var left: u64 = 0
+    for index, mark in marks {
+      left |= u64(Int((not mark.written.has_gaps) & may_misread(variant, mark.instruction.op)))
+        << index
+    }
+
+    while left != 0 {
+      mark = marks[left.trailing_zeros()]
+      step = block + left.trailing_zeros() + 1
+      reproduces =
+        paper.program.step(mark.before, variant) is some(row) and row.is_same(mark.written.row)
+      explained.push_if(reproduces & (mark.verdict == :slip), step)
+      contradicted.push_if((not reproduces) & mark.written.row.is_same(mark.expected), step)
+      left &= left - 1
+    }
   }
 
   Finding { variant, explained, contradicted }

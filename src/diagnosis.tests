@@ -2,6 +2,7 @@ import ./marking { Entry }
 import ./misunderstandings { Misunderstanding, correct }
 import ./plain { assemble }
 import ./screening { Request }
+import ./step_set
 import ./students
 import ./tracing
 
@@ -19,13 +20,14 @@ test "a right row settles which of two explanations is likely" {
   always = Misunderstanding.always_jumps.alone()
   expect findings_for("jc 2; inc; jnc 2; inc; halt", [always]).size == 2
   expect findings_for("jc 2; inc; jnc 2; inc; halt", [always, always])
-    == [Finding { variant: always, explained: [1], contradicted: [] }]
+    == [Finding { variant: always, explained: StepSet.of([1]), contradicted: StepSet.new() }]
 }
 
 test "a mistake that's avoided as often as it's made isn't called likely" {
   forgets = Misunderstanding.forgets_carry.alone()
   findings = findings_for("sub 1; adc 5; adc 5; halt", [correct, correct, forgets])
-  expect findings == [Finding { variant: forgets, explained: [3], contradicted: [2] }]
+  expect findings
+    == [Finding { variant: forgets, explained: StepSet.of([3]), contradicted: StepSet.of([2]) }]
   expect not findings[0].is_likely()
 }
 
@@ -45,7 +47,7 @@ test "a student with a targeted misunderstanding is found to have it, and no oth
 
     findings = diagnose(paper)
     expect findings.map(finding => finding.variant) == [target.alone()]
-    expect findings[0].is_likely() and findings[0].explained.size == paper.slips()
+    expect findings[0].is_likely() and findings[0].explained.size() == paper.slips()
   }
 }
 
@@ -61,7 +63,7 @@ fn plain_diagnose(paper: Paper) -> List<Finding> {
   var best_weights = Map<Int, Int>(), kept = List<Finding>()
   for finding in findings {
     var is_best = false
-    for step in finding.explained {
+    for step in step_set.listed(finding.explained) {
       if best_weights.get_or_insert(step, finding.weight()) == finding.weight() { is_best = true }
     }
 
@@ -80,7 +82,7 @@ fn plain_weigh(paper: Paper, variant: Variant) -> Finding {
     if not reproduces and mark.written.row == mark.expected { contradicted.push(index + 1) }
   }
 
-  Finding { variant, explained, contradicted }
+  Finding { variant, explained: StepSet.of(explained), contradicted: StepSet.of(contradicted) }
 }
 
 test "any paper is diagnosed as the plain version does" (seed: u16) {

@@ -2,7 +2,7 @@
 must only panic explicitly
 
 import ./machine { Instruction, Op, Program, Row }
-import ./misunderstandings { Misunderstanding, Variant }
+import ./misunderstandings { Misunderstanding, Variant, correct }
 
 // Returns each single misunderstanding that gives exactly the written row. If none does, it returns
 // each pair that does, since a student who doesn't wrap often doesn't see a carry either.
@@ -17,15 +17,20 @@ pub fn explain(program: Program, before: Row, written: Row) -> List<Variant> {
   if not is_within_reach(instruction, before, written) { return found }
 
   // A misunderstanding of some other instruction gives the right row, alone or with another.
-  suspects = if program.step(before) == written {
-    Misunderstanding.all[..]
+  right = program.step(before) else return found
+  is_right = right.is_same(written)
+  suspects = if is_right { Misunderstanding.all[..] } else { bearing_on[Int(instruction.op)][..] }
+  singles = if is_right {
+    every_misunderstanding
   } else {
-    bearing_on[Int(instruction.op)][..]
+    variants_bearing_on[Int(instruction.op)].shared_with(culprits(right, written))
   }
 
-  for single in suspects {
-    if program.step(before, single.alone()) == written { found.push(single.alone()) }
-  }
+  singles.for_each(single => {
+    if program.step(before, single.alone()) is some(row) and row.is_same(written) {
+      found.push(single.alone())
+    }
+  })
 
   if not found.is_empty() { return found }
   for index, second in suspects {
@@ -36,6 +41,27 @@ pub fn explain(program: Program, before: Row, written: Row) -> List<Variant> {
   }
 
   found
+}
+
+const every_misunderstanding = Variant.of(Misunderstanding.all)
+const changing_a = Variant.of([:forgets_carry, :no_wrap, :stops_at_limit, :compare_stores])
+
+const changing_carry =
+  Variant.of([:forgets_carry, :carry_not_set, :carry_sticks, :borrow_reversed, :count_sets_carry])
+
+const changing_overflow = Variant.of([:forgets_carry, :overflow_is_carry, :overflow_not_set])
+
+// The misunderstandings that could each account for what's wrong in A, C and V.
+fn culprits(right: Row, written: Row) -> Variant {
+  for_a = if written.a != right.a { changing_a } else { every_misunderstanding }
+  for_carry = if written.carry != right.carry { changing_carry } else { every_misunderstanding }
+  for_overflow = if written.overflow != right.overflow {
+    changing_overflow
+  } else {
+    every_misunderstanding
+  }
+
+  for_a.shared_with(for_carry).shared_with(for_overflow)
 }
 
 // Whether a misunderstanding can ever change what this instruction does.
@@ -57,7 +83,7 @@ const variants_bearing_on: List<Variant> = bearing_on.map(members => Variant.of(
 
 // If this is false, the variant runs the instruction as the real processor does.
 pub fn may_misread(variant: Variant, op: Op) -> Bool {
-  variant.overlaps(variants_bearing_on[Int(op)])
+  variant.shared_with(variants_bearing_on[Int(op)]) != correct
 }
 
 // This is false only if no variant gives the row. It settles most slips of arithmetic, which would

@@ -6,6 +6,7 @@ import ./marking { Mark, Paper }
 import ./misunderstandings { Variant }
 import ./notation { Column, assembly, cells, headings, padded_assembly }
 import ./printing { add_wrapped, in_four_columns }
+import ./step_set { StepSet }
 
 const heading_line = "\n{row_line("Step", "Instruction", headings())}\n"
 
@@ -137,7 +138,7 @@ fn add_finding(edit out: List<u8>, finding: Finding) {
   add_habits(edit out, finding.variant)
   out.extend(" (")
   add_steps(edit out, finding.explained)
-  if not finding.contradicted.is_empty() {
+  if finding.contradicted.size() > 0 {
     out.extend("; but not ")
     add_steps(edit out, finding.contradicted)
   }
@@ -145,12 +146,13 @@ fn add_finding(edit out: List<u8>, finding: Finding) {
   out.push(')')
 }
 
-fn add_steps(edit out: List<u8>, numbers: [Int]) {
-  out.extend(if numbers.size == 1 { "step " } else { "steps " })
-  for index, number in numbers {
-    if index > 0 { out.extend(", ") }
+fn add_steps(edit out: List<u8>, numbers: StepSet) {
+  if numbers.size() == 1 { out.extend("step ") } else { out.extend("steps ") }
+  start = out.size
+  numbers.for_each(number => {
+    if out.size > start { out.extend(", ") }
     out.extend_number(number, 10)
-  }
+  })
 }
 
 // A large class's summary is long, so it's passed on a paragraph at a time.

@@ -2,6 +2,7 @@ import ./diagnosis { diagnose }
 import ./marking { Entry }
 import ./plain { assemble }
 import ./printing { plain_paragraph }
+import ./step_set { listed }
 import ./students
 
 // The plain versions, which make a Text for each part.
@@ -45,13 +46,13 @@ fn plain_paper_summary(name: Str, paper: Paper, findings: [Finding]) -> Text {
 
 fn finding_sentence(finding: Finding) -> Text {
   strength = if finding.is_likely() { "Likely" } else { "Perhaps" }
-  doubt = if finding.contradicted.is_empty() {
+  doubt = if finding.contradicted.size() == 0 {
     ""
   } else {
-    "; but not {steps(finding.contradicted)}"
+    "; but not {steps(listed(finding.contradicted))}"
   }
 
-  "{strength} {habits(finding.variant)} ({steps(finding.explained)}{doubt})"
+  "{strength} {habits(finding.variant)} ({steps(listed(finding.explained))}{doubt})"
 }
 
 fn steps(numbers: [Int]) -> Text {

@@ -77,6 +77,18 @@ pub data Row {
   next: Value = 0,
 }
 
+// The same as `==`, with one branch and not one for each box.
+pub inline fn Row.is_same(self, other: Row) -> Bool {
+  claim result == (self == other)
+
+  (@a == other.a)
+    & (@b == other.b)
+    & (@next == other.next)
+    & (@zero == other.zero)
+    & (@carry == other.carry)
+    & (@overflow == other.overflow)
+}
+
 // Runs the instruction at `before.next`, as someone with the variant's misunderstandings would.
 // Returns none if that's HALT or there's none there, or if an unwrapped result is too big for a
 // box.

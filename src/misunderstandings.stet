@@ -49,7 +49,7 @@ pub fn Variant.together_with(self, other: Variant) -> Variant {
   Variant { bits: @bits | other.bits }
 }
 
-pub fn Variant.overlaps(self, other: Variant) -> Bool { @bits & other.bits != 0 }
+pub fn Variant.shared_with(self, other: Variant) -> Variant { Variant { bits: @bits & other.bits } }
 
 pub inline fn Variant.for_each(self, visit: fn(Misunderstanding)) {
   var left = @bits

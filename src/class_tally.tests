@@ -1,0 +1,18 @@
+import ./step_set { StepSet }
+
+test "a student is counted once, and only for what's likely" {
+  no_wrap = Misunderstanding.no_wrap.alone()
+  pair = Finding {
+    variant: no_wrap.plus(:carry_not_set),
+    explained: StepSet.of([2]),
+    contradicted: StepSet.of([]),
+  }
+
+  single = Finding { variant: no_wrap, explained: StepSet.of([1]), contradicted: StepSet.of([]) }
+  var tally = Tally.new()
+  tally.add("Ada", false, [single, pair])
+  tally.add("Bo   Li", false, [single, Finding { ..pair, contradicted: StepSet.of([3]) }])
+  groups = tally.commonest_first()
+    .map(group => "{group.misunderstanding.label()}: {group.names.utf8_lossy()}")
+  expect groups == ["no-wrap: Ada, Bo Li", "carry-not-set: Ada"]
+}

@@ -1,0 +1,16 @@
+pub fn listed(set: StepSet) -> List<Int> {
+  var steps = List<Int>()
+  set.for_each(step => steps.push(step))
+  steps
+}
+
+fn in_order(numbers: [u8]) -> List<Int> { Set.of(numbers.map(n => Int(n) + 1)).keys().sorted() }
+
+test "it holds early and late steps alike" (some_steps: List<u8>, others: List<u8>) {
+  var set = StepSet.of(in_order(some_steps))
+  other = StepSet.of(in_order(others))
+  expect set.size() == in_order(some_steps).size
+  expect set.has_all(other) == others.all(step => some_steps.has(step))
+  set.add_all(other)
+  expect listed(set) == in_order(some_steps + others) and set.has_all(other)
+}
