@@ -17,10 +17,6 @@ type Dice { a: Words, b: Words, c: Words, d: Words }
 // One lane of Dice.
 type Die { a: u64, b: u64, c: u64, d: u64 }
 
-inline fn Die.new(seed: u64) -> Die {
-  Die { a: split_mix(seed, 1), b: split_mix(seed, 2), c: split_mix(seed, 3), d: split_mix(seed, 4) }
-}
-
 inline fn split_mix(seed: u64, place: u64) -> u64 {
   var bits = seed +% place *% 0x9e37_79b9_7f4a_7c15
   bits = (bits ^ (bits >> 30)) *% 0xbf58_476d_1ce4_e5b9
@@ -97,16 +93,59 @@ fn may_loop(steps: Steps) -> Bool { room_for(steps) >= 6 }
 
 // Which of the 64 seeds from `first` on propose a program of this shape. The last seed is followed
 // by 0.
-pub simd fn seeds_with_shape(first: Seed, steps: Steps, shape: Shape) -> LaneSet {
-  simd512.enable()
-  start = u64(first)
-  straight = if may_loop(steps) {
-    masks.bitmask_x64(lane => Die.new((start + u64(lane)) % seed_count).advanced().is_one_in(3))
-  } else {
-    ~u64(0)
+pub inline fn seeds_with_shape(first: Seed, steps: Steps, shape: Shape) -> LaneSet {
+  straight = if may_loop(steps) { second_draw_is_one_in_three(first) } else { ~u64(0) }
+  if shape == :straight { straight } else { ~straight }
+}
+
+inline fn second_draw_is_one_in_three(first: Seed) -> LaneSet {
+  // A draw depends only on the state's second word.
+  var words = [u64(0); width]
+  for lane in 0..width {
+    seed = (u64(first) + u64(lane)) % seed_count
+    words[lane] = split_mix(seed, 1) ^ split_mix(seed, 2) ^ split_mix(seed, 3)
   }
 
-  if shape == :straight { straight } else { ~straight }
+  masks.bitmask_x64(lane => Die { a: 0, b: words[lane], c: 0, d: 0 }.is_one_in(3))
+}
+
+// Goes through a range of seeds in order, and hands out those of one shape.
+pub type SeedSource {
+  steps: Steps,
+  shape: Shape,
+
+  // The next 64 seeds to look at, and how many such blocks are left.
+  next: Seed,
+  blocks: Size,
+
+  // The chosen seeds of the last block that haven't been handed out.
+  block: Seed = 0,
+  left: LaneSet = 0,
+}
+
+pub fn SeedSource.new(first: Seed, blocks: Size, steps: Steps, shape: Shape) -> SeedSource {
+  SeedSource { steps, shape, next: first, blocks }
+}
+
+// Gives the batch new seeds. It's full unless they've run out.
+pub simd fn SeedSource.fill(edit self, edit batch: Batch) {
+  simd512.enable()
+  var size: Size = 0, left = @left
+  loop {
+    block = u32(@block)
+    while left != 0 and size < width {
+      batch.seeds[size] = (block + u32(masks.first_set_bit(left))) % seed_count
+      size += 1
+      left = masks.clear_first_set_bit(left)
+    }
+
+    if size == width or @blocks == 0 { break }
+    left = seeds_with_shape(@next, @steps, @shape)
+    (@block, @next, @blocks) = (@next, (@next + width) % seed_count, @blocks - 1)
+  }
+
+  @left = left
+  batch.size = size
 }
 
 // Fills in the program of each of the batch's seeds, which all have to propose this shape.

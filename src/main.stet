@@ -45,7 +45,13 @@ Make is cli.Cli { sheets as "-n --sheets", targets as "-t --target" }
 
 const usual_targets: List<Misunderstanding> = [:forgets_carry, :overflow_is_carry, :jump_from_self]
 const page_break = "\u{c}"
-const keys_at_once = 256
+
+// Pages are laid out on all cores, a few to a job.
+const pages_per_job = 5
+const jobs_at_once = 32
+
+// A worksheet of thirty steps is about this size.
+const page_size = 6500
 
 type Failure { exit_code: u8, message: Text }
 
@@ -61,27 +67,36 @@ fn make(options: Make) {
     }
   }
 
+  page_count = if options.no_keys { request.sheets } else { 2 * request.sheets }
   io.with_stdout(add => {
-    var page = List<u8>()
-    for index, sheet in selection.sheets {
-      page.clear()
-      if index > 0 { page.extend(page_break) }
-      pages.add_worksheet_page(edit page, sheet)
-      add(page)
-    }
+    for first in 0..page_count by pages_per_job * jobs_at_once {
+      jobs = min((page_count - first).ceil_div(pages_per_job), jobs_at_once)
+      texts = parallel.filled_by(jobs, job => {
+        start = first + job * pages_per_job
+        some_pages(selection.sheets, targets, start, min(start + pages_per_job, page_count))
+      })
 
-    if not options.no_keys {
-      // A key runs its program with every misunderstanding, which is worth sharing among the cores.
-      for some_sheets in selection.sheets.chunks(keys_at_once) {
-        for key in parallel.map(some_sheets, sheet => key_page(sheet, targets)) {
-          add(page_break)
-          add(key)
-        }
-      }
+      for text in texts { add(text) }
     }
   })
 
   io.print_error("Screened {selection.screened.with_commas()} programs, with --seed {seed}.")
+}
+
+// The worksheets' pages are numbered from 0, and the keys' follow them.
+fn some_pages(sheets: [Worksheet], targets: [Misunderstanding], first: Int, end: Int) -> List<u8> {
+  var out = List<u8>()
+  out.reserve(pages_per_job * page_size)
+  for page in first..end {
+    if page > 0 { out.extend(page_break) }
+    if page < sheets.size {
+      pages.add_worksheet_page(edit out, sheets[page])
+    } else {
+      pages.add_key_page(edit out, sheets[page - sheets.size], targets)
+    }
+  }
+
+  out
 }
 
 fn worksheet_page(sheet: Worksheet) -> List<u8> {

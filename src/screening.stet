@@ -4,17 +4,17 @@ must only panic explicitly
 import parallel
 import random
 import ./candidates { Seed, Steps, seed_count }
+import ./lane_candidates { Shape }
 import ./lanes
-import ./machine { Program }
 import ./misunderstandings { Misunderstanding }
-import ./sieve { Passed }
+import ./shortlist { Shortlist }
+import ./sieve
 import ./worksheet { Worksheet, changes_answer }
 
 // Candidates are screened a round at a time, and a core takes one part of a round at a time. The
 // sheets that are chosen depend on the size of a round, but not on its parts.
 const round_size = 131_072
-const parts_per_round = 4
-const part_size = round_size / parts_per_round
+const parts_per_round = 16
 
 pub type SheetCount = Int where 1 <= it <= seed_count
 
@@ -42,25 +42,16 @@ pub fn select(request: Request) -> Selection {
 
   var rng = random.new(request.seed)
   start = rng.below(seed_count)
-  var passed = List<Passed>(), programs = Set<Program>(), screened: Size = 0, idle_rounds = 0
-  while passed.size < request.sheets {
-    if idle_rounds >= request.patience or screened >= seed_count {
-      fail TooFew { found: passed.size, screened }
-    }
-
-    idle_rounds += 1
-    for found in screen_round(request, (start + screened) % seed_count) {
-      if programs.add(candidates.propose(found.seed, request.steps)) {
-        passed.push(found)
-        idle_rounds = 0
-      }
-    }
-
+  var best = Shortlist.new(request.sheets), screened: Size = 0, idle_rounds = 0
+  while best.passed.size < request.sheets {
+    found = best.passed.size
+    if idle_rounds >= request.patience or screened >= seed_count { fail TooFew { found, screened } }
+    screen_round(request, (start + screened) % seed_count, round_size, edit best)
+    idle_rounds = if best.passed.size > found { 0 } else { idle_rounds + 1 }
     screened += round_size
   }
 
-  passed.sort_by(found => found.rank)
-  sheets = passed[..request.sheets].map(found => {
+  sheets = best.passed[..request.sheets].map(found => {
     Worksheet.of(found.seed, request.steps)
       else panic("screening passed a program that doesn't halt")
   })
@@ -75,14 +66,23 @@ pub fn select(request: Request) -> Selection {
   Selection { sheets, screened }
 }
 
-// A part leaves a sheet out only if it has enough better ones, and then this is the last round.
-fn screen_round(request: Request, first: Seed) -> List<Passed> {
-  parts = parallel.filled_by(parts_per_round, part => {
-    start = (first + part * part_size) % seed_count
-    sieve.best_of(start, part_size / lanes.width, request.steps, request.targets, request.sheets)
-  })
+// Of equal sheets the earlier seed wins. The two shapes are never equal, so they can be screened
+// one after the other. Loops usually fill the list, and then the rest needn't be proposed at all.
+fn screen_round(request: Request, first: Seed, size: Size, edit best: Shortlist) {
+  Request { steps, targets, .. } = request
+  part_size = size / parts_per_round
+  for shape in Shape.all {
+    if not sieve.is_worth_sifting(shape, targets, best.cutoff) { continue }
+    parts = parallel.filled_by(parts_per_round, part => {
+      start = (first + part * part_size) % seed_count
+      copy sieve.sift(start, part_size / lanes.width, steps, shape, targets, best.for_part()).passed
+    })
 
-  parts.join([])
+    var found = parts.join([])
+    found.sort_by(each => each.rank)
+    for each in found { best.offer(each, () => candidates.propose(each.seed, steps)) }
+    if best.passed.size >= best.wanted { best.trim() }
+  }
 }
 
 fn catches_all(sheet: Worksheet, targets: [Misunderstanding]) -> Bool {

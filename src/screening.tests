@@ -1,4 +1,5 @@
-import ./machine { Row }
+import sim
+import ./machine { Program, Row }
 import ./plain { bytes_of, plain_step }
 import ./tracing { Answer }
 
@@ -38,4 +39,108 @@ test "the search gives up when no program can catch the targets" {
   set_time_limit(120s)
   request = Request { sheets: 1, steps: 5, targets: [:jump_to_number], seed: 1, patience: 2 }
   expect select(request) fails TooFew { found: 0, screened: 262_144 }
+}
+
+// The plain search, which makes a worksheet of every seed and ranks them one at a time.
+fn plain_best_of(
+  first: Seed,
+  seeds: Size,
+  steps: Steps,
+  targets: [Misunderstanding],
+) -> List<Seed> {
+  var passed = List<(Seed, PlainRank)>(), programs = Set<Program>()
+  for index in 0..seeds {
+    sheet = Worksheet.of((first + index) % seed_count, steps) else continue
+    if targets.all(target => sheet.wrong_answer(target) is not none)
+        and programs.add(sheet.program) {
+      passed.push((sheet.seed, plain_rank(sheet, targets)))
+    }
+  }
+
+  passed.sorted_by(((_, rank)) => rank).map(((seed, _)) => seed)
+}
+
+// The smaller rank is the better sheet, and an earlier field matters more.
+data PlainRank {
+  confusable_targets: Int,
+
+  // How far the key falls short of filling three quarters of the rows.
+  wasted_rows: Int,
+
+  // Straight programs catch a little more, so without this hardly any sheet would jump backward.
+  lacks_loop: Bool,
+
+  // Misunderstandings, targeted or not, that have no wrong answer of their own.
+  unseen: Int,
+}
+
+PlainRank is Ordered
+
+fn plain_rank(sheet: Worksheet, targets: [Misunderstanding]) -> PlainRank {
+  answers: List<Answer?> = Misunderstanding.all.map(each => sheet.wrong_answer(each))
+  PlainRank {
+    confusable_targets: targets.count(target => is_confusable(sheet, target, targets, answers)),
+    wasted_rows: max(sheet.steps * 3 / 4 - sheet.key().size, 0),
+    lacks_loop: not sheet.program.instructions()
+      .any(each => each.op.is_jump() and each.offset() < 0),
+    unseen: answers.count(answer => not is_unique(answer, answers)),
+  }
+}
+
+// Whether the key could mislead the teacher about this target: another target has its wrong answer,
+// or any other misunderstanding has that answer and first goes wrong at the same step.
+fn is_confusable(
+  sheet: Worksheet,
+  target: Misunderstanding,
+  targets: [Misunderstanding],
+  answers: [Answer?],
+) -> Bool {
+  Misunderstanding.all.any(other => {
+    other != target
+      and answers[Int(other)] == answers[Int(target)]
+      and (targets.has(other) or sheet.first_wrong_step(other) == sheet.first_wrong_step(target))
+  })
+}
+
+fn is_unique(answer: Answer?, answers: [Answer?]) -> Bool {
+  answer is not none and answers.count(other => other == answer) == 1
+}
+
+// Screens two small rounds, with this many batches in each part.
+fn expect_plain_choice(first: Seed, batches: Size, steps: Steps, targets: [Misunderstanding]) {
+  size = batches * parts_per_round * lanes.width
+  plain = plain_best_of(first, 2 * size, steps, targets)
+  for wanted in [1, 7, 40, 100_000] {
+    var best = Shortlist.new(wanted)
+    for round in 0..2 {
+      request = Request { sheets: wanted, steps, targets, seed: 0 }
+      screen_round(request, (first + round * size) % seed_count, size, edit best)
+    }
+
+    best.trim()
+    expect best.passed.map(each => each.seed) == plain.first_items(wanted)
+  }
+}
+
+test "screening chooses what the plain search does, for each target" {
+  set_time_limit(120s)
+  expect_plain_choice(0, 1, each(6, 14, 30), [each(Misunderstanding.all)])
+}
+
+test "it does so where the seeds wrap round, and with no targets or repeated ones" {
+  set_time_limit(120s)
+  expect_plain_choice(seed_count - 100, 1, 20, [])
+  expect_plain_choice(0, 6, 20, [:carry_not_set, :forgets_carry, :forgets_carry, :no_wrap])
+}
+
+test "a program that two seeds propose is chosen once" {
+  set_time_limit(120s)
+  programs = List.filled_by(12_288, seed => candidates.propose(seed, 5))
+  expect Set.of(programs).size < programs.size
+  expect_plain_choice(0, 6, 5, [:stops_at_limit])
+}
+
+test "it does so for any seeds, steps and targets" (first: Seed, steps: Steps) {
+  targets = List.filled_by(Sim.below(6), _ => sim.one_of(Misunderstanding.all))
+  expect_plain_choice(first, 1, steps, targets)
 }

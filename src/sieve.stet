@@ -3,16 +3,15 @@
 import arrays
 import masks
 import cpu/simd512
-import ./candidates { Seed, Steps, seed_count }
-import ./lane_candidates { Shape }
+import ./candidates { Seed, Steps }
+import ./lane_candidates { SeedSource, Shape }
 import ./lane_machine { Outcomes }
-import ./lanes { Batch, LaneSet, Lanes, first_lanes, for_each_lane, opcode, width }
-import ./machine { Op, Program, max_instructions }
+import ./lanes { Batch, LaneSet, Lanes, first_lanes, opcode, width }
+import ./machine { Op, max_instructions }
 import ./misunderstandings { Misunderstanding, Variant }
+import ./shortlist { Passed, Rank, Shortlist }
 
-// The smaller rank is the better sheet. It's the sum of these costs, of which any one outweighs all
-// that come after it.
-pub type Rank = Int
+// A sheet's rank is the sum of these costs, of which any one outweighs all that come after it.
 
 // For each target that the key could mislead the teacher about: another target has its wrong
 // answer, or any other misunderstanding has that answer and first goes wrong at the same step.
@@ -27,35 +26,31 @@ const no_loop_cost = 1 << 4
 // For each misunderstanding, targeted or not, that has no wrong answer of its own.
 const unseen_cost = 1
 
-pub data Passed { seed: Seed, rank: Rank }
+// Whether a program of this shape could catch the targets and have a rank below the cutoff.
+pub fn is_worth_sifting(shape: Shape, targets: [Misunderstanding], cutoff: Rank) -> Bool {
+  // Someone who always jumps never gets out of a loop.
+  shape_cost(shape) < cutoff and not (shape == :looping and targets.has(:always_jumps))
+}
 
-// Returns the `wanted` best of the different programs that halt and catch every target, or all of
-// them if there are fewer. The best are first, and of equals the one with the earlier seed.
-pub fn best_of(
+fn shape_cost(shape: Shape) -> Rank {
+  if shape == :straight { no_loop_cost } else { 0 }
+}
+
+// Goes through 64 seeds for each batch, in order, and offers the shortlist the programs of one
+// shape that halt and catch every target.
+pub fn sift(
   first: Seed,
   batches: Size,
   steps: Steps,
+  shape: Shape,
   targets: [Misunderstanding],
-  wanted: Size,
-) -> List<Passed> {
-  require wanted > 0
-
+  take shortlist: Shortlist,
+) -> Shortlist {
   order = rarest_first.filter(each => targets.has(each))
-  var sieve = Sieve {
-    steps,
-    targets,
-    order,
-    wanted,
-    waiting: List.filled(order.size + 2, Batch {}),
-  }
-
-  // Loops usually fill the list, and then straight programs needn't be proposed at all.
-  for shape in Shape.all {
-    sieve.shape = shape
-    if sieve.can_win() { sieve.sift(first, batches) }
-  }
-
-  sieve.passed
+  var sieve = Sieve { steps, shape, targets, order, shortlist }
+  sieve.sift(first, batches)
+  sieve.shortlist.trim()
+  take sieve.shortlist
 }
 
 // Only speed depends on this order.
@@ -79,76 +74,43 @@ const rarest_first: [Misunderstanding; 15] = [
 
 type Sieve {
   steps: Steps,
+  shape: Shape,
   targets: [Misunderstanding],
 
   // The targets with no repeats, in the order that they're tried.
   order: List<Misunderstanding>,
 
-  wanted: Size,
-  shape: Shape = :looping,
-
   // The candidates that are waiting at each stage: to be run correctly, then with each target, and
-  // last to be ranked.
-  waiting: List<Batch>,
+  // last to be ranked. A stage is added when a candidate first reaches it.
+  waiting: List<Batch> = [Batch {}],
 
-  passed: List<Passed> = [],
-  programs: Set<Program> = Set(),
-
-  // There are already enough sheets of this rank or better. A tie loses to them, since each shape
-  // is sifted in order and the two shapes never tie.
-  cutoff: Rank = Int.max_value(),
-}
-
-fn Sieve.shape_cost(self) -> Rank {
-  if @shape == :straight { no_loop_cost } else { 0 }
+  shortlist: Shortlist,
 }
 
 // What a candidate's other costs have to add up to less than.
-fn Sieve.allowance(self) -> Rank { @cutoff - @shape_cost() }
-
-// Someone who always jumps never gets out of a loop.
-fn Sieve.can_win(self) -> Bool {
-  @allowance() > 0 and not (@shape == :looping and @order.has(:always_jumps))
-}
+fn Sieve.allowance(self) -> Rank { @shortlist.cutoff - shape_cost(@shape) }
 
 fn Sieve.sift(edit self, first: Seed, batches: Size) {
-  var proposed = Batch {}, seeds = [u32(0); 2 * width], count = 0
-  for batch in 0..batches {
-    start = (first + batch * width) % seed_count
-    for_each_lane(lane_candidates.seeds_with_shape(start, @steps, @shape), lane => {
-      seeds[count] = u32((start + lane) % seed_count)
-      count += 1
-    })
-
-    if count >= width {
-      @propose(edit proposed, seeds[..width])
-      seeds.copy_items(width, 0, width)
-      count -= width
+  var source = SeedSource.new(first, batches, @steps, @shape), batch = Batch {}
+  loop {
+    source.fill(edit batch)
+    if batch.size == 0 { break }
+    lane_candidates.propose_all(edit batch, @steps, @shape)
+    var left = promising(batch, @order, u8(@allowance().clamp(0, 255))) & first_lanes(batch.size)
+    while left != 0 {
+      left = @waiting[0].fill_from(batch, left)
+      if @waiting[0].size == width { @run_stage(0) }
     }
   }
 
-  if count > 0 { @propose(edit proposed, seeds[..count]) }
-  for stage in 0..@waiting.size {
-    if @waiting[stage].size > 0 { @run_stage(stage) }
-  }
-
-  @keep_best()
-}
-
-fn Sieve.propose(edit self, edit batch: Batch, seeds: [u32]) {
-  batch.seeds[..seeds.size].copy_from(seeds)
-  lane_candidates.propose_all(edit batch, @steps, @shape)
-  chosen = promising(batch, @order, u8(@allowance().clamp(0, 255))) & first_lanes(seeds.size)
-  var left = chosen
-  while left != 0 {
-    left = @waiting[0].fill_from(batch, left)
-    if @waiting[0].size == width { @run_stage(0) }
+  for stage in 0..@order.size + 2 {
+    if stage < @waiting.size and @waiting[stage].size > 0 { @run_stage(stage) }
   }
 }
 
 // Empties a stage, and passes on the candidates that get through it.
 fn Sieve.run_stage(edit self, stage: Size) {
-  if stage == @waiting.size - 1 {
+  if stage > @order.size {
     @rank_finalists()
   } else {
     var left = first_lanes(@waiting[stage].size)
@@ -160,6 +122,7 @@ fn Sieve.run_stage(edit self, stage: Size) {
         catches(@waiting[stage], @steps, @order[stage - 1], edit outcomes)
       }
 
+    if left != 0 and stage + 1 == @waiting.size { @waiting.push(Batch {}) }
     while left != 0 {
       left = @waiting[stage + 1].fill_from(@waiting[stage], left)
       if @waiting[stage + 1].size == width { @run_stage(stage + 1) }
@@ -170,22 +133,11 @@ fn Sieve.run_stage(edit self, stage: Size) {
 }
 
 fn Sieve.rank_finalists(edit self) {
-  batch = @waiting[@waiting.size - 1]
+  batch = @waiting[@order.size + 1]
   costs = costs_of(batch, @steps, @shape, @targets)
   for lane in 0..batch.size {
-    if costs[lane] < @allowance() and @programs.add(batch.program(lane)) {
-      @passed.push(Passed { seed: batch.seed(lane), rank: costs[lane] + @shape_cost() })
-    }
-  }
-
-  if @passed.size >= @wanted + @wanted / 2 { @keep_best() }
-}
-
-fn Sieve.keep_best(edit self) {
-  @passed.sort_by(found => found.rank)
-  if @passed.size >= @wanted {
-    @passed.truncate(@wanted)
-    @cutoff = @passed[@wanted - 1].rank
+    found = Passed { seed: batch.seed(lane), rank: costs[lane] + shape_cost(@shape) }
+    @shortlist.offer(found, () => batch.program(lane))
   }
 }
 
