@@ -3,8 +3,11 @@ import ./diagnosis { Finding }
 import ./misunderstandings { Misunderstanding, correct }
 
 // The students who likely have one misunderstanding. Their names are joined by commas, with one
-// space between words.
-pub data Group { misunderstanding: Misunderstanding, size: Size = 0, names: List<u8> = [] }
+// space between words, and then cut into blocks.
+pub data Group { misunderstanding: Misunderstanding, size: Size = 0, names: List<List<u8>> = [] }
+
+// One long list would leave its old copies behind as it grew.
+const block_size = 4096
 
 pub type Tally {
   pub readonly papers: Size = 0,
@@ -37,15 +40,23 @@ pub fn Tally.add(edit self, name: [u8], is_flawless: Bool, findings: [Finding]) 
 pub fn Tally.append(edit self, later: Tally) {
   @papers += later.papers
   @flawless += later.flawless
-  for group in later.groups { @add_names(group.misunderstanding, group.size, group.names) }
+  for group in later.groups {
+    @add_names(group.misunderstanding, group.size, group.names.flatten())
+  }
 }
 
 fn Tally.add_names(edit self, misunderstanding: Misunderstanding, count: Size, names: [u8]) {
   index = @groups.find_where(group => group.misunderstanding == misunderstanding) else @groups.size
   if index == @groups.size { @groups.push(Group { misunderstanding }) }
   edit group = @groups[index]
-  if group.size > 0 { group.names.extend(", ") }
-  group.names.extend(names)
+  separator = if group.size > 0 { ", " } else { "" }
+  is_full =
+    group.names.last() is some(last) and last.size + separator.size + names.size > block_size
+  if is_full or group.names.is_empty() { group.names.push([]) }
+  edit block = group.names[group.names.size - 1]
+  if is_full { block.reserve(block_size) }
+  block.extend(separator)
+  block.extend(names)
   group.size += count
 }
 

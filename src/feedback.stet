@@ -5,7 +5,7 @@ import ./machine { Instruction, Program, Row }
 import ./marking { Mark, Paper }
 import ./misunderstandings { Variant }
 import ./notation { Column, assembly, cells, headings, padded_assembly }
-import ./printing { add_wrapped, in_four_columns }
+import ./printing { add_wrapped, in_four_columns, write_wrapped }
 import ./step_set { StepSet }
 
 const heading_line = "\n{row_line("Step", "Instruction", headings())}\n"
@@ -155,17 +155,10 @@ fn add_steps(edit out: List<u8>, numbers: StepSet) {
   })
 }
 
-// A large class's summary is long, so it's passed on a paragraph at a time.
+// A large class's summary is long, so it's passed on a part at a time.
 pub fn write_class_summary<E>(tally: Tally, write: fn([u8]) fails E) {
   write("The class: {tally.papers} papers, {tally.flawless} finished without a slip.\n")
-  var out = List<u8>()
   for group in tally.commonest_first() {
-    out.clear()
-    add_wrapped(edit out, 2, (edit sentence) => {
-      sentence.extend("Likely {group.misunderstanding.habit} ({group.size}): ")
-      sentence.extend(group.names)
-    })
-
-    write(out)
+    write_wrapped(2, "Likely {group.misunderstanding.habit} ({group.size}): ", group.names, write)
   }
 }

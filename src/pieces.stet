@@ -22,12 +22,14 @@ pub fn Piece.mark(take self) -> Marked {
   }
 }
 
-// A marked row is about eight times as long as a typed one.
-const growth = 8
+// This is far more than a piece prints, but room that's never written to takes no memory. With
+// less, the peak is 2 MB higher, apparently because each core keeps spare blocks of the smaller
+// sizes.
+const output_room = 1024 * 1024
 
 fn mark_lines(edit session: Session, lines: [u8], ends_paper: Bool) -> Marked {
   var output = List<u8>(), lines_taken: Size = 0, ending = Ending.more, at = 0
-  output.reserve(growth * lines.size)
+  output.reserve(output_room)
   while at < lines.size and not session.is_done {
     end = at + lines[at..].find_or_end('\n')
     lines_taken += 1

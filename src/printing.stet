@@ -28,14 +28,41 @@ pub inline fn add_wrapped(edit out: List<u8>, indent: Size, add_sentence: fn(edi
 
 fn break_lines(edit out: List<u8>, start: Size, indent: Size) {
   sentence = out.split_off(start)
-  var rest = sentence[..]
+  used = add_full_lines(edit out, sentence, indent)
+  out.extend(sentence[used..])
+}
+
+// The same as `add_wrapped`, for a long sentence that comes in parts and is never held whole.
+pub fn write_wrapped<E>(indent: Size, opening: [u8], parts: [List<u8>], write: fn([u8]) fails E) {
+  var out = List.filled(indent, u8(' ')), waiting = copy opening
+  for part in parts {
+    waiting.extend(part)
+    used = add_full_lines(edit out, waiting, indent)
+    waiting.remove_range(0, used)
+    if out.size >= write_size {
+      write(out)
+      out.clear()
+    }
+  }
+
+  used = add_full_lines(edit out, waiting, indent)
+  out.extend(waiting[used..])
+  out.push('\n')
+  write(out)
+}
+
+const write_size = 24 * 1024
+
+// Adds every line but the last, and that line's indent. Returns where the last line starts.
+fn add_full_lines(edit out: List<u8>, text: [u8], indent: Size) -> Size {
+  var start: Size = 0
   loop {
-    end = first_line_end(rest, 78 - indent)
-    out.extend(rest[..end])
-    if end == rest.size { break }
+    end = start + first_line_end(text[start..], 78 - indent)
+    if end == text.size { return start }
+    out.extend(text[start..end])
     out.push('\n')
     out.grow_by(indent + 2, ' ')
-    rest = rest[end + 1..]
+    start = end + 1
   }
 }
 

@@ -27,4 +27,9 @@ test "a sentence is wrapped as the plain version does" (words: u8) {
   indent = sim.one_of([2, 8])
   add_wrapped(edit out, indent, (edit added) => added.extend(sentence))
   expect out.utf8() == plain_paragraph(indent, sentence)
+
+  var written = List<u8>()
+  parts = sentence.bytes[1..].chunks(1 + Sim.below(200)).map(part => copy part)
+  write_wrapped(indent, sentence.bytes[..1], parts, text => written.extend(text))
+  expect written == out
 }
