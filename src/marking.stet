@@ -52,15 +52,17 @@ pub type Paper {
   }
 
 pub fn Paper.new(program: Program, steps: Size) -> Paper {
-  var marks = List<Mark>()
-  marks.reserve(steps)
-  Paper {
-    program,
-    key: tracing.trace(program, steps, correct),
-    marks,
-    following: program.step(Row {}),
-  }
+  Paper.with_key(program, tracing.trace(program, steps, correct))
 }
+
+pub fn Paper.with_key(program: Program, take key: List<Row>) -> Paper {
+  var marks = List<Mark>()
+  marks.reserve(key.size + spare_rows)
+  Paper { program, key, marks, following: program.step(Row {}) }
+}
+
+// A student who takes a wrong turn often writes a few more rows than the key has.
+const spare_rows = 8
 
 // The row that the student's next one is worked out from, which is their own last one. But nothing
 // follows from a wrong address where no instruction runs, so there the expected one is used.

@@ -127,7 +127,7 @@ fn Session.start_paper(edit self, details: [u8], edit out: List<u8>) {
   }
 
   feedback.add_paper_heading(edit out, @name, found.code)
-  @paper = Paper.new(found.sheet.program, found.sheet.steps)
+  @paper = Paper.with_key(found.sheet.program, found.key)
 }
 
 fn Session.add_row(edit self, line: [u8], edit out: List<u8>) {

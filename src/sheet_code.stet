@@ -8,8 +8,8 @@ must only panic explicitly
 import arrays
 import crc
 import ./candidates { Seed, Steps }
-import ./machine { instruction_size, max_instructions }
-import ./worksheet { Worksheet }
+import ./machine { Row, instruction_size, max_instructions }
+import ./worksheet { Worksheet, is_key }
 
 // Crockford's base 32, which has no letters that look like digits.
 const alphabet = "0123456789ABCDEFGHJKMNPQRSTVWXYZ"
@@ -60,11 +60,12 @@ fn fingerprint(sheet: Worksheet) -> Int {
   Int(crc.crc32(0, bytes[..sheet.program.size * instruction_size])) % (1 << steps_shift)
 }
 
-pub data Found { sheet: Worksheet, code: Code }
+pub data Found { sheet: Worksheet, key: List<Row>, code: Code }
 
 // Returns the worksheet that has this code on it, or none if no worksheet does.
 pub fn find_sheet(typed: [u8]) -> Found? {
   claim if result is some(found) { read_digits(typed) == digits_of(found.sheet) }
+  claim if result is some(found) { is_key(found.sheet, found.key) }
 
   digits = try read_digits(typed)
   var payload = u64(0)
@@ -72,8 +73,8 @@ pub fn find_sheet(typed: [u8]) -> Found? {
 
   seed = try Seed.of(payload >> seed_shift)
   steps = try Steps.of((payload >> steps_shift) & 63)
-  sheet = try Worksheet.of(seed, steps)
-  if digits_of(sheet) == digits { Found { sheet, code: spelled(digits) } } else { none }
+  (sheet, key) = try Worksheet.with_key(seed, steps)
+  if digits_of(sheet) == digits { Found { sheet, key, code: spelled(digits) } } else { none }
 }
 
 const not_a_symbol: u8 = 255

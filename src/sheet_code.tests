@@ -13,6 +13,7 @@ test "a code finds its own sheet, however it's spelled" {
     sloppy = code.lower_ascii().replace("-", "").replace("0", "o").replace("1", "l")
     expect find_sheet(code)?.sheet.program == sheet.program
     expect find_sheet(sloppy)?.sheet.program == sheet.program
+    expect find_sheet(code)?.key == sheet.key()
     expect find_sheet(sloppy)?.code.utf8() == code
   }
 }

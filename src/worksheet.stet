@@ -26,6 +26,25 @@ pub fn Worksheet.of(seed: Seed, steps: Steps) -> Worksheet? {
   Worksheet { seed, steps, program, answer: try tracing.answer(program, steps, correct) }
 }
 
+// Returns what `of` and then `key` would, but runs the program only once.
+pub fn Worksheet.with_key(seed: Seed, steps: Steps) -> (Worksheet, List<Row>)? {
+  claim if result is some((sheet, key)) {
+    sheet.seed == seed and sheet.steps == steps and is_key(sheet, key)
+  }
+
+  program = candidates.propose(seed, steps)
+  key = tracing.trace(program, steps, correct)
+  last = row_before(key, key.size)
+  if not program.halts_at(last.next) { return none }
+  (Worksheet { seed, steps, program, answer: Answer { a: last.a, b: last.b } }, key)
+}
+
+pub spec fn is_key(sheet: Worksheet, rows: [Row]) -> Bool {
+  rows.size <= sheet.steps
+    and ends_with(sheet.program, row_before(rows, rows.size), sheet.answer)
+    and every i, row in rows { sheet.program.step(row_before(rows, i)) == row }
+}
+
 pub fn Worksheet.key(self) -> List<Row> {
   claim every i, row in result { @program.step(row_before(result, i)) == row }
   claim result.size <= @steps and ends_with(@program, row_before(result, result.size), @answer)
