@@ -30,9 +30,9 @@ pub fn Tally.add(edit self, name: [u8], is_flawless: Bool, findings: [Finding]) 
   if likely == correct { return }
   if name.contains("  ") {
     spaced = name.words().list().join(" ")
-    likely.for_each(each => @add_names(each, 1, spaced))
+    for each in likely.members() { @add_names(each, 1, spaced) }
   } else {
-    likely.for_each(each => @add_names(each, 1, name))
+    for each in likely.members() { @add_names(each, 1, name) }
   }
 }
 

@@ -7,7 +7,7 @@ import ./misunderstandings { Misunderstanding, Variant, correct }
 // Returns each single misunderstanding that gives exactly the written row. If none does, it returns
 // each pair that does, since a student who doesn't wrap often doesn't see a carry either.
 pub fn explain(program: Program, before: Row, written: Row) -> List<Variant> {
-  tested claim every variant in result { program.step(before, variant) == written }
+  claim every variant in result { program.step(before, variant) == written }
   tested claim every single in Misunderstanding.all {
     if program.step(before, single.alone()) == written { result.has(single.alone()) }
   }
@@ -26,11 +26,11 @@ pub fn explain(program: Program, before: Row, written: Row) -> List<Variant> {
     variants_bearing_on[Int(instruction.op)].shared_with(culprits(right, written))
   }
 
-  singles.for_each(single => {
+  for single in singles.members() {
     if program.step(before, single.alone()) is some(row) and row.is_same(written) {
       found.push(single.alone())
     }
-  })
+  }
 
   if not found.is_empty() { return found }
   for index, second in suspects {

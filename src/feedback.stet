@@ -106,10 +106,10 @@ fn add_slip(edit out: List<u8>, mark: Mark) {
 
 fn add_habits(edit out: List<u8>, variant: Variant) {
   start = out.size
-  variant.for_each(member => {
+  for member in variant.members() {
     if out.size > start { out.extend(", and ") }
     out.extend(member.habit)
-  })
+  }
 }
 
 pub fn add_paper_summary(edit out: List<u8>, name: [u8], paper: Paper, findings: [Finding]) {

@@ -1,5 +1,6 @@
 import ./diagnosis { diagnose }
 import ./marking { Entry }
+import ./misunderstandings { Misunderstanding }
 import ./plain { assemble }
 import ./printing { plain_paragraph }
 import ./step_set { listed }
@@ -59,7 +60,9 @@ fn steps(numbers: [Int]) -> Text {
   "{if numbers.size == 1 { "step" } else { "steps" }} {numbers.map(number => "{number}").join(", ")}"
 }
 
-fn habits(variant: Variant) -> Text { variant.members().map(each => each.habit).join(", and ") }
+fn habits(variant: Variant) -> Text {
+  Misunderstanding.all.filter(each => variant.has(each)).map(each => each.habit).join(", and ")
+}
 
 fn expect_plain_words(take given: Paper) {
   var paper = given, out = List<u8>()

@@ -32,10 +32,10 @@ pub type Paper {
   start: Row = Row {},
   following: Row?,
 }
-  tested claim @start == start_after(@program, @marks) and @following == @program.step(@start)
+  claim @start == start_after(@program, @marks) and @following == @program.step(@start)
 
   // An explanation reproduces the whole of a wrong row.
-  tested claim every mark in @marks {
+  claim every mark in @marks {
     every variant in mark.explanations {
       mark.verdict == :slip
         and not mark.written.has_gaps
@@ -44,7 +44,7 @@ pub type Paper {
   }
 
   // Nobody loses a mark for a row that follows from their last one, or that's on the key.
-  tested claim every i, mark in @marks {
+  claim every i, mark in @marks {
     if mark.verdict == :slip and not mark.written.has_gaps {
       @program.step(if i == 0 { Row {} } else { @marks[i - 1].written.row }) != mark.written.row
         and @key.get(i) != mark.written.row
@@ -67,7 +67,7 @@ const spare_rows = 8
 // The row that the student's next one is worked out from, which is their own last one. But nothing
 // follows from a wrong address where no instruction runs, so there the expected one is used.
 pub fn Paper.before(self) -> Row {
-  tested claim if @marks.last() is some(last) {
+  claim if @marks.last() is some(last) {
     result == Row { ..last.written.row, next: result.next }
       and if @program.step(last.written.row) is not none { result == last.written.row }
   } else {
@@ -93,8 +93,8 @@ pub fn Paper.expected(self) -> Row? { @following }
 pub fn Paper.add(edit self, written: Entry) {
   require @expected() is not none
 
-  tested claim @marks.size == (old @marks).size + 1 and @marks[..@marks.size - 1] == old @marks
-  tested claim @marks.last() is some(mark)
+  claim @marks.size == (old @marks).size + 1 and @marks[..@marks.size - 1] == old @marks
+  claim @marks.last() is some(mark)
     and mark.written == written
     and mark.before == (old self).before()
     and mark.expected == (old self).expected()

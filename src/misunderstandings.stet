@@ -51,17 +51,18 @@ pub fn Variant.together_with(self, other: Variant) -> Variant {
 
 pub fn Variant.shared_with(self, other: Variant) -> Variant { Variant { bits: @bits & other.bits } }
 
-pub inline fn Variant.for_each(self, visit: fn(Misunderstanding)) {
-  var left = @bits
-  while Misunderstanding.all.get(left.trailing_zeros()) is some(member) {
-    visit(member)
-    left &= left -% 1
+// Goes through a variant's misunderstandings, in the table's order.
+pub type Members { bits: u16 }
+
+pub Members is Iterator {
+  fn next(edit self) -> Misunderstanding? {
+    member = try Misunderstanding.all.get(@bits.trailing_zeros())
+    @bits &= @bits -% 1
+    member
   }
 }
 
-pub fn Variant.members(self) -> List<Misunderstanding> {
-  Misunderstanding.all.filter(each => @has(each))
-}
+pub fn Variant.members(self) -> Members { Members { bits: @bits } }
 
 pub fn Variant.label(self) -> Text { @members().map(each => each.label()).join(" + ") }
 
