@@ -2,7 +2,8 @@
 // decides that.
 //
 // A printed sheet is marked by proposing its program again from its code. So any change to what a
-// seed proposes makes pencil refuse the sheets that have already been printed.
+// seed proposes makes pencil refuse the sheets that have already been printed. Screening
+// uses lane_candidates.stet, which has to propose the same programs.
 must only panic explicitly
 
 import random { Rng }

@@ -1,9 +1,8 @@
 // Proposes the programs that candidates.stet does, for 64 seeds at once.
-import arrays
 import masks
 import cpu/simd512
 import ./candidates { Seed, Steps, calculations, jumps, seed_count }
-import ./lanes { Batch, LaneSet, Lanes, opcode, width }
+import ./lanes { Batch, LaneSet, Lanes, byte_table, opcode, width }
 import ./machine { max_instructions }
 
 // The two shapes draw different numbers, so a batch has only one.
@@ -190,7 +189,7 @@ inline fn write_straight(edit batch: Batch, edit dice: Dice, steps: Steps) {
 
 // For each number of steps, the most passes that a loop can make with a body of each size.
 const most_passes_table: List<[u8; 16]> =
-  List.filled_by(61, steps => arrays.filled_by(body => u8(max(2, (steps - 4) / (body + 2)))))
+  List.filled_by(61, steps => byte_table(body => u8(max(2, (steps - 4) / (body + 2)))))
 
 inline fn write_loop(edit batch: Batch, edit dice: Dice, steps: Steps) {
   room = u8(room_for(steps))
@@ -247,7 +246,7 @@ inline fn write_loop(edit batch: Batch, edit dice: Dice, steps: Steps) {
 }
 
 // An instruction is drawn as a position in this table, which counts each list from its end.
-const drawn_ops: [u8; 32] = arrays.filled_by(pick => {
+const drawn_ops: [u8; 32] = byte_table(pick => {
   opcode(
     if pick < 8 { calculations[7 - pick] } else if pick < 16 { jumps[15 - pick] } else { :inc }
   )

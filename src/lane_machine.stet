@@ -1,9 +1,8 @@
 // Runs a batch's programs side by side, on the real processor or with one misunderstanding. It does
 // what machine.stet does, in bytes.
-import arrays
 import cpu/simd512
 import ./candidates { Steps }
-import ./lanes { Batch, Lane, Lanes, opcode, width }
+import ./lanes { Batch, Lane, Lanes, byte_table, opcode, width }
 import ./machine { Op, max_instructions }
 import ./misunderstandings { Misunderstanding, Variant, correct }
 
@@ -176,11 +175,11 @@ table flag_read(op: Op) -> u8 {
   else                        => 0
 }
 
-const traits_table: [u8; 16] = arrays.filled_by(code => traits(Op.all[code]))
-const flag_table: [u8; 16] = arrays.filled_by(code => flag_read(Op.all[code]))
+const traits_table: [u8; 16] = byte_table(code => traits(Op.all[code]))
+const flag_table: [u8; 16] = byte_table(code => flag_read(Op.all[code]))
 
 // What's read from the flags when a jump is taken. No other instruction ever matches.
-const taken_table: [u8; 16] = arrays.filled_by(code => match Op.all[code] {
+const taken_table: [u8; 16] = byte_table(code => match Op.all[code] {
   :jz | :jc | :jv => flag_read(Op.all[code])
   :jnz | :jnc | :jnv => u8(0)
   else => u8(255)

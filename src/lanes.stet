@@ -29,6 +29,13 @@ pub inline fn for_each_lane(lanes: LaneSet, visit: fn(Lane)) {
 
 pub inline fn opcode(op: Op) -> u8 { u8(Int(op)) }
 
+// A table that's small enough for all lanes to look up at once.
+pub fn byte_table<size>(entry: fn(Int) -> u8) -> [u8; size] {
+  var bytes = [u8(0); size]
+  for index in 0..size { bytes[index] = entry(index) }
+  bytes
+}
+
 // A program's only HALT is its last instruction, and the slots after it hold HALT too.
 pub data Batch {
   opcodes: [Lanes; max_instructions] = [[0; width]; max_instructions],

@@ -1,4 +1,6 @@
 // The misunderstandings that students commonly have. machine.stet says what each one does.
+// For speed, lane_machine.stet does so again, and tables in sieve.stet and explaining.stet say what
+// each can affect. Tests compare all three with machine.stet.
 must not panic
 
 pub table Misunderstanding | habit: Str {

@@ -5,7 +5,6 @@
 // (9), which notices if the seed no longer proposes what was printed. The tenth is a check symbol.
 must only panic explicitly
 
-import arrays
 import crc
 import ./candidates { Seed, Steps }
 import ./machine { Row, instruction_size, max_instructions }
@@ -80,7 +79,7 @@ pub fn find_sheet(typed: [u8]) -> Found? {
 const not_a_symbol: u8 = 255
 
 // Forgives case, and a letter that was read for the digit that it looks like.
-const digit_table: [u8; 256] = arrays.filled_by(byte => {
+const digit_table: List<u8> = List.filled_by(256, byte => {
   symbol = match u8(byte).upper_ascii() {
     'O' => u8('0')
     'I' | 'L' => u8('1')

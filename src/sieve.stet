@@ -1,12 +1,11 @@
 // Finds the best worksheets among a range of seeds. Candidates go through a series of tests, the
 // cheapest first, and those that pass one are packed into a full batch for the next.
-import arrays
 import masks
 import cpu/simd512
 import ./candidates { Seed, Steps }
 import ./lane_candidates { SeedSource, Shape }
 import ./lane_machine { Outcomes }
-import ./lanes { Batch, LaneSet, Lanes, first_lanes, opcode, width }
+import ./lanes { Batch, LaneSet, Lanes, byte_table, first_lanes, opcode, width }
 import ./machine { Op, max_instructions }
 import ./misunderstandings { Misunderstanding, Variant }
 import ./shortlist { Passed, Rank, Shortlist }
@@ -171,10 +170,10 @@ table features(op: Op) -> u8 {
   else         => 0
 }
 
-const features_table: [u8; 16] = arrays.filled_by(code => features(Op.all[code]))
+const features_table: [u8; 16] = byte_table(code => features(Op.all[code]))
 
 // The features that an instruction leaves to the one before it.
-const leaves_table: [u8; 16] = arrays.filled_by(code => {
+const leaves_table: [u8; 16] = byte_table(code => {
   if Op.all[code] is :add | :sub | :cmp | :halt { ~keeps_count_flags } else { u8(255) }
 })
 
@@ -203,7 +202,7 @@ simd fn promising(batch: Batch, targets: [Misunderstanding], too_many_unseen: u8
 }
 
 // How many misunderstandings need more than these features.
-const unseen_table: [u8; 64] = arrays.filled_by(has => {
+const unseen_table: [u8; 64] = byte_table(has => {
   u8(Misunderstanding.all.count(each => needs(each) & u8(has) != needs(each)))
 })
 
