@@ -12,7 +12,7 @@ Build it with `stet release -o out/pencil`, and put out/ on your PATH.
     pencil list
 
 The first prints forty different worksheets and then their keys, as plain text with a form feed
-between pages. It screens 131,072 programs to choose them, in about a twentieth of a second. Unless
+between pages. It screens 131,072 programs to choose them, in a few milliseconds. Unless
 you name others from `pencil list`, every sheet catches forgets-carry, overflow-is-carry and
 jump-from-self. `--no-keys` leaves out the keys, and `--seed` repeats an earlier run.
 
@@ -63,10 +63,9 @@ The exit code is 1 if too few worksheets can be found, 2 for bad input, and 3 if
 
 Proved:
 - Each instruction does what the worksheet's rules say, and a key is those steps in order.
-- Every worksheet reaches HALT within its stated number of steps, with the key's answer. (Each
-  candidate is run, and no worksheet can be made from one that doesn't halt.)
-- An explanation is attached only to a complete, wrong row that it reproduces in every box. The
-  search for explanations misses no single misunderstanding that does.
+- Every worksheet reaches HALT within its stated number of steps, with the key's answer. (Its
+  program is run, and no worksheet can be made from one that doesn't halt.)
+- An explanation is attached only to a complete, wrong row that it reproduces in every box.
 - A complete row is never a slip if it follows from the student's own last row, or matches the key.
 
 Checked on every run:
@@ -77,7 +76,21 @@ Checked on every run:
 Only tested:
 - That each misunderstanding does what its description says, that instructions are fetched from
   their printed addresses, and that the printed bytes give the same trace on a second processor.
+- That the search for explanations misses no single misunderstanding that reproduces a row.
 - That a wrong row is a slip, and that one slip anywhere costs exactly one mark.
 - That a code with one wrong symbol is refused.
 - Finding enough good sheets, choosing the likely explanations, reading what's typed, and all that's
-  printed.
+  printed. These are tuned for speed, and the tests compare them with plain versions.
+- That screening, which proposes and runs 64 candidates at once, agrees with the plain code.
+  slow/every_seed.stet checks its shortcut for random numbers on every seed.
+
+## How fast it is
+
+These were measured on four cores with AVX-512, printing to a file. With only AVX2, `make` takes
+about twice as long, and the search for all fifteen targets about three and a half times.
+
+| Job | Time | Memory |
+|-|-|-|
+| Forty worksheets and their keys | 2.3 ms | 3 MB |
+| The same with all fifteen targets in 14 steps, from some 20 million programs | 40 ms | 3 MB |
+| Marking 100,000 papers | 80 ms | 6 MB |

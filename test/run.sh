@@ -39,6 +39,26 @@ expect_text out 'Likely leaves C out of ADC and SBC (40)'
 expect_text out 'Likely copies C into V (40)'
 expect_text out "Likely counts a jump from the jump's own address (40)"
 
+# A school's year of papers, from a file and from a pipe.
+awk '{ lines[NR] = $0 } END { for (i = 0; i < 625; i++) for (n = 1; n <= NR; n++) print lines[n] }' \
+  papers > year
+"$PROGRAM" mark year | sed -n '/^The class/,$p' > from_file
+cat year | "$PROGRAM" mark | sed -n '/^The class/,$p' > from_pipe
+cmp from_file from_pipe
+expect_text from_file 'The class: 100000 papers, 25000 finished without a slip.'
+expect_text from_file 'Likely copies C into V (25000)'
+
+# A pipe that stays open gets an answer to each line, and "done" ends the run.
+mkfifo typed answers
+"$PROGRAM" mark < typed > answers &
+exec 3> typed 4< answers
+printf 'paper PFTK8-Q7CZD Ada\nok\n' >&3
+for _ in 1 2 3; do read -r answer <&4; done
+[ "$answer" = '1  LDA 125      125    0 0 0 0    2  right' ]
+echo done >&3
+wait $!
+exec 3>&- 4<&-
+
 # The longest worksheet, with every misunderstanding targeted.
 every_target=$("$PROGRAM" list | sed 's/ .*//; s/^/--target /')
 expect_exit 0 "$PROGRAM" make --steps 60 --seed 7 $every_target
