@@ -1,4 +1,5 @@
-import ./candidates { seed_count }
+import ./candidates { propose, seed_count }
+import ./plain { bytes_of }
 
 fn some_sheets(steps: Steps) -> List<Worksheet> {
   seeds = List.filled_by(20, i => i) + List.filled_by(20, i => seed_count - 1 - i)
@@ -38,6 +39,30 @@ test "text that isn't a code is refused" {
 test "seeds go on proposing the same programs" {
   codes = [5, 14, 60].flat_map(steps => some_sheets(steps).map(sheet => code_of(sheet)))
   expect crc.crc32(0, codes.join(" ")) == 4_138_655_672
+}
+
+// Each line has a number of steps, its `checksum_of_programs`, and one sheet's code, A and B. They
+// come from the first version of pencil, and stand for sheets that are already printed. So don't
+// make the file again to get a test to pass.
+const first_version: Str = embed "../test/expected/seeds.txt"
+
+// Covers 1,024 seeds, which are spread evenly from the first to the last.
+fn checksum_of_programs(steps: Steps) -> u32 {
+  var sum = u32(0)
+  for seed in 0..seed_count by (seed_count - 1) / 1023 {
+    sum = crc.crc32(sum, bytes_of(propose(seed, steps)))
+  }
+
+  sum
+}
+
+test "they do so for every number of steps, and old codes find the same answers" {
+  steps = each(5..=60)
+  line = first_version.lines()[steps - 5]
+  code = line.words().list()[2]
+  found = find_sheet(code) else panic("an old code is refused")
+  answer = found.sheet.answer
+  expect line == "{found.sheet.steps} {checksum_of_programs(steps)} {code} {answer.a} {answer.b}"
 }
 
 // The plain versions, which work on text.
