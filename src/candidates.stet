@@ -21,6 +21,9 @@ pub const calculations: [Op; 8] = [:add, :add, :adc, :adc, :sub, :sub, :sbc, :cm
 pub const jumps: [Op; 8] = [:jc, :jc, :jnc, :jv, :jv, :jnv, :jz, :jnz]
 
 pub fn propose(seed: Seed, steps: Steps) -> Program {
+  // A typed code can name any seed, and none of them outgrows its room.
+  claim never panics
+
   var writer = Writer { rng: random.new(seed), program: Program.of([]) }
   writer.write(:lda, writer.number())
   room = min(steps - 1, max_instructions - 2)  // LDA and HALT take the other two.

@@ -12,14 +12,22 @@ pub type Worksheet {
   pub readonly program: Program,
   pub readonly answer: Answer,
 }
+  // However a sheet was built, its program depends only on what its code holds.
+  claim @program == candidates.propose(@seed, @steps)
+
   claim ends_with(@program, last_row(@program, @steps, correct), @answer)
 
 spec fn ends_with(program: Program, row: Row, answer: Answer) -> Bool {
   program.halts_at(row.next) and row.a == answer.a and row.b == answer.b
 }
 
+pub spec fn halts_within(program: Program, steps: Int) -> Bool {
+  program.halts_at(last_row(program, steps, correct).next)
+}
+
 // Returns none if the seed's program doesn't halt in time.
 pub fn Worksheet.of(seed: Seed, steps: Steps) -> Worksheet? {
+  claim (result is not none) == halts_within(candidates.propose(seed, steps), steps)
   claim if result is some(sheet) { sheet.seed == seed and sheet.steps == steps }
 
   program = candidates.propose(seed, steps)
@@ -28,6 +36,7 @@ pub fn Worksheet.of(seed: Seed, steps: Steps) -> Worksheet? {
 
 // Returns what `of` and then `key` would, but runs the program only once.
 pub fn Worksheet.with_key(seed: Seed, steps: Steps) -> (Worksheet, List<Row>)? {
+  claim (result is not none) == halts_within(candidates.propose(seed, steps), steps)
   claim if result is some((sheet, key)) {
     sheet.seed == seed and sheet.steps == steps and is_key(sheet, key)
   }
@@ -37,6 +46,11 @@ pub fn Worksheet.with_key(seed: Seed, steps: Steps) -> (Worksheet, List<Row>)? {
   last = row_before(key, key.size)
   if not program.halts_at(last.next) { return none }
   (Worksheet { seed, steps, program, answer: Answer { a: last.a, b: last.b } }, key)
+}
+
+// Marking builds the very sheet that `make` did.
+pub proof fn is_built_again(sheet: Worksheet) {
+  claim Worksheet.with_key(sheet.seed, sheet.steps) is some((again, _)) and again == sheet
 }
 
 pub spec fn is_key(sheet: Worksheet, rows: [Row]) -> Bool {
