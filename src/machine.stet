@@ -55,6 +55,13 @@ pub fn Program.instructions(self) -> [Instruction] { @slots[..@size] }
 
 // Returns none if no instruction starts at this address.
 pub fn Program.fetch(self, address: Int) -> Instruction? {
+  // The listing's addresses are 0, 2, 4 and so on.
+  claim every line in 0..@size {
+    if address == 2 * line { result == @instructions()[line] }
+  }
+
+  claim if address < 0 or address % 2 != 0 or address >= 2 * @size { result is none }
+
   if not 0 <= address < @size * instruction_size or address % instruction_size != 0 { return none }
   @slots[address / instruction_size]
 }
@@ -177,8 +184,32 @@ pub proof fn step_follows_the_rules(program: Program, before: Row) {
   }
 }
 
+// A student's 300 is carried on as 300, until a sum with it wraps.
+pub proof fn step_takes_any_values(program: Program, before: Row) {
+  claim match program.fetch(before.next) {
+    some(instruction) if instruction.op != :halt =>
+      program.step(before) is some(after) and carries_on(instruction, before, after)
+    else => program.step(before) is none
+  }
+}
+
+spec fn carries_on(instruction: Instruction, before: Row, after: Row) -> Bool {
+  n = Int(instruction.operand) + if before.carry and instruction.op is :adc | :sbc { 1 } else { 0 }
+  sum = if instruction.op is :add | :adc { before.a + n } else { before.a - n }
+  has_carry = after.carry == (sum < 0 or sum > 255)
+  match instruction.op {
+    :lda => after.a == n and after.b == before.b
+    :ldb => after.a == before.a and after.b == n
+    :add | :adc | :sub | :sbc => after.a == sum.floor_mod(256) and after.b == before.b and has_carry
+    :cmp => after.a == before.a and after.b == before.b and has_carry
+    :inc => after.a == before.a and after.b == (before.b + 1).floor_mod(256)
+    :dec => after.a == before.a and after.b == (before.b - 1).floor_mod(256)
+    else => after.a == before.a and after.b == before.b
+  }
+}
+
 // The rules in the worksheet's words. Keep them apart from the code, so that they can judge it.
-spec fn follows_the_rules(instruction: Instruction, before: Row, after: Row) -> Bool {
+pub spec fn follows_the_rules(instruction: Instruction, before: Row, after: Row) -> Bool {
   n = Int(instruction.operand)
   a = before.a
   c = if before.carry { 1 } else { 0 }

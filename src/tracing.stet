@@ -1,7 +1,7 @@
 // Runs a whole program from the start, for a limited number of steps.
 must only panic explicitly
 
-import ./machine { Program, Row, Value }
+import ./machine { Program, Row, Value, follows_the_rules }
 import ./misunderstandings { Variant }
 
 // What goes in a worksheet's answer boxes: the registers when the program halts.
@@ -65,4 +65,22 @@ pub fn trace(program: Program, steps: Size, variant: Variant) -> List<Row> {
   }
 
   rows
+}
+
+// These are the real processor's rows, from the start until it reaches HALT.
+pub spec fn is_key_of(program: Program, rows: [Row]) -> Bool {
+  program.halts_at(row_before(rows, rows.size).next)
+    and every i, row in rows { program.step(row_before(rows, i)) == row }
+}
+
+// Each row of a key holds bytes, and comes from the one before it by the worksheet's rules.
+pub proof fn key_follows_the_rules(program: Program, key: List<Row>, index: Size) {
+  require is_key_of(program, key), index < key.size
+
+  claim 0 <= key[index].a <= 255 and 0 <= key[index].b <= 255
+  claim program.fetch(row_before(key, index).next) is some(instruction)
+    and follows_the_rules(instruction, row_before(key, index), key[index])
+
+  if index > 0 { key_follows_the_rules(program, key, index - 1) }
+  machine.step_follows_the_rules(program, row_before(key, index))
 }

@@ -4,7 +4,7 @@ must only panic explicitly
 import ./candidates { Seed, Steps }
 import ./machine { Program, Row }
 import ./misunderstandings { Misunderstanding, correct }
-import ./tracing { Answer, last_row, row_before }
+import ./tracing { Answer, is_key_of, last_row, row_before }
 
 pub type Worksheet {
   pub readonly seed: Seed,
@@ -56,12 +56,11 @@ pub proof fn is_built_again(sheet: Worksheet) {
 pub spec fn is_key(sheet: Worksheet, rows: [Row]) -> Bool {
   rows.size <= sheet.steps
     and ends_with(sheet.program, row_before(rows, rows.size), sheet.answer)
-    and every i, row in rows { sheet.program.step(row_before(rows, i)) == row }
+    and is_key_of(sheet.program, rows)
 }
 
 pub fn Worksheet.key(self) -> List<Row> {
-  claim every i, row in result { @program.step(row_before(result, i)) == row }
-  claim result.size <= @steps and ends_with(@program, row_before(result, result.size), @answer)
+  claim is_key(self, result)
 
   tracing.trace(@program, @steps, correct)
 }
