@@ -18,6 +18,19 @@ pub spec fn last_row(program: Program, steps: Int, variant: Variant) -> Row {
   row_reached(program, Row {}, steps, variant)
 }
 
+// One more step goes on from the row that was reached, unless the program has stopped there.
+pub proof fn one_more_step(program: Program, row: Row, steps: Int, variant: Variant) {
+  require steps >= 0
+
+  spec reached = row_reached(program, row, steps, variant)
+  claim row_reached(program, row, steps + 1, variant)
+    == (program.step(reached, variant) else reached)
+
+  if steps > 0 and program.step(row, variant) is some(following) {
+    one_more_step(program, following, steps - 1, variant)
+  }
+}
+
 // Returns none unless the program reaches HALT within the steps.
 pub fn answer(program: Program, steps: Size, variant: Variant) -> Answer? {
   claim result
@@ -51,6 +64,7 @@ pub fn row_before(rows: [Row], index: Size) -> Row {
 pub fn trace(program: Program, steps: Size, variant: Variant) -> List<Row> {
   claim result.size <= steps
   claim every i, row in result { program.step(row_before(result, i), variant) == row }
+  claim every i, row in result { row == last_row(program, i + 1, variant) }
   claim row_before(result, result.size) == last_row(program, steps, variant)
 
   var rows = List<Row>(), row = Row {}
@@ -59,7 +73,10 @@ pub fn trace(program: Program, steps: Size, variant: Variant) -> List<Row> {
     invariant rows.size <= steps and row == row_before(rows, rows.size)
     invariant row_reached(program, row, steps - rows.size, variant)
       == last_row(program, steps, variant)
+    invariant row == last_row(program, rows.size, variant)
+    invariant every i, each in rows { each == last_row(program, i + 1, variant) }
 
+    proof one_more_step(program, Row {}, rows.size, variant)
     row = program.step(row, variant) else break
     rows.push(row)
   }

@@ -4,7 +4,7 @@ must only panic explicitly
 import ./candidates { Seed, Steps }
 import ./machine { Program, Row }
 import ./misunderstandings { Misunderstanding, correct }
-import ./tracing { Answer, is_key_of, last_row, row_before }
+import ./tracing { Answer, is_key_of, last_row, one_more_step, row_before, row_reached }
 
 pub type Worksheet {
   pub readonly seed: Seed,
@@ -61,6 +61,7 @@ pub spec fn is_key(sheet: Worksheet, rows: [Row]) -> Bool {
 
 pub fn Worksheet.key(self) -> List<Row> {
   claim is_key(self, result)
+  claim every i, row in result { row == last_row(@program, i + 1, correct) }
 
   tracing.trace(@program, @steps, correct)
 }
@@ -84,12 +85,31 @@ pub fn Worksheet.wrong_answer(self, misunderstanding: Misunderstanding) -> Answe
   if theirs == @answer { none } else { theirs }
 }
 
-// Counts from 1. The misunderstanding has to change the answer.
+spec fn agrees_after(program: Program, steps: Int, misunderstanding: Misunderstanding) -> Bool {
+  last_row(program, steps, misunderstanding.alone()) == last_row(program, steps, correct)
+}
+
+// The first row that differs from the key's, counting from 1.
 pub fn Worksheet.first_wrong_step(self, misunderstanding: Misunderstanding) -> Int {
+  proved require changes_answer(self, misunderstanding)
+
+  claim never panics
+  claim 1 <= result <= @steps and not agrees_after(@program, result, misunderstanding)
+  claim every earlier in 0..result { agrees_after(@program, earlier, misunderstanding) }
+
   var row = Row {}
-  for step in 1..=@steps {
+  for done in 0..@steps {
+    invariant row == last_row(@program, done, correct)
+    invariant every earlier in 0..=done { agrees_after(@program, earlier, misunderstanding) }
+    invariant row_reached(@program, row, @steps - done, correct)
+      == last_row(@program, @steps, correct)
+    invariant row_reached(@program, row, @steps - done, misunderstanding.alone())
+      == last_row(@program, @steps, misunderstanding.alone())
+
+    proof one_more_step(@program, Row {}, done, correct)
+    proof one_more_step(@program, Row {}, done, misunderstanding.alone())
     right = @program.step(row) else break
-    if @program.step(row, misunderstanding.alone()) != right { return step }
+    if @program.step(row, misunderstanding.alone()) != right { return done + 1 }
     row = right
   }
 
