@@ -22,9 +22,40 @@ type Digits = [u8; payload_symbols + 1]
 // A code as it's printed, with its hyphen.
 pub type Code = [u8; payload_symbols + 2]
 
-pub fn code_of(sheet: Worksheet) -> Text { spelled(digits_of(sheet)).utf8_lossy() }
+// The symbols that some typing stands for. Case and hyphens don't matter, O is 0, and I and L
+// are 1.
+pub spec fn symbols_of(typed: [u8]) -> [u8] {
+  typed.filter(byte => byte != '-').map(byte => symbol_of(byte))
+}
+
+spec fn symbol_of(byte: u8) -> u8 {
+  match byte {
+    'O' | 'o' => '0'
+    'I' | 'i' | 'L' | 'l' => '1'
+    else => byte.upper_ascii()
+  }
+}
+
+spec fn stands_for(symbol: u8, digit: u8) -> Bool { digit < 32 and alphabet[digit] == symbol }
+
+spec fn spells(symbols: [u8], digits: Digits) -> Bool {
+  symbols.size == 10 and every place in 0..10 { stands_for(symbols[place], digits[place]) }
+}
+
+pub fn code_of(sheet: Worksheet) -> Text {
+  claim result.bytes == spelled(digits_of(sheet))
+
+  spelled(digits_of(sheet)).utf8_lossy()
+}
 
 fn spelled(digits: Digits) -> Code {
+  claim every byte in result { byte < 128 }
+  claim result[5] == '-'
+  claim every place in 0..5 {
+    result[place] == alphabet[digits[place] % 32]
+      and result[place + 6] == alphabet[digits[place + 5] % 32]
+  }
+
   var code = [u8('-'); payload_symbols + 2]
   for place, digit in digits {
     code[if place < 5 { place } else { place + 1 }] = alphabet[digit % 32]
@@ -34,6 +65,9 @@ fn spelled(digits: Digits) -> Code {
 }
 
 fn digits_of(sheet: Worksheet) -> Digits {
+  claim never panics
+  claim every digit in result { digit < 32 }
+
   payload = (sheet.seed << seed_shift) | (sheet.steps << steps_shift) | fingerprint(sheet)
   var digits = [u8(0); payload_symbols + 1], check = 0
   for place in 0..payload_symbols {
@@ -59,12 +93,20 @@ fn fingerprint(sheet: Worksheet) -> Int {
   Int(crc.crc32(0, bytes[..sheet.program.size * instruction_size])) % (1 << steps_shift)
 }
 
-pub data Found { sheet: Worksheet, key: List<Row>, code: Code }
+pub type Found {
+  pub readonly sheet: Worksheet,
+  pub readonly key: List<Row>,
+  pub readonly code: Code,
+}
+  claim is_key(@sheet, @key)
+
+  // It's what `code_of` prints on the sheet.
+  claim @code == spelled(digits_of(@sheet))
 
 // Returns the worksheet that has this code on it, or none if no worksheet does.
 pub fn find_sheet(typed: [u8]) -> Found? {
   claim if result is some(found) { read_digits(typed) == digits_of(found.sheet) }
-  claim if result is some(found) { is_key(found.sheet, found.key) }
+  claim if result is some(found) { symbols_of(typed) == symbols_of(code_of(found.sheet)) }
 
   digits = try read_digits(typed)
   var payload = u64(0)
@@ -73,6 +115,7 @@ pub fn find_sheet(typed: [u8]) -> Found? {
   seed = try Seed.of(payload >> seed_shift)
   steps = try Steps.of((payload >> steps_shift) & 63)
   (sheet, key) = try Worksheet.with_key(seed, steps)
+  proof spelling_reads_back(digits)
   if digits_of(sheet) == digits { Found { sheet, key, code: spelled(digits) } } else { none }
 }
 
@@ -91,8 +134,19 @@ const digit_table: List<u8> = List.filled_by(256, byte => {
 
 // Hyphens may be anywhere, or missing.
 fn read_digits(typed: [u8]) -> Digits? {
+  claim if result is some(read) { spells(symbols_of(typed), read) }
+  claim every wanted: Digits {
+    if spells(symbols_of(typed), wanted) { result == wanted }
+  }
+
   var digits = [u8(0); payload_symbols + 1], count: Size = 0
-  for byte in typed {
+  for at, byte in typed {
+    invariant count == symbols_of(typed[..at]).size and count <= 10
+    invariant every place in 0..count { stands_for(symbols_of(typed[..at])[place], digits[place]) }
+
+    proof table_is_right(byte)
+    prove symbols_of(typed)
+      == symbols_of(typed[..at]) + symbols_of([byte]) + symbols_of(typed[at + 1..])
     if byte == '-' { continue }
     if count >= digits.size or digit_table[byte] == not_a_symbol { return none }
     digits[count] = digit_table[byte]
@@ -100,4 +154,17 @@ fn read_digits(typed: [u8]) -> Digits? {
   }
 
   if count == digits.size { digits } else { none }
+}
+
+proof fn table_is_right(byte: u8) {
+  claim digit_table[byte] == not_a_symbol or stands_for(symbol_of(byte), digit_table[byte])
+  claim every digit in 0..32 {
+    if alphabet[digit] == symbol_of(byte) { digit_table[byte] == digit }
+  }
+}
+
+proof fn spelling_reads_back(digits: Digits) {
+  require every digit in digits { digit < 32 }
+
+  claim spells(symbols_of(spelled(digits)), digits)
 }
