@@ -67,6 +67,9 @@ fn spelled(digits: Digits) -> Code {
 fn digits_of(sheet: Worksheet) -> Digits {
   claim never panics
   claim every digit in result { digit < 32 }
+  claim payload_of(result) >> seed_shift == sheet.seed
+  claim (payload_of(result) >> steps_shift) & 63 == sheet.steps
+  claim has_check_symbol(result)
 
   payload = (sheet.seed << seed_shift) | (sheet.steps << steps_shift) | fingerprint(sheet)
   var digits = [u8(0); payload_symbols + 1], check = 0
@@ -80,6 +83,16 @@ fn digits_of(sheet: Worksheet) -> Digits {
 
   digits[payload_symbols] = u8(check)
   digits
+}
+
+inline fn payload_of(digits: Digits) -> u64 {
+  var payload = u64(0)
+  for place in 0..payload_symbols { payload = (payload <<% 5) | u64(digits[place]) }
+  payload
+}
+
+spec fn has_check_symbol(digits: Digits) -> Bool {
+  digits[9] == range_list(0, 9).sum(place => (2 * place + 1) * digits[place]) % 32
 }
 
 fn fingerprint(sheet: Worksheet) -> Int {
@@ -109,14 +122,39 @@ pub fn find_sheet(typed: [u8]) -> Found? {
   claim if result is some(found) { symbols_of(typed) == symbols_of(code_of(found.sheet)) }
 
   digits = try read_digits(typed)
-  var payload = u64(0)
-  for digit in digits[..payload_symbols] { payload = (payload <<% 5) | u64(digit) }
-
+  payload = payload_of(digits)
   seed = try Seed.of(payload >> seed_shift)
   steps = try Steps.of((payload >> steps_shift) & 63)
   (sheet, key) = try Worksheet.with_key(seed, steps)
   proof spelling_reads_back(digits)
   if digits_of(sheet) == digits { Found { sheet, key, code: spelled(digits) } } else { none }
+}
+
+// No printed sheet is refused, however its code is spelled.
+pub proof fn code_finds_its_sheet(sheet: Worksheet, typed: List<u8>) {
+  require symbols_of(typed) == symbols_of(code_of(sheet))
+
+  claim find_sheet(typed) is some(found) and found.sheet == sheet
+
+  spelling_reads_back(digits_of(sheet))
+  prove read_digits(typed) == digits_of(sheet)
+  worksheet.is_built_again(sheet)
+}
+
+// One wrong symbol never leads to some other sheet.
+pub proof fn typo_is_refused(sheet: Worksheet, typed: List<u8>, place: Size, wrong: u8) {
+  spec printed = symbols_of(code_of(sheet))
+
+  require place < printed.size, wrong != printed[place]
+  require symbols_of(typed) == printed.with_item_at(place, wrong)
+
+  claim find_sheet(typed) is none
+
+  spelling_reads_back(digits_of(sheet))
+  if find_sheet(typed) is some(found) {
+    prove spells(symbols_of(typed), digits_of(found.sheet))
+    check_symbol_settles_one_place(digits_of(sheet), digits_of(found.sheet), place)
+  }
 }
 
 const not_a_symbol: u8 = 255
@@ -167,4 +205,14 @@ proof fn spelling_reads_back(digits: Digits) {
   require every digit in digits { digit < 32 }
 
   claim spells(symbols_of(spelled(digits)), digits)
+}
+
+proof fn check_symbol_settles_one_place(digits: Digits, others: Digits, place: Size) {
+  require place < 10, has_check_symbol(digits), has_check_symbol(others)
+  require every i in 0..10 { digits[i] < 32 and others[i] < 32 }
+  require every i in 0..10 { i == place or alphabet[digits[i]] == alphabet[others[i]] }
+
+  claim digits[place] == others[place] by { cases place }
+
+  prove every i in 0..10 { i == place or digits[i] == others[i] }
 }
