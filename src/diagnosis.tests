@@ -3,12 +3,12 @@ import ./misunderstandings { Misunderstanding, correct }
 import ./plain { assemble }
 import ./screening { Request }
 import ./step_set
-import ./students
+import ./students { blank_paper }
 import ./tracing
 
 // The student works each step as the variant at that position would.
 fn findings_for(source: Str, variants: [Variant]) -> List<Finding> {
-  var paper = Paper.new(assemble(source), 14)
+  var paper = blank_paper(assemble(source))
   for variant in variants {
     paper.add(Entry { row: paper.program.step(paper.before(), variant) else panic("it ended") })
   }
@@ -40,7 +40,7 @@ test "a student with a targeted misunderstanding is found to have it, and no oth
     targets: [target],
     seed: 2,
   }).sheets {
-    var paper = Paper.new(sheet.program, sheet.steps)
+    var paper = blank_paper(sheet.program)
     for row in tracing.trace(sheet.program, sheet.steps, target.alone()) {
       paper.add(Entry { row })
     }

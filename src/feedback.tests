@@ -4,7 +4,7 @@ import ./misunderstandings { Misunderstanding }
 import ./plain { assemble }
 import ./printing { plain_paragraph }
 import ./step_set { listed }
-import ./students
+import ./students { blank_paper }
 
 // The plain versions, which make a Text for each part.
 fn plain_last_mark_lines(paper: Paper) -> Text {
@@ -83,7 +83,7 @@ test "any paper is worded as the plain versions do" (seed: u16) {
 
 test "so is one with over a thousand rows" {
   set_time_limit(120s)
-  var paper = Paper.new(assemble("inc; halt"), 5)
+  var paper = blank_paper(assemble("inc; halt"))
   for _ in 0..1001 { paper.add(Entry { row: Row { a: 1 } }) }
   expect_plain_words(paper)
 }

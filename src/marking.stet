@@ -3,8 +3,8 @@ must only panic explicitly
 
 import ./explaining { explain }
 import ./machine { Instruction, Program, Row }
-import ./misunderstandings { Variant, correct }
-import ./tracing
+import ./misunderstandings { Variant }
+import ./tracing { is_key_of }
 
 // A row of the student's. If it has gaps, each blank or unreadable box holds the expected value.
 pub data Entry { row: Row, has_gaps: Bool = false }
@@ -32,6 +32,8 @@ pub type Paper {
   start: Row = Row {},
   following: Row?,
 }
+  claim is_key_of(@program, @key)
+  claim every method { @program == old @program and @key == old @key }
   claim @start == start_after(@program, @marks) and @following == @program.step(@start)
 
   // An explanation reproduces the whole of a wrong row.
@@ -51,11 +53,11 @@ pub type Paper {
     }
   }
 
-pub fn Paper.new(program: Program, steps: Size) -> Paper {
-  Paper.with_key(program, tracing.trace(program, steps, correct))
-}
-
 pub fn Paper.with_key(program: Program, take key: List<Row>) -> Paper {
+  proved require is_key_of(program, key)
+
+  claim result.program == program and result.marks.is_empty()
+
   var marks = List<Mark>()
   marks.reserve(key.size + spare_rows)
   Paper { program, key, marks, following: program.step(Row {}) }

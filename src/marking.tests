@@ -1,4 +1,5 @@
 import ./plain { assemble, bytes_of, plain_step }
+import ./students { blank_paper }
 import ./worksheet { Worksheet }
 
 const triple = "ldb 3; lda 0; adc 100; dec; jnz -6; halt"
@@ -9,7 +10,7 @@ fn Paper.carry_on(edit self, count: Int) {
 }
 
 fn paper_after(rows: Int) -> Paper {
-  var paper = Paper.new(assemble(triple), 14)
+  var paper = blank_paper(assemble(triple))
   paper.carry_on(rows)
   paper
 }
@@ -65,7 +66,7 @@ test "one slip anywhere costs exactly one mark" (seed: u16, slip: Slip, is_carri
   sheet = Worksheet.of(seed, 14) else return
   bytes = bytes_of(sheet.program)
   for slip_at, key_row in sheet.key() {
-    var paper = Paper.new(sheet.program, 14), row = Row {}
+    var paper = blank_paper(sheet.program), row = Row {}
     for index in 0..30 {
       meant = plain_step(bytes, row) else break
       if paper.expected() is none { break }

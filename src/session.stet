@@ -30,6 +30,10 @@ pub type Session {
   tally: Tally = Tally.new(),
   pub readonly is_done: Bool = false,
 }
+  // Rows are marked against the last sheet that was named, and no other.
+  claim if @paper is some(paper) {
+    @sheet is some(found) and paper.program == found.sheet.program
+  }
 
 pub fn Session.new() -> Session { Session {} }
 
@@ -103,6 +107,11 @@ pub fn Session.skipping(self, papers: Size, last_code: [u8]?) -> Session {
 pub fn Session.take_tally(edit self) -> Tally { replace(edit @tally, Tally.new()) }
 
 fn Session.start_paper(edit self, details: [u8], edit out: List<u8>) {
+  spec typed = first_word(details).0
+  claim @sheet == if is_same(typed) { old @sheet } else { sheet_code.find_sheet(typed) }
+  claim fails == (@sheet is none)
+  claim if succeeds { @paper is some(paper) and paper.marks.is_empty() }
+
   // The last paper and its sheet are put away even if this code is mistyped, so that the rows that
   // come next can't be marked against them.
   @finish_paper(edit out)

@@ -1,9 +1,16 @@
 // Imagined students, for tests that compare the fast code with the plain code.
 import random { Rng }
-import ./machine { Row }
+import ./machine { Program, Row }
 import ./marking { Entry, Paper }
 import ./misunderstandings { Misunderstanding, Variant, correct }
+import ./tracing
 import ./worksheet { Worksheet }
+
+// The program has to halt within sixty steps.
+pub fn blank_paper(program: Program) -> Paper {
+  expect tracing.answer(program, 60, correct) is not none
+  Paper.with_key(program, tracing.trace(program, 60, correct))
+}
 
 pub fn sheet_by_chance(edit rng: Rng) -> Worksheet {
   loop {
@@ -16,7 +23,7 @@ pub fn paper_by_chance(seed: Int) -> Paper {
   var rng = random.new(seed)
   sheet = sheet_by_chance(edit rng)
   variant = Variant.of(rng.sample(Misunderstanding.all, rng.below(4)))
-  var paper = Paper.new(sheet.program, sheet.steps)
+  var paper = blank_paper(sheet.program)
   for _ in 0..rng.below(120) {
     var row =
       sheet.program.step(paper.before(), if rng.chance(0.9) { variant } else { correct }) else break
