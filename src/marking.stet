@@ -36,6 +36,30 @@ pub type Paper {
   claim every method { @program == old @program and @key == old @key }
   claim @start == start_after(@program, @marks) and @following == @program.step(@start)
 
+  // Each row is expected to be one real step on from the student's own values.
+  claim every i, mark in @marks {
+    (if i == 0 {
+      mark.before == Row {}
+    } else {
+      goes_on_from(@program, @marks[i - 1], mark.before)
+    })
+      and @program.fetch(mark.before.next) == mark.instruction
+      and @program.step(mark.before) == mark.expected
+  }
+
+  // A row is a slip unless it's complete, and is the key's, the expected one or a recovery.
+  claim every i, mark in @marks {
+    Entry { row, has_gaps } = mark.written
+    is_on_key = @key.get(i) == row
+    recovers =
+      i > 0 and @marks[i - 1].verdict == :slip and @program.step(@marks[i - 1].expected) == row
+    match mark.verdict {
+      :right => not has_gaps and is_on_key
+      :follows => not has_gaps and not is_on_key and (row == mark.expected or recovers)
+      :slip => has_gaps or not (is_on_key or row == mark.expected or recovers)
+    }
+  }
+
   // An explanation reproduces the whole of a wrong row.
   claim every mark in @marks {
     every variant in mark.explanations {
@@ -52,6 +76,18 @@ pub type Paper {
         and @key.get(i) != mark.written.row
     }
   }
+
+spec fn runs_at(program: Program, address: Int) -> Bool {
+  0 <= address < 2 * program.size and address % 2 == 0 and program.slots[address / 2].op != :halt
+}
+
+// Marking goes on from the student's registers and flags. It goes on from their address too, unless
+// they slipped and nothing runs there. Then it's the one that they should have written.
+spec fn goes_on_from(program: Program, last: Mark, row: Row) -> Bool {
+  own = last.written.row
+  is_lost = last.verdict == :slip and not runs_at(program, own.next)
+  row == Row { ..own, next: if is_lost { last.expected.next } else { own.next } }
+}
 
 pub fn Paper.with_key(program: Program, take key: List<Row>) -> Paper {
   proved require is_key_of(program, key)
@@ -76,6 +112,8 @@ pub fn Paper.before(self) -> Row {
     result == Row {}
   }
 
+  claim if @marks.last() is some(last) { goes_on_from(@program, last, result) }
+
   @start
 }
 
@@ -90,7 +128,12 @@ fn start_after(program: Program, marks: [Mark]) -> Row {
 }
 
 // What the student's next row should be, or none if their trace has ended.
-pub fn Paper.expected(self) -> Row? { @following }
+pub fn Paper.expected(self) -> Row? {
+  claim result == @program.step(@before())
+  claim (result is not none) == runs_at(@program, @before().next)
+
+  @following
+}
 
 pub fn Paper.add(edit self, written: Entry) {
   require @expected() is not none
@@ -129,6 +172,9 @@ fn Paper.recovers(self, row: Row) -> Bool {
 
 // Takes back the last row. Returns false if there's none.
 pub fn Paper.undo(edit self) -> Bool {
+  claim result == not (old @marks).is_empty()
+  claim @marks == (old @marks)[..max((old @marks).size - 1, 0)]
+
   _ = @marks.pop() else return false
   @start = start_after(@program, @marks)
   @following = @program.step(@start)
