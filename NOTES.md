@@ -6,6 +6,9 @@
   from the answer boxes alone.
 - **What if a student slips in one row and is back on the key in the next?** Marked only from their
   own values, that slip would count twice. So a row that matches the key is also right.
+- **Should two miscopied rows in a row both be forgiven?** Marking looks back only one row. So a
+  student who has already left the key, miscopies two rows in a row and then goes on from what they
+  meant, can lose a mark for that row too: four marks for three slips.
 
 ## Rules that must always hold
 1. The key is right: it does what the rules printed on the worksheet say.

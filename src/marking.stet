@@ -186,3 +186,73 @@ pub fn Paper.slips(self) -> Int { @marks.count(mark => mark.verdict == :slip) }
 pub fn Paper.has_halted(self) -> Bool {
   @marks.last() is some(last) and (@program.halts_at(last.written.row.next) or @expected() is none)
 }
+
+pub fn Paper.is_flawless(self) -> Bool { @slips() == 0 and @has_halted() }
+
+// The lemmas below say what would be unfair, in terms of the rows that the student wrote.
+
+spec fn is_on_key(paper: Paper, index: Int) -> Bool {
+  paper.marks.get(index) is some(mark)
+    and not mark.written.has_gaps
+    and paper.key.get(index) == mark.written.row
+}
+
+// The row is one right step on from the one that the student wrote above it.
+spec fn is_carried_on(paper: Paper, index: Int) -> Bool {
+  paper.marks.get(index - 1) is some(above)
+    and paper.marks.get(index) is some(mark)
+    and not mark.written.has_gaps
+    and paper.program.step(above.written.row) == mark.written.row
+}
+
+// Nobody leaves the key without losing a mark.
+pub proof fn first_wrong_row_is_a_slip(paper: Paper, wrong: Size) {
+  require wrong < paper.marks.size, not is_on_key(paper, wrong)
+  require wrong == 0 or is_on_key(paper, wrong - 1)
+
+  claim paper.marks[wrong].verdict == :slip
+}
+
+// One wrong row costs exactly one mark, whether the student goes on from it or back to the key.
+pub proof fn one_slip_counts_once(paper: Paper, wrong: Size) {
+  require wrong < paper.marks.size, not is_on_key(paper, wrong)
+  require every i in 0..wrong { is_on_key(paper, i) }
+  require every i in wrong + 1..paper.marks.size { is_carried_on(paper, i) or is_on_key(paper, i) }
+
+  claim paper.slips() == 1
+
+  first_wrong_row_is_a_slip(paper, wrong)
+  prove every i, mark in paper.marks { (mark.verdict == :slip) == (i == wrong) }
+}
+
+// A student who miscopies a row, and works out the next from what they meant, doesn't lose a mark
+// for both, even if they had already left the key.
+pub proof fn miscopy_is_forgiven(paper: Paper, miscopied: Size, meant: Row) {
+  require 0 < miscopied < paper.marks.size - 1
+  require paper.program.step(paper.marks[miscopied - 1].written.row) == meant
+  require paper.program.step(meant) == paper.marks[miscopied + 1].written.row
+  require not paper.marks[miscopied + 1].written.has_gaps
+
+  claim paper.marks[miscopied].verdict != :slip or paper.marks[miscopied + 1].verdict != :slip
+}
+
+// A paper is called finished without a slip exactly if it has the key's rows, and no others.
+pub proof fn flawless_paper_is_the_key(paper: Paper) {
+  require not paper.key.is_empty()
+
+  claim paper.is_flawless()
+    == (paper.marks.size == paper.key.size and every i in 0..paper.key.size { is_on_key(paper, i) })
+
+  if paper.slips() == 0 { stays_on_key(paper, paper.marks.size) }
+}
+
+proof fn stays_on_key(paper: Paper, rows: Size) {
+  require rows <= paper.marks.size, every mark in paper.marks { mark.verdict != :slip }
+
+  claim rows <= paper.key.size and every i in 0..rows { is_on_key(paper, i) }
+
+  if rows > 0 {
+    stays_on_key(paper, rows - 1)
+    if not is_on_key(paper, rows - 1) { first_wrong_row_is_a_slip(paper, rows - 1) }
+  }
+}

@@ -32,6 +32,27 @@ test "a miscopied row counts once, even after another slip" {
   expect paper.marks.map(mark => mark.verdict)[2..] == [:slip, :slip, :follows]
 }
 
+// NOTES.md has this as an open question.
+test "off the key, the row after two miscopied ones in a row is a slip too" {
+  var paper = paper_after(2)
+  paper.add(Entry { row: Row { a: 101, b: 3, next: 6 } })
+  paper.add(Entry { row: Row { a: 110, b: 2, next: 8 } })
+  paper.add(Entry { row: Row { a: 101, b: 7, next: 4 } })
+  paper.add(Entry { row: Row { a: 201, b: 2, overflow: true, next: 6 } })
+  expect paper.marks.map(mark => mark.verdict)[2..] == [:slip, :slip, :slip, :slip]
+}
+
+test "a paper has halted if its last Next is HALT's, or is lost and should have been" {
+  expect not paper_after(each(0, 10)).has_halted()
+
+  // HALT is at 10, and the key has eleven rows.
+  for (rows, next, has_halted) in [(2, 10, true), (2, 5, false), (10, 5, true), (10, 4, false)] {
+    var paper = paper_after(rows)
+    paper.add(Entry { row: Row { ..paper.key[rows], next } })
+    expect paper.slips() == 1 and paper.has_halted() == has_halted
+  }
+}
+
 test "after an address where nothing runs, the student's registers are still used" {
   var paper = paper_after(2)
   paper.add(Entry { row: Row { a: 7, b: 3, next: each(-2, 5, 10, 12) } })

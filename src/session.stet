@@ -169,7 +169,7 @@ fn Session.undo(edit self, edit out: List<u8>) {
 pub fn Session.finish_paper(edit self, edit out: List<u8>) {
   paper = @paper.take() else return
   findings = diagnose(paper)
-  @tally.add(@name, paper.slips() == 0 and paper.has_halted(), findings)
+  @tally.add(@name, paper.is_flawless(), findings)
   feedback.add_paper_summary(edit out, @name, paper, findings)
 }
 
