@@ -8,8 +8,33 @@ import ./misunderstandings { Misunderstanding, Variant, correct }
 // each pair that does, since a student who doesn't wrap often doesn't see a carry either.
 pub fn explain(program: Program, before: Row, written: Row) -> List<Variant> {
   claim every variant in result { program.step(before, variant) == written }
-  tested claim every single in Misunderstanding.all {
+  claim every single in Misunderstanding.all {
     if program.step(before, single.alone()) == written { result.has(single.alone()) }
+  }
+
+  claim if a_single_fits(program, before, written) {
+    every variant in result { variant.size() == 1 }
+  } else {
+    every variant in result { variant.size() == 2 }
+  }
+
+  claim if not a_single_fits(program, before, written) {
+    every first: Misunderstanding {
+      every second: Misunderstanding {
+        pair = first.alone().plus(second)
+        if program.step(before, pair) == written { result.has(pair) }
+      }
+    }
+  }
+
+  prove every variant: Variant {
+    if program.step(before, variant) == written {
+      program.step(before) is not none
+        and program.fetch(before.next) is some(fetched)
+        and is_within_reach(fetched, before, written)
+    }
+  } by {
+    any_variant_is_within_reach(program, before, written, variant)
   }
 
   var found = List<Variant>()
@@ -26,21 +51,94 @@ pub fn explain(program: Program, before: Row, written: Row) -> List<Variant> {
     variants_bearing_on[Int(instruction.op)].shared_with(culprits(right, written))
   }
 
+  prove every each: Misunderstanding {
+    if program.step(before, each.alone()) == written { singles.has(each) }
+  } by {
+    tables_agree(instruction.op, each)
+    single_is_a_culprit(program, before, written, each)
+    if not bears_on(each, instruction.op) {
+      others_make_no_difference(program, before, instruction.op, each.alone(), correct)
+    }
+  }
+
   for single in singles.members() {
+    invariant every variant in found {
+      program.step(before, variant) == written and variant.size() == 1
+    }
+
+    invariant found.is_empty() or a_single_fits(program, before, written)
+    invariant every each: Misunderstanding {
+      if program.step(before, each.alone()) == written {
+        _rest.has(each) or found.has(each.alone())
+      }
+    }
+
     if program.step(before, single.alone()) is some(row) and row.is_same(written) {
       found.push(single.alone())
     }
   }
 
   if not found.is_empty() { return found }
+  prove not a_single_fits(program, before, written)
   for index, second in suspects {
-    for first in suspects[..index] {
+    invariant every variant in found {
+      program.step(before, variant) == written and variant.size() == 2
+    }
+
+    invariant every j in 0..index {
+      every i in 0..j {
+        is_covered(program, before, written, found, suspects[i].alone().plus(suspects[j]))
+      }
+    }
+
+    for at, first in suspects[..index] {
+      invariant every variant in found {
+        program.step(before, variant) == written and variant.size() == 2
+      }
+
+      invariant every j in 0..index {
+        every i in 0..j {
+          is_covered(program, before, written, found, suspects[i].alone().plus(suspects[j]))
+        }
+      }
+
+      invariant every i in 0..at {
+        is_covered(program, before, written, found, suspects[i].alone().plus(second))
+      }
+
+      proof misunderstandings.pair_is_a_set(first, second)
       pair = first.alone().plus(second)
       if program.step(before, pair) == written { found.push(pair) }
     }
   }
 
+  prove every first: Misunderstanding {
+    every second: Misunderstanding {
+      is_covered(program, before, written, found, first.alone().plus(second))
+    }
+  } by {
+    misunderstandings.pair_is_a_set(first, second)
+    if program.step(before, first.alone().plus(second)) == written {
+      pair_bears_on(program, before, written, instruction.op, first, second)
+      prove suspects.has(first) and suspects.has(second) and first != second
+    }
+  }
+
   found
+}
+
+spec fn is_covered(
+  program: Program,
+  before: Row,
+  written: Row,
+  found: [Variant],
+  variant: Variant,
+) -> Bool {
+  program.step(before, variant) != written or found.has(variant)
+}
+
+pub spec fn a_single_fits(program: Program, before: Row, written: Row) -> Bool {
+  any single: Misunderstanding { program.step(before, single.alone()) == written }
 }
 
 const every_misunderstanding = Variant.of(Misunderstanding.all)
@@ -95,4 +193,80 @@ fn is_within_reach(instruction: Instruction, before: Row, written: Row) -> Bool 
   direction = if instruction.op is :add | :adc { 1 } else { -1 }
   gap = u8.wrap(direction * (written.a - before.a) - instruction.operand)
   gap <= 1 or written.a is 0 | 255 or (instruction.op == :cmp and written.a == before.a)
+}
+
+// Each shortcut in the search is safe, for any row.
+
+proof fn any_variant_is_within_reach(
+  program: Program,
+  before: Row,
+  written: Row,
+  variant: Variant,
+) {
+  require program.step(before, variant) == written
+
+  claim program.fetch(before.next) is some(instruction)
+    and is_within_reach(instruction, before, written)
+  claim program.step(before) is not none
+}
+
+proof fn tables_agree(op: Op, each: Misunderstanding) {
+  claim every_misunderstanding.has(each)
+  claim bearing_on[Int(op)].has(each) == bears_on(each, op)
+  claim variants_bearing_on[Int(op)].has(each) == bears_on(each, op)
+}
+
+proof fn others_make_no_difference(
+  program: Program,
+  before: Row,
+  op: Op,
+  one: Variant,
+  other: Variant,
+) {
+  require program.fetch(before.next) is some(instruction) and instruction.op == op
+  require every each: Misunderstanding {
+    if bears_on(each, op) { one.has(each) == other.has(each) }
+  }
+
+  claim program.step(before, one) == program.step(before, other)
+}
+
+proof fn single_is_a_culprit(
+  program: Program,
+  before: Row,
+  written: Row,
+  single: Misunderstanding,
+) {
+  require program.step(before, single.alone()) == written
+
+  claim program.step(before) is some(right) and culprits(right, written).has(single) by {
+    cases single
+  }
+}
+
+proof fn pair_bears_on(
+  program: Program,
+  before: Row,
+  written: Row,
+  op: Op,
+  first: Misunderstanding,
+  second: Misunderstanding,
+) {
+  require program.fetch(before.next) is some(instruction) and instruction.op == op
+  require program.step(before, first.alone().plus(second)) == written
+  require not a_single_fits(program, before, written)
+
+  claim bearing_on[Int(op)].has(first) and bearing_on[Int(op)].has(second)
+
+  pair = first.alone().plus(second)
+  if not bears_on(first, op) {
+    others_make_no_difference(program, before, op, pair, second.alone())
+  }
+
+  if not bears_on(second, op) {
+    others_make_no_difference(program, before, op, pair, first.alone())
+  }
+
+  tables_agree(op, first)
+  tables_agree(op, second)
 }

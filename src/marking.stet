@@ -69,6 +69,13 @@ pub type Paper {
     }
   }
 
+  // A complete, wrong row gets all that the search finds.
+  claim every mark in @marks {
+    if mark.verdict == :slip and not mark.written.has_gaps {
+      mark.explanations == explain(@program, mark.before, mark.written.row)
+    }
+  }
+
   // Nobody loses a mark for a row that follows from their last one, or that's on the key.
   claim every i, mark in @marks {
     if mark.verdict == :slip and not mark.written.has_gaps {

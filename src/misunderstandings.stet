@@ -41,6 +41,15 @@ pub fn Variant.plus(self, added: Misunderstanding) -> Variant {
 
 pub fn Variant.has(self, wanted: Misunderstanding) -> Bool { (@bits >> Int(wanted)) & 1 == 1 }
 
+// How many misunderstandings it has.
+pub spec fn Variant.size(self) -> Int { @bits.count_ones() }
+
+pub proof fn pair_is_a_set(first: Misunderstanding, second: Misunderstanding) {
+  spec pair = first.alone().plus(second)
+  claim pair == second.alone().plus(first)
+  claim if first == second { pair == first.alone() } else { pair.size() == 2 }
+}
+
 pub fn Variant.of(members: [Misunderstanding]) -> Variant {
   var variant = correct
   for member in members { variant = variant.plus(member) }
@@ -56,8 +65,18 @@ pub fn Variant.shared_with(self, other: Variant) -> Variant { Variant { bits: @b
 // Goes through a variant's misunderstandings, in the table's order.
 pub type Members { bits: u16 }
 
+// Whether it's still to come.
+pub spec fn Members.has(self, wanted: Misunderstanding) -> Bool {
+  Variant { bits: @bits }.has(wanted)
+}
+
 pub Members is Iterator {
   fn next(edit self) -> Misunderstanding? {
+    claim every each: Misunderstanding { (old self).has(each) == (result == each or @has(each)) }
+    claim every each: Misunderstanding {
+      if @has(each) { result is some(member) and Int(member) < Int(each) }
+    }
+
     member = try Misunderstanding.all.get(@bits.trailing_zeros())
     @bits &= @bits -% 1
     member
