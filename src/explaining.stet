@@ -7,6 +7,8 @@ import ./misunderstandings { Misunderstanding, Variant, correct }
 // Returns each single misunderstanding that gives exactly the written row. If none does, it returns
 // each pair that does, since a student who doesn't wrap often doesn't see a carry either.
 pub fn explain(program: Program, before: Row, written: Row) -> List<Variant> {
+  claim never panics
+  claim terminates
   claim every variant in result { program.step(before, variant) == written }
   claim every single in Misunderstanding.all {
     if program.step(before, single.alone()) == written { result.has(single.alone()) }
@@ -269,4 +271,20 @@ proof fn pair_bears_on(
 
   tables_agree(op, first)
   tables_agree(op, second)
+}
+
+pub proof fn reads_it_rightly(program: Program, before: Row, op: Op, variant: Variant) {
+  require program.fetch(before.next) is some(instruction) and instruction.op == op
+
+  claim may_misread(variant, op) or program.step(before, variant) == program.step(before)
+
+  if not may_misread(variant, op) {
+    prove every each: Misunderstanding {
+      if bears_on(each, op) { not variant.has(each) }
+    } by {
+      tables_agree(op, each)
+    }
+
+    others_make_no_difference(program, before, op, variant, correct)
+  }
 }
