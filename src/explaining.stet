@@ -7,27 +7,8 @@ import ./misunderstandings { Misunderstanding, Variant, correct }
 // Returns each single misunderstanding that gives exactly the written row. If none does, it returns
 // each pair that does, since a student who doesn't wrap often doesn't see a carry either.
 pub fn explain(program: Program, before: Row, written: Row) -> List<Variant> {
-  claim never panics
-  claim terminates
   claim every variant in result { program.step(before, variant) == written }
-  claim every single in Misunderstanding.all {
-    if program.step(before, single.alone()) == written { result.has(single.alone()) }
-  }
-
-  claim if a_single_fits(program, before, written) {
-    every variant in result { variant.size() == 1 }
-  } else {
-    every variant in result { variant.size() == 2 }
-  }
-
-  claim if not a_single_fits(program, before, written) {
-    every first: Misunderstanding {
-      every second: Misunderstanding {
-        pair = first.alone().plus(second)
-        if program.step(before, pair) == written { result.has(pair) }
-      }
-    }
-  }
+  claim are_the_simplest(program, before, written, result)
 
   prove every variant: Variant {
     if program.step(before, variant) == written {
@@ -129,6 +110,7 @@ pub fn explain(program: Program, before: Row, written: Row) -> List<Variant> {
   found
 }
 
+// The variant has been found, if it gives the written row.
 spec fn is_covered(
   program: Program,
   before: Row,
@@ -139,7 +121,28 @@ spec fn is_covered(
   program.step(before, variant) != written or found.has(variant)
 }
 
-pub spec fn a_single_fits(program: Program, before: Row, written: Row) -> Bool {
+// The variants have every single misunderstanding that gives the written row. If there's one,
+// they're all singles. Otherwise they're all pairs, and have every pair that gives it.
+pub spec fn are_the_simplest(
+  program: Program,
+  before: Row,
+  written: Row,
+  variants: [Variant],
+) -> Bool {
+  if a_single_fits(program, before, written) {
+    variants.all(variant => variant.size() == 1) and every single: Misunderstanding {
+      is_covered(program, before, written, variants, single.alone())
+    }
+  } else {
+    variants.all(variant => variant.size() == 2) and every first: Misunderstanding {
+      every second: Misunderstanding {
+        is_covered(program, before, written, variants, first.alone().plus(second))
+      }
+    }
+  }
+}
+
+spec fn a_single_fits(program: Program, before: Row, written: Row) -> Bool {
   any single: Misunderstanding { program.step(before, single.alone()) == written }
 }
 

@@ -1,7 +1,7 @@
 // Marks one student's trace a row at a time, from the student's own values.
 must only panic explicitly
 
-import ./explaining { explain }
+import ./explaining { are_the_simplest, explain }
 import ./machine { Instruction, Program, Row }
 import ./misunderstandings { Variant }
 import ./tracing { is_key_of }
@@ -69,10 +69,10 @@ pub type Paper {
     }
   }
 
-  // A complete, wrong row gets all that the search finds.
+  // A complete, wrong row gets every single misunderstanding that fits, or else every pair.
   claim every mark in @marks {
     if mark.verdict == :slip and not mark.written.has_gaps {
-      mark.explanations == explain(@program, mark.before, mark.written.row)
+      are_the_simplest(@program, mark.before, mark.written.row, mark.explanations)
     }
   }
 

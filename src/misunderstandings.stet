@@ -31,7 +31,11 @@ Variant is Equal
 
 pub const correct = Variant { bits: 0 }
 
-pub fn Misunderstanding.alone(self) -> Variant { correct.plus(self) }
+pub fn Misunderstanding.alone(self) -> Variant {
+  claim every each: Misunderstanding { result.has(each) == (each == self) }
+
+  correct.plus(self)
+}
 
 pub fn Variant.plus(self, added: Misunderstanding) -> Variant {
   claim every each: Misunderstanding { result.has(each) == (@has(each) or each == added) }
