@@ -1,5 +1,7 @@
 // These tests run the real main on a simulated machine.
 import server/scenarios { CommandResult, run_command, start_command, write_file }
+import ./machine { Row }
+import ./plain { plain_step }
 
 const printed_sheet: Str = embed "../test/expected/sheet.txt"
 const printed_key: Str = embed "../test/expected/key.txt"
@@ -114,5 +116,85 @@ test "a file of many pieces is marked in order, up to a bad line or done" with s
     stopped = run_command("mark", input: "{papers}z=2\n{papers}")
     expect stopped.stderr == "pencil: line 602: Z, C and V take 0, 1 or ?\n"
     expect stopped.stdout.ends_with("right\n") and whole.starts_with(stopped.stdout)
+  })
+}
+
+// The tests below go only by the printed words, as a student and a teacher do.
+
+// In the order of plain_step's opcodes.
+const mnemonics = "HALT LDA LDB ADD ADC SUB SBC CMP INC DEC JZ JNZ JC JNC JV JNV"
+
+// Assembles the listing at the left of a worksheet, and checks its addresses and bytes.
+fn read_listing(page: Str) -> List<u8> {
+  var bytes = List<u8>()
+  for line in page.lines()[3..] {
+    words = line.cut('|').0.words().list()
+    [address, first_byte, second_byte, mnemonic, ..] = words else break
+    opcode = mnemonics.words().list().find(mnemonic) else panic("no such instruction")
+    operand = match words.get(4) {
+      some("B") | none => 0
+      some(number) => number.to_int() else panic("not a number")
+    }
+
+    // A student adds a jump's number as it stands, so 250 isn't -6.
+    expect if mnemonic.starts_with("J") { -128 <= operand <= 127 } else { 0 <= operand <= 255 }
+    expect address.to_int() == bytes.size
+    expect first_byte.parse_digits(16) == opcode
+    expect second_byte.parse_digits(16) == operand.floor_mod(256)
+    bytes.extend([u8(opcode), u8.wrap(operand)])
+  }
+
+  bytes
+}
+
+// Traces a worksheet on the plain processor, in the steps that it states and has room for.
+fn work_through(page: Str) -> List<Row> {
+  stated = page.cut_text("at most ").1?.words().first()?.to_int() else panic("it states its steps")
+  expect page.lines().count(line => line.split('|').get(1)?.trim().to_int() is not none) == stated
+
+  bytes = read_listing(page)
+  var rows = List<Row>(), row = Row {}
+  while bytes[row.next] != 0 {
+    expect rows.size < stated
+    row = plain_step(bytes, row) else panic("it runs until HALT")
+    rows.push(row)
+  }
+
+  rows
+}
+
+fn boxes(row: Row) -> Text {
+  "{row.a} {row.b} {Int(row.zero)} {Int(row.carry)} {Int(row.overflow)} {row.next}"
+}
+
+fn expect_sound_pages(page: Str, key: Str, targets: Int) {
+  code = page.words().get(5) else panic("a sheet has a code")
+  rows = work_through(page)
+  last = rows.last() else panic("a sheet has a step")
+  [heading, steps, _, wrong_answers] = key.split_text("\n\n").list() else panic("a key has 4 parts")
+  expect heading == "KEY to sheet {code}: A = {last.a} and B = {last.b}"
+  expect steps.lines()[1..].map(line => line.words().list().last_items(6).join(" "))
+    == rows.map(row => boxes(row))
+
+  starred = wrong_answers.lines().filter(line => line.ends_with(" *"))
+  expect starred.size == targets
+  expect starred.all(line => line.words().list()[..2].join(" ") != "{last.a} {last.b}")
+
+  marks = run_command("mark", input: "paper {code} Ada\n{rows.map(row => boxes(row)).join("\n")}")
+  expect marks.stdout.count("  right\n") == rows.size
+  expect marks.stdout.ends_with("Ada: 0 slips in {rows.size} rows.\n\n")
+}
+
+test "a student who follows the printed sheet gets the printed key, and full marks" with scenarios {
+  set_time_limit(120s)
+  steps = each(5, 14, 37, 60)
+  with_tool(() => {
+    made = run_command("make -n 12 --seed 3 --steps {steps} -t no-wrap -t forgets-carry")
+    printed = made.stdout.split_text(page_break).list()
+    expect printed.size == 24
+    for index in 0..12 {
+      expect printed[index].contains("at most {steps} steps")
+      expect_sound_pages(printed[index], printed[12 + index], 2)
+    }
   })
 }

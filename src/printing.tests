@@ -33,3 +33,16 @@ test "a sentence is wrapped as the plain version does" (words: u8) {
   write_wrapped(indent, sentence.bytes[..1], parts, text => written.extend(text))
   expect written == out
 }
+
+test "so is one that takes several writes" {
+  names = List.filled_by(6000, number => "Zoë {number}").join(", ")
+  var writes = List<List<u8>>()
+  write_wrapped(
+    2,
+    "Likely: ",
+    names.bytes.chunks(4096).map(part => copy part),
+    text => writes.push(text),
+  )
+  expect writes.size > 2
+  expect writes.flatten().utf8() == plain_paragraph(2, "Likely: {names}")
+}

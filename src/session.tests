@@ -40,3 +40,15 @@ test "any lines in any order are marked or refused" (lines: List<Line>, noise: T
   var output = List<u8>()
   session.finish_paper(edit output)
 }
+
+test "a row is marked against the last code, which \"same\" repeats" {
+  var session = Session.new()
+  for (code, instruction) in [
+    ("PFTK8-Q7CZD", "LDA 125"),
+    ("pft03g7ojx", "LDA 175"),
+    ("same", "LDA 175"),
+  ] {
+    _ = session.reply("paper {code}")
+    expect session.reply("ok").starts_with("   1  {instruction} ")
+  }
+}

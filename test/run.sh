@@ -68,3 +68,10 @@ expect_exit 0 "$PROGRAM" make --steps 60 --seed 7 $every_target
 expect_exit 1 "$PROGRAM" make --steps 5 --seed 7 --target jump-to-number
 expect_text err 'found 0 of 1 worksheet in 16,777,216 programs'
 [ ! -s out ]
+
+# Output that's lost is never passed off as printed.
+if [ -w /dev/full ]; then
+  for command in 'make --seed 7' 'key PFTK8-Q7CZD' 'mark papers'; do
+    expect_exit 3 sh -c '"$0" $1 > /dev/full' "$PROGRAM" "$command"
+  done
+fi
