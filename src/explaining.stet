@@ -10,6 +10,7 @@ pub fn explain(program: Program, before: Row, written: Row) -> List<Variant> {
   claim every variant in result { program.step(before, variant) == written }
   claim are_the_simplest(program, before, written, result)
 
+  // Nothing fits if the search gives up before its loops.
   prove every variant: Variant {
     if program.step(before, variant) == written {
       program.step(before) is not none
@@ -95,6 +96,7 @@ pub fn explain(program: Program, before: Row, written: Row) -> List<Variant> {
     }
   }
 
+  // With no single that fits, both members of a pair that does are suspects.
   prove every first: Misunderstanding {
     every second: Misunderstanding {
       is_covered(program, before, written, found, first.alone().plus(second))
@@ -244,9 +246,7 @@ proof fn single_is_a_culprit(
 ) {
   require program.step(before, single.alone()) == written
 
-  claim program.step(before) is some(right) and culprits(right, written).has(single) by {
-    cases single
-  }
+  claim program.step(before) is some(right) and culprits(right, written).has(single)
 }
 
 proof fn pair_bears_on(
@@ -271,9 +271,6 @@ proof fn pair_bears_on(
   if not bears_on(second, op) {
     others_make_no_difference(program, before, op, pair, first.alone())
   }
-
-  tables_agree(op, first)
-  tables_agree(op, second)
 }
 
 pub proof fn reads_it_rightly(program: Program, before: Row, op: Op, variant: Variant) {
@@ -281,11 +278,10 @@ pub proof fn reads_it_rightly(program: Program, before: Row, op: Op, variant: Va
 
   claim may_misread(variant, op) or program.step(before, variant) == program.step(before)
 
+  // Such a variant has nothing that bears on the instruction.
   if not may_misread(variant, op) {
     prove every each: Misunderstanding {
       if bears_on(each, op) { not variant.has(each) }
-    } by {
-      tables_agree(op, each)
     }
 
     others_make_no_difference(program, before, op, variant, correct)

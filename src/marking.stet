@@ -258,8 +258,5 @@ proof fn stays_on_key(paper: Paper, rows: Size) {
 
   claim rows <= paper.key.size and every i in 0..rows { is_on_key(paper, i) }
 
-  if rows > 0 {
-    stays_on_key(paper, rows - 1)
-    if not is_on_key(paper, rows - 1) { first_wrong_row_is_a_slip(paper, rows - 1) }
-  }
+  if rows > 0 { stays_on_key(paper, rows - 1) }
 }

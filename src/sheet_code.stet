@@ -212,7 +212,7 @@ proof fn check_symbol_settles_one_place(digits: Digits, others: Digits, place: S
   require every i in 0..10 { digits[i] < 32 and others[i] < 32 }
   require every i in 0..10 { i == place or alphabet[digits[i]] == alphabet[others[i]] }
 
-  claim digits[place] == others[place] by { cases place }
+  claim digits[place] == others[place]
 
   prove every i in 0..10 { i == place or digits[i] == others[i] }
 }

@@ -43,12 +43,6 @@ pub inline fn StepSet.push_if(edit self, is_member: Bool, step: Int) {
   }
 
   if step < 64 { @early |= u64(Int(is_member)) << step } else if is_member { @late.push(step) }
-  prove (old self).has(step)
-    or @early.count_ones() + @late.size
-      == (old @early).count_ones() + (old @late).size + Int(is_member)
-  prove every each: Int {
-    @has(each) == ((old self).has(each) or (is_member and each == step))
-  }
 
   prove every last: Size {
     if 1 <= step <= last and not (old self).has(step) {

@@ -73,8 +73,6 @@ pub fn trace(program: Program, steps: Size, variant: Variant) -> List<Row> {
     invariant rows.size <= steps and row == row_before(rows, rows.size)
     invariant row_reached(program, row, steps - rows.size, variant)
       == last_row(program, steps, variant)
-    invariant row == last_row(program, rows.size, variant)
-    invariant every i, each in rows { each == last_row(program, i + 1, variant) }
 
     proof one_more_step(program, Row {}, rows.size, variant)
     row = program.step(row, variant) else break
