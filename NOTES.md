@@ -40,6 +40,9 @@ Marking
 - A row with a `?` is one slip and gets no explanation. The blank is taken as the expected value.
 - Rows after HALT aren't marked. Missing rows aren't slips, but the paper "didn't reach HALT".
 - Two misunderstandings are offered together only if no single one fits the row.
+- Where two clash, carry-sticks beats carry-not-set, which beats borrow-reversed. no-wrap beats
+  stops-at-limit, overflow-not-set beats overflow-is-carry, always-jumps beats test-reversed, and
+  jump-to-number beats the other ways to miscount. overflow-is-carry copies the student's own C.
 - An explanation is "likely" if it fits more wrong rows than there are right rows that it would have
   got wrong, and for one of its rows no other does better. Ties are all listed. The best one for a
   row is otherwise "perhaps", which the class tally leaves out.

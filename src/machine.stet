@@ -270,3 +270,94 @@ spec fn as_byte(n: Int) -> Int {
 spec fn as_signed(byte: Int) -> Int {
   if byte >= 128 { byte - 256 } else { byte }
 }
+
+// Each misunderstanding does what its description says, whichever others go with it.
+pub proof fn step_follows_the_habits(program: Program, before: Row, variant: Variant) {
+  // Nearer than this to a billion, an unwrapped result may not fit in a box.
+  require before.a.abs() <= 999_999_000, before.b.abs() <= 999_999_000
+
+  claim match program.fetch(before.next) {
+    some(instruction) if instruction.op != :halt => program.step(before, variant) is some(after)
+      and follows_the_habits(variant, instruction, before, after)
+    else => program.step(before, variant) is none
+  }
+}
+
+// Like the rules, these are kept apart from the code.
+spec fn follows_the_habits(
+  habits: Variant,
+  instruction: Instruction,
+  before: Row,
+  after: Row,
+) -> Bool {
+  match instruction.op {
+    :halt | :lda | :ldb => follows_the_rules(instruction, before, after)
+    :add | :adc | :sub | :sbc | :cmp => calculates_with(habits, instruction, before, after)
+    :inc => counts_with(habits, before.b + 1, before, after)
+    :dec => counts_with(habits, before.b - 1, before, after)
+    :jz => jumps_with(habits, before.zero, instruction.operand, before, after)
+    :jnz => jumps_with(habits, not before.zero, instruction.operand, before, after)
+    :jc => jumps_with(habits, before.carry, instruction.operand, before, after)
+    :jnc => jumps_with(habits, not before.carry, instruction.operand, before, after)
+    :jv => jumps_with(habits, before.overflow, instruction.operand, before, after)
+    :jnv => jumps_with(habits, not before.overflow, instruction.operand, before, after)
+  }
+}
+
+spec fn calculates_with(
+  habits: Variant,
+  instruction: Instruction,
+  before: Row,
+  after: Row,
+) -> Bool {
+  Instruction { op, operand } = instruction
+  adds = op is :add | :adc
+  c = if op is :adc | :sbc and before.carry and not habits.has(:forgets_carry) { 1 } else { 0 }
+  (signed_a, signed_n) = (as_signed(before.a.floor_mod(256)), as_signed(operand))
+  sum = if adds { before.a + operand + c } else { before.a - operand - c }
+  signed_sum = if adds { signed_a + signed_n + c } else { signed_a - signed_n - c }
+
+  fits = 0 <= sum <= 255
+  sees_carry = if habits.has(:borrow_reversed) and not adds { fits } else { not fits }
+  is_stuck = habits.has(:carry_sticks) and before.carry
+  sees_overflow = if habits.has(:overflow_is_carry) {
+    after.carry
+  } else {
+    signed_sum < -128 or signed_sum > 127
+  }
+
+  keeps_a = op == :cmp and not habits.has(:compare_stores)
+  after.a == (if keeps_a { before.a } else { result_with(habits, sum) })
+    and after.b == before.b
+    and after.zero == (result_with(habits, sum) == 0)
+    and after.carry == (is_stuck or (sees_carry and not habits.has(:carry_not_set)))
+    and after.overflow == (sees_overflow and not habits.has(:overflow_not_set))
+    and after.next == before.next + 2
+}
+
+spec fn counts_with(habits: Variant, sum: Int, before: Row, after: Row) -> Bool {
+  after.a == before.a
+    and after.b == result_with(habits, sum)
+    and after.zero == (after.b == 0)
+    and after.carry
+      == (if habits.has(:count_sets_carry) { sum < 0 or sum > 255 } else { before.carry })
+    and after.overflow == before.overflow
+    and after.next == before.next + 2
+}
+
+spec fn result_with(habits: Variant, sum: Int) -> Int {
+  if 0 <= sum <= 255 or habits.has(:no_wrap) { return sum }
+  if not habits.has(:stops_at_limit) { return sum.floor_mod(256) }
+  if sum < 0 { 0 } else { 255 }
+}
+
+spec fn jumps_with(habits: Variant, should: Bool, operand: u8, before: Row, after: Row) -> Bool {
+  if after != (Row { ..before, next: after.next }) { return false }
+  jumps = habits.has(:always_jumps) or if habits.has(:test_reversed) { not should } else { should }
+  if not jumps { return after.next == before.next + 2 }
+
+  n = as_signed(operand)
+  if habits.has(:jump_to_number) and n >= 0 { return after.next == n }
+  counted_from = before.next + if habits.has(:jump_from_self) { 0 } else { 2 }
+  after.next - counted_from == if habits.has(:jump_by_lines) { 2 * n } else { n }
+}

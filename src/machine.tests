@@ -73,3 +73,14 @@ test "misunderstandings combine" {
   both = Misunderstanding.no_wrap.alone().plus(:carry_not_set)
   expect assemble("add 100").step(Row { a: 200 }, both) == Row { a: 300, next: 2 }
 }
+
+fn after_both(source: Str, before: Row, first: Misunderstanding, second: Misunderstanding) -> Row? {
+  assemble(source).step(before, first.alone().plus(second))
+}
+
+test "one misunderstanding works on what the other gave" {
+  expect after_both("sub 3", Row { a: 5 }, :borrow_reversed, :overflow_is_carry)
+    == Row { a: 2, carry: true, overflow: true, next: 2 }
+  expect after_both("inc; jnz 6", Row { next: 2 }, :jump_from_self, :jump_by_lines)
+    == Row { next: 14 }
+}
