@@ -45,5 +45,6 @@ Marking
   jump-to-number beats the other ways to miscount. overflow-is-carry copies the student's own C.
 - An explanation is "likely" if it fits more wrong rows than there are right rows that it would have
   got wrong, and for one of its rows no other does better. Ties are all listed. The best one for a
-  row is otherwise "perhaps", which the class tally leaves out.
+  row is otherwise "perhaps", which the class tally leaves out. A right row counts here only if it
+  follows from the student's own values.
 - At a terminal, a bad line can be typed again. In a file or a pipe it ends the run.

@@ -61,26 +61,53 @@ The exit code is 1 if too few worksheets can be found, 2 for bad input, and 3 if
 
 ## How sure it is
 
-Proved:
-- Each instruction does what the worksheet's rules say, and a key is those steps in order.
+The proofs start from a code's text and a row's values, and stop at the values that are handed over
+for printing. Reading lines and rows, and all that's printed, are only tested.
+
+Proved, of the processor and the worksheets:
+- Each instruction is fetched from its address, and does what the worksheet's rules say. A student's
+  300 is carried on until a sum wraps it.
+- Each misunderstanding does what its description says, alone or with others, unless A or B is
+  within 1,000 of a billion either way. (The rules and the descriptions are written out again as
+  formulas in src/machine.stet. Only a reader can check that those match the English.)
 - Every worksheet reaches HALT within its stated number of steps, with the key's answer. (Its
   program is run, and no worksheet can be made from one that doesn't halt.)
-- An explanation is attached only to a complete, wrong row that it reproduces in every box.
-- A complete row is never a slip if it follows from the student's own last row, or matches the key.
+- Each row of a key follows from the one before by those rules, from the start to HALT.
+- A key's wrong answer is the one that its misunderstanding leads to, and "From step" is the first
+  row that differs.
+
+Proved, of codes:
+- A sheet's code finds that very sheet, with the same program, in either case, with any hyphens, and
+  with O for 0 and I or L for 1. Nothing else finds it.
+- A code with one wrong symbol is refused.
+- A paper is marked against the program of the last code that its session was given, and against
+  that program's key. Passing `paper same` from one piece of a file to the next is only tested.
+
+Proved, of marking:
+- Each row is worked out from the student's own last row. If that was a slip and nothing runs at its
+  Next, their registers and flags are used at the address that they should have written.
+- A row is right if it's complete and matches the key, follows from their own values, or follows
+  from what a slip just above it should have been. Every other row is a slip.
+- So one wrong row costs exactly one mark, if each later row follows from the one above or is the
+  key's. A paper is "finished without a slip" exactly if its marked rows are the whole key.
+- An explanation is attached only to a complete, wrong row that it reproduces in every box. Such a
+  row gets every single misunderstanding that fits. Only if none does, it gets every pair that fits.
+- A "Likely" or "Perhaps" finding names exactly the complete, wrong rows that it reproduces. After
+  "but not", it names exactly those that were written as expected, and that it would have got wrong.
+  It's "Likely" exactly if there are more of the first. Which findings are listed is only tested.
 
 Checked on every run:
 - On each sheet that `make` chooses, a student with any one targeted misunderstanding also reaches
-  HALT in time, but with a different A or B.
-- A code is accepted only if the sheet that it leads to has that very code.
+  HALT in time, but with a different A or B. The check itself is proved right.
 
 Only tested:
-- That each misunderstanding does what its description says, that instructions are fetched from
-  their printed addresses, and that the printed bytes give the same trace on a second processor.
-- That the search for explanations misses no single misunderstanding that reproduces a row.
-- That a wrong row is a slip, and that one slip anywhere costs exactly one mark.
-- That a code with one wrong symbol is refused.
-- Finding enough good sheets, choosing the likely explanations, reading what's typed, and all that's
-  printed. These are tuned for speed, and the tests compare them with plain versions.
+- That seeds go on proposing what they did in the first version, so that old sheets can be marked.
+  The test covers 1,024 seeds and one code for each number of steps from 5 to 60.
+- That a sheet's printed listing, traced on a second processor, gives the printed key and full
+  marks.
+- Finding enough good sheets, choosing which findings to list, the class tally, reading what's
+  typed, and all that's printed. These are tuned for speed, and the tests compare them with plain
+  versions or with worked examples.
 - That screening, which proposes and runs 64 candidates at once, agrees with the plain code.
   slow/every_seed.stet checks its shortcut for random numbers on every seed.
 
