@@ -52,3 +52,13 @@ test "a row is marked against the last code, which \"same\" repeats" {
     expect session.reply("ok").starts_with("   1  {instruction} ")
   }
 }
+
+test "a row for HALT isn't marked, even if a wrong jump led there" {
+  var session = Session.new()
+
+  // This student counts JNV +6 in instructions, and so lands on HALT, at 20.
+  for line in ["paper K7RR4-A6KGN Ada", "ok", "ok", "ok", "next=20"] { _ = session.reply(line) }
+  expect session.reply(each("50 2 0 1 0 20", "50 2 0 1 0 22", "50 2 0 1 0 ?", "? ? ? ? ? ?"))
+    == "      not marked, since the trace has reached HALT\n"
+  expect session.reply("paper same").starts_with("Ada: 1 slip in 4 rows.\n")
+}
