@@ -84,6 +84,15 @@ pub type Paper {
     }
   }
 
+  // However a student got to HALT, they lose no mark for a row that only repeats their registers
+  // and flags there, or that has blanks.
+  claim every i, mark in @marks {
+    if i > 0 and mark.verdict == :slip and @program.halts_at(@marks[i - 1].written.row.next) {
+      not mark.written.has_gaps
+        and Row { ..mark.written.row, next: 0 } != Row { ..@marks[i - 1].written.row, next: 0 }
+    }
+  }
+
 spec fn runs_at(program: Program, address: Int) -> Bool {
   0 <= address < 2 * program.size and address % 2 == 0 and program.slots[address / 2].op != :halt
 }
