@@ -36,9 +36,11 @@ Marking
   carried on as 300. A later sum with it has to wrap, and sets C if the result isn't a byte.
 - After a slip, the next row is also right if it follows from what the slip should have been.
 - After a wrong Next where nothing runs, any further row is marked from the student's registers and
-  flags, at the address that they should have written.
+  flags, at the address that they should have written. But if that Next is HALT's, a wrong row that
+  has a blank, or changes nothing but Next, is taken as a row for HALT.
 - A row with a `?` is one slip and gets no explanation. The blank is taken as the expected value.
-- Rows after HALT aren't marked. Missing rows aren't slips, but the paper "didn't reach HALT".
+- Rows for HALT or after it aren't marked. Missing rows aren't slips, but the paper "didn't reach
+  HALT".
 - Two misunderstandings are offered together only if no single one fits the row.
 - Where two clash, carry-sticks beats carry-not-set, which beats borrow-reversed. no-wrap beats
   stops-at-limit, overflow-not-set beats overflow-is-carry, always-jumps beats test-reversed, and

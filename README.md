@@ -87,7 +87,8 @@ Proved, of marking:
 - Each row is worked out from the student's own last row. If that was a slip and nothing runs at its
   Next, their registers and flags are used at the address that they should have written.
 - A row is right if it's complete and matches the key, follows from their own values, or follows
-  from what a slip just above it should have been. Every other row is a slip.
+  from what a slip just above it should have been. Every other row that's marked is a slip.
+- A row for HALT, which repeats the registers and flags, costs nothing, even after a wrong jump.
 - So one wrong row costs exactly one mark, if each later row follows from the one above or is the
   key's. A paper is "finished without a slip" exactly if its marked rows are the whole key.
 - An explanation is attached only to a complete, wrong row that it reproduces in every box. Such a

@@ -143,7 +143,7 @@ fn start_after(program: Program, marks: [Mark]) -> Row {
   }
 }
 
-// What the student's next row should be, or none if their trace has ended.
+// What the student's next row should be, or none if no more can be marked.
 pub fn Paper.expected(self) -> Row? {
   claim result == @program.step(@before())
   claim (result is not none) == runs_at(@program, @before().next)
@@ -151,8 +151,28 @@ pub fn Paper.expected(self) -> Row? {
   @following
 }
 
+// Whether this row comes after the end of the student's trace, and so isn't marked. A wrong Next
+// that is HALT's may only have been miscopied, so there a row that goes on is still marked.
+pub fn Paper.is_past_halt(self, written: Entry) -> Bool {
+  claim if @expected() is none { result }
+
+  // While there are rows to come, only a wrong one goes unmarked, and only at the student's HALT.
+  claim if result and @expected() is not none {
+    @marks.last() is some(last)
+      and @program.halts_at(last.written.row.next)
+      and @verdict(written) == :slip
+      and (written.has_gaps or written.row == Row { ..last.written.row, next: written.row.next })
+  }
+
+  if @expected() is none { return true }
+  own = @marks.last()?.written.row else return false
+  @program.halts_at(own.next)
+    and @verdict(written) == :slip
+    and (written.has_gaps or written.row == Row { ..own, next: written.row.next })
+}
+
 pub fn Paper.add(edit self, written: Entry) {
-  require @expected() is not none
+  require not @is_past_halt(written)
 
   claim @marks.size == (old @marks).size + 1 and @marks[..@marks.size - 1] == old @marks
   claim @marks.last() is some(mark)

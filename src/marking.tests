@@ -59,6 +59,16 @@ test "after an address where nothing runs, the student's registers are still use
   expect paper.expected() == Row { a: 7, b: 2, next: 8 }
 }
 
+test "after a Next that's miscopied as HALT's, a row that goes on is marked, right or wrong" {
+  var paper = paper_after(3)
+  paper.add(Entry { row: Row { a: 100, b: 2, next: 10 } })
+
+  // The next instruction is a jump, so even its right row changes only Next.
+  expect not paper.is_past_halt(Entry { row: Row { a: 100, b: 2, next: 4 } })
+  expect not paper.is_past_halt(Entry { row: Row { a: 101, b: 2, next: 4 } })
+  expect paper.is_past_halt(Entry { row: Row { a: 100, b: 2, next: each(10, 12) } })
+}
+
 test "a row with a gap is a slip, and isn't explained" {
   var paper = paper_after(4)
   paper.add(Entry { row: Row { a: 100, b: 2, next: 2 }, has_gaps: true })

@@ -43,8 +43,7 @@ pub inline fn Session.take_line(edit self, line: [u8], edit out: List<u8>) {
   if edit @paper is some(paper)
       and paper.expected() is some(expected)
       and parse_usual_row(without_return(line), expected) is some(row) {
-    paper.add(Entry { row })
-    feedback.add_last_mark(edit out, paper)
+    mark_row(edit paper, Entry { row }, edit out)
   } else {
     @take_other_line(line, edit out)
   }
@@ -143,12 +142,15 @@ fn Session.add_row(edit self, line: [u8], edit out: List<u8>) {
   edit paper = @paper else fail Refusal { message: "start a paper first, with: paper CODE NAME" }
 
   // A row after the end isn't marked, but anything else there is more likely a mistyped command.
-  expected = paper.expected()
-  entry = parse_row(line.utf8_lossy(), expected else paper.before()) catch problem {
+  entry = parse_row(line.utf8_lossy(), paper.expected() else paper.before()) catch problem {
     fail Refusal { message: problem.message }
   }
 
-  if expected is none {
+  mark_row(edit paper, entry, edit out)
+}
+
+inline fn mark_row(edit paper: Paper, entry: Entry, edit out: List<u8>) {
+  if paper.is_past_halt(entry) {
     out.extend("      not marked, since the trace has reached HALT\n")
     return
   }

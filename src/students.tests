@@ -37,7 +37,8 @@ pub fn paper_by_chance(seed: Int) -> Paper {
       else => {}
     }
 
-    paper.add(Entry { row, has_gaps: rng.chance(0.02) })
+    entry = Entry { row, has_gaps: rng.chance(0.02) }
+    if not paper.is_past_halt(entry) { paper.add(entry) }
   }
 
   paper
