@@ -62,3 +62,13 @@ test "a row for HALT isn't marked, even if a wrong jump led there" {
     == "      not marked, since the trace has reached HALT\n"
   expect session.reply("paper same").starts_with("Ada: 1 slip in 4 rows.\n")
 }
+
+test "after a miscopied Next, a right row is printed beside the instruction that was run" {
+  var session = Session.new()
+
+  // ADD 60 is at 8, and CMP 25 is at 18. One student is on the key, and the other has left it.
+  (a, sum, verdict) = each((125, 185, "right"), (126, 186, "right, from their own values"))
+  for line in ["paper PFTK8-Q7CZD", "ok", "a={a}", "next=18"] { _ = session.reply(line) }
+  expect session.reply("{sum} 0 0 0 1 10")
+    == "   4  ADD 60       {sum}    0 0 0 1   10  {verdict}\n"
+}
