@@ -4,7 +4,7 @@ must only panic explicitly
 import ./explaining { are_the_simplest, explain }
 import ./machine { Instruction, Program, Row }
 import ./misunderstandings { Variant }
-import ./tracing { is_key_of }
+import ./tracing { is_key_of, row_before }
 
 // A row of the student's. If it has gaps, each blank or unreadable box holds the expected value.
 pub data Entry { row: Row, has_gaps: Bool = false }
@@ -60,6 +60,15 @@ pub type Paper {
     }
   }
 
+  // A row that's called right is what the instruction beside it gives, from the student's last row,
+  // from what that should have been, or from the key's.
+  claim every i, mark in @marks {
+    mark.verdict == :slip
+      or is_worked_from(@program, mark.before, mark)
+      or (i > 0 and is_worked_from(@program, @marks[i - 1].expected, mark))
+      or (i < @key.size and is_worked_from(@program, row_before(@key, i), mark))
+  }
+
   // An explanation reproduces the whole of a wrong row.
   claim every mark in @marks {
     every variant in mark.explanations {
@@ -92,6 +101,10 @@ pub type Paper {
         and Row { ..mark.written.row, next: 0 } != Row { ..@marks[i - 1].written.row, next: 0 }
     }
   }
+
+spec fn is_worked_from(program: Program, above: Row, mark: Mark) -> Bool {
+  program.fetch(above.next) == mark.instruction and program.step(above) == mark.written.row
+}
 
 spec fn runs_at(program: Program, address: Int) -> Bool {
   0 <= address < 2 * program.size and address % 2 == 0 and program.slots[address / 2].op != :halt
