@@ -88,6 +88,7 @@ Proved, of marking:
   Next, their registers and flags are used at the address that they should have written.
 - A row is right if it's complete and matches the key, follows from their own values, or follows
   from what a slip just above it should have been. Every other row that's marked is a slip.
+- A row that's called right is what the instruction beside it gives.
 - A row for HALT, which repeats the registers and flags, costs nothing, even after a wrong jump.
 - So one wrong row costs exactly one mark, if each later row follows from the one above or is the
   key's. A paper is "finished without a slip" exactly if its marked rows are the whole key.

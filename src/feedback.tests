@@ -9,7 +9,7 @@ import ./students { blank_paper }
 // The plain versions, which make a Text for each part.
 fn plain_last_mark_lines(paper: Paper) -> Text {
   mark = paper.marks.last() else panic("a row has just been marked")
-  instruction = instruction_at(paper.program, mark.before)
+  instruction = assembly(mark.instruction)
   var text =
     "{row_line("{paper.marks.size}", instruction, cells(mark.written.row))}  {comment(mark)}\n"
   for variant in mark.explanations {

@@ -16,9 +16,12 @@ pub type Verdict =
 
 pub data Mark {
   before: Row,
-  instruction: Instruction,
   expected: Row,
   written: Entry,
+
+  // The one at `before.next`, unless the row is right because the student went on from elsewhere.
+  instruction: Instruction,
+
   verdict: Verdict,
   explanations: List<Variant>,
 }
@@ -42,9 +45,14 @@ pub type Paper {
       mark.before == Row {}
     } else {
       goes_on_from(@program, @marks[i - 1], mark.before)
-    })
-      and @program.fetch(mark.before.next) == mark.instruction
-      and @program.step(mark.before) == mark.expected
+    }) and @program.step(mark.before) == mark.expected
+  }
+
+  // A slip, or the expected row, is beside the instruction that was expected.
+  claim every mark in @marks {
+    if mark.verdict == :slip or mark.written.row == mark.expected {
+      @program.fetch(mark.before.next) == mark.instruction
+    }
   }
 
   // A row is a slip unless it's complete, and is the key's, the expected one or a recovery.
@@ -196,14 +204,15 @@ pub fn Paper.add(edit self, written: Entry) {
 
   before = @before()
   expected = @expected() else panic("the trace hasn't ended")
-  instruction = @program.fetch(before.next) else panic("a step has an instruction")
   verdict = @verdict(written)
+  instruction =
+    @program.fetch(@address_of(written, verdict)) else panic("a step has an instruction")
   var explanations = List<Variant>()
   if verdict == :slip and not written.has_gaps {
     explanations = explain(@program, before, written.row)
   }
 
-  @marks.push(Mark { before, instruction, expected, written, verdict, explanations })
+  @marks.push(Mark { before, expected, written, instruction, verdict, explanations })
   @start = start_after(@program, @marks)
   @following = @program.step(@start)
 }
@@ -217,6 +226,17 @@ pub fn Paper.verdict(self, written: Entry) -> Verdict {
 // A student who miscopies a row, and carries on from what they meant, has made only one slip.
 fn Paper.recovers(self, row: Row) -> Bool {
   @marks.last() is some(last) and last.verdict == :slip and @program.step(last.expected) == row
+}
+
+// Where a row's instruction is. If the row is right but isn't the expected one, the last Next may
+// have been miscopied, so it's the address that the student meant.
+fn Paper.address_of(self, written: Entry, verdict: Verdict) -> Int {
+  proved require verdict == @verdict(written)
+
+  if verdict == :slip or @expected() == written.row { return @before().next }
+  if verdict == :right { return row_before(@key, @marks.size).next }
+  last = @marks.last() else panic("a row that recovers comes after a slip")
+  last.expected.next
 }
 
 // Takes back the last row. Returns false if there's none.
