@@ -5,10 +5,18 @@
   halts, which is stricter than "some row differs": a teacher can spot a targeted misunderstanding
   from the answer boxes alone.
 - **What if a student slips in one row and is back on the key in the next?** Marked only from their
-  own values, that slip would count twice. So a row that matches the key is also right.
+  own values, that slip would count twice. So a row that matches the key is also right. But then a
+  second mistake that cancels the first is free, as when C is left out of an ADC and the next SBC.
 - **Should two miscopied rows in a row both be forgiven?** Marking looks back only one row. So a
   student who has already left the key, miscopies two rows in a row and then goes on from what they
   meant, can lose a mark for that row too: four marks for three slips.
+- **Should the row after a blank be right if it follows from any value of that blank?** Here the
+  blank is taken as the expected value. So a student whose unreadable C was a wrong 0, and who goes
+  on from it, loses two marks, and may be told that they likely leave C out of ADC and SBC.
+- **Should `undo` after a row that wasn't marked take back just that row?** Here it takes back the
+  last marked row, and says which step that was.
+- **Should a paper that's typed in again replace the first?** A finished paper can't be reopened,
+  and names aren't compared, so the class tally counts both.
 
 ## Rules that must always hold
 1. The key is right: it does what the rules printed on the worksheet say.

@@ -79,7 +79,7 @@ Proved, of the processor and the worksheets:
 Proved, of codes:
 - A sheet's code finds that very sheet, with the same program, in either case, with any hyphens, and
   with O for 0 and I or L for 1. Nothing else finds it.
-- A code with one wrong symbol is refused.
+- A code with one wrong symbol is refused. (Swapping two may, by chance, find another sheet.)
 - A paper is marked against the program of the last code that its session was given, and against
   that program's key. Passing `paper same` from one piece of a file to the next is only tested.
 
@@ -88,10 +88,11 @@ Proved, of marking:
   Next, their registers and flags are used at the address that they should have written.
 - A row is right if it's complete and matches the key, follows from their own values, or follows
   from what a slip just above it should have been. Every other row that's marked is a slip.
-- A row that's called right is what the instruction beside it gives.
-- A row for HALT, which repeats the registers and flags, costs nothing, even after a wrong jump.
 - So one wrong row costs exactly one mark, if each later row follows from the one above or is the
-  key's. A paper is "finished without a slip" exactly if its marked rows are the whole key.
+  key's. A blank counts as the expected value, so going on from another value can cost a second.
+- A row for HALT, which repeats the registers and flags, costs nothing, even after a wrong jump.
+- A row that's called right is what the instruction beside it gives.
+- A paper is "finished without a slip" exactly if its marked rows are the whole key.
 - An explanation is attached only to a complete, wrong row that it reproduces in every box. Such a
   row gets every single misunderstanding that fits. Only if none does, it gets every pair that fits.
 - A "Likely" or "Perhaps" finding names exactly the complete, wrong rows that it reproduces. After
@@ -107,9 +108,9 @@ Only tested:
   The test covers 1,024 seeds and one code for each number of steps from 5 to 60.
 - That a sheet's printed listing, traced on a second processor, gives the printed key and full
   marks.
-- Finding enough good sheets, choosing which findings to list, the class tally, reading what's
-  typed, and all that's printed. These are tuned for speed, and the tests compare them with plain
-  versions or with worked examples.
+- Finding enough good sheets that all differ, saying that a paper "didn't reach HALT", choosing
+  which findings to list, the class tally, reading what's typed, and all that's printed. The tests
+  compare these with plain versions or with worked examples.
 - That screening, which proposes and runs 64 candidates at once, agrees with the plain code.
   slow/every_seed.stet checks its shortcut for random numbers on every seed.
 
