@@ -47,6 +47,7 @@ Marking
   flags, at the address that they should have written. But if that Next is HALT's, a wrong row that
   has a blank, or changes nothing but Next, is taken as a row for HALT.
 - A row with a `?` is one slip and gets no explanation. The blank is taken as the expected value.
+  It's printed as `?`, and named like any wrong box.
 - Rows for HALT or after it aren't marked. Missing rows aren't slips, but the paper "didn't reach
   HALT".
 - Two misunderstandings are offered together only if no single one fits the row.

@@ -2,7 +2,7 @@
 import ./class_tally { Tally }
 import ./diagnosis { Finding }
 import ./machine { Instruction, Program, Row }
-import ./marking { Mark, Paper }
+import ./marking { Entry, Mark, Paper }
 import ./misunderstandings { Variant }
 import ./notation { Column, assembly, cells, headings, padded_assembly }
 import ./printing { add_wrapped, in_four_columns, write_wrapped }
@@ -37,7 +37,7 @@ pub fn expected_line(paper: Paper, expected: Row) -> Text {
 
 pub fn add_last_mark(edit out: List<u8>, paper: Paper) {
   mark = paper.marks.last() else panic("a row has just been marked")
-  add_row(edit out, paper.marks.size, mark.instruction, mark.written.row)
+  add_row(edit out, paper.marks.size, mark.instruction, mark.written)
   match mark.verdict {
     :right => out.extend("  right\n")
     :follows => out.extend("  right, from their own values\n")
@@ -48,15 +48,16 @@ pub fn add_last_mark(edit out: List<u8>, paper: Paper) {
 const blank_row = " ".repeat(38)
 
 // Adds what `row_line` returns. If the numbers are small, each box is always in the same place.
-inline fn add_row(edit out: List<u8>, step: Int, instruction: Instruction, row: Row) {
+inline fn add_row(edit out: List<u8>, step: Int, instruction: Instruction, written: Entry) {
+  row = written.row
   boxes = (
     in_four_columns(step),
     in_four_columns(row.a),
     in_four_columns(row.b),
     in_four_columns(row.next),
   )
-  (some(step_box), some(a), some(b), some(next)) = boxes else {
-    out.extend(row_line("{step}", assembly(instruction), cells(row)))
+  (false, (some(step_box), some(a), some(b), some(next))) = (written.has_gaps(), boxes) else {
+    out.extend(row_line("{step}", assembly(instruction), written_cells(written)))
     return
   }
 
@@ -73,22 +74,26 @@ inline fn add_row(edit out: List<u8>, step: Int, instruction: Instruction, row: 
   line.store_le32(34, next)
 }
 
+fn written_cells(written: Entry) -> List<Text> {
+  Column.all.map(column => if written.blanks.has(column) {
+    "?"
+  } else {
+    "{column.of(written.row)}"
+  })
+}
+
 inline fn digit(flag: Bool) -> u8 { '0' + u8(Int(flag)) }
 
 fn add_slip(edit out: List<u8>, mark: Mark) {
   out.extend("  SLIP: ")
   start = out.size
   for column in Column.all {
-    if column.of(mark.written.row) == column.of(mark.expected) { continue }
+    is_as_expected = column.of(mark.written.row) == column.of(mark.expected)
+    if is_as_expected and not mark.written.blanks.has(column) { continue }
     if out.size > start { out.extend(", ") }
     out.extend(column.heading)
     out.extend(" should be ")
     out.extend_number(column.of(mark.expected), 10)
-  }
-
-  if mark.written.has_gaps {
-    if out.size > start { out.extend(", ") }
-    out.extend("a blank is filled in here")
   }
 
   out.push('\n')
@@ -99,7 +104,7 @@ fn add_slip(edit out: List<u8>, mark: Mark) {
     })
   }
 
-  if mark.explanations.is_empty() and not mark.written.has_gaps {
+  if mark.explanations.is_empty() and not mark.written.has_gaps() {
     out.extend("        fits no known misunderstanding\n")
   }
 }

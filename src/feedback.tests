@@ -10,17 +10,25 @@ import ./students { blank_paper }
 fn plain_last_mark_lines(paper: Paper) -> Text {
   mark = paper.marks.last() else panic("a row has just been marked")
   instruction = assembly(mark.instruction)
-  var text =
-    "{row_line("{paper.marks.size}", instruction, cells(mark.written.row))}  {comment(mark)}\n"
+  var text = "{row_line("{paper.marks.size}", instruction, plain_cells(mark))}  {comment(mark)}\n"
   for variant in mark.explanations {
     text.add(plain_paragraph(8, "fits a student who {habits(variant)}"))
   }
 
-  if mark.verdict == :slip and mark.explanations.is_empty() and not mark.written.has_gaps {
+  if mark.verdict == :slip and mark.explanations.is_empty() and not mark.written.has_gaps() {
     text.add("        fits no known misunderstanding\n")
   }
 
   text
+}
+
+fn plain_cells(mark: Mark) -> List<Text> {
+  var boxes = cells(mark.written.row)
+  for index, column in Column.all {
+    if mark.written.blanks.has(column) { boxes[index] = "?" }
+  }
+
+  boxes
 }
 
 fn comment(mark: Mark) -> Text {
@@ -28,9 +36,9 @@ fn comment(mark: Mark) -> Text {
     :right => "right"
     :follows => "right, from their own values"
     :slip => {
-      wrong = Column.all.filter(column => column.of(mark.written.row) != column.of(mark.expected))
-      var faults = wrong.map(column => "{column.heading} should be {column.of(mark.expected)}")
-      if mark.written.has_gaps { faults.push("a blank is filled in here") }
+      (boxes, expected) = (plain_cells(mark), cells(mark.expected))
+      wrong = Column.all.filter(column => boxes[Int(column)] != expected[Int(column)])
+      faults = wrong.map(column => "{column.heading} should be {column.of(mark.expected)}")
       "SLIP: {faults.join(", ")}"
     }
   }

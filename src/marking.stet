@@ -1,13 +1,16 @@
 // Marks one student's trace a row at a time, from the student's own values.
 must only panic explicitly
 
+import ./blanks { Blanks, no_blanks }
 import ./explaining { are_the_simplest, explain }
 import ./machine { Instruction, Program, Row }
 import ./misunderstandings { Variant }
 import ./tracing { is_key_of, row_before }
 
-// A row of the student's. If it has gaps, each blank or unreadable box holds the expected value.
-pub data Entry { row: Row, has_gaps: Bool = false }
+// A row of the student's. Each blank or unreadable box holds the expected value.
+pub data Entry { row: Row, blanks: Blanks = no_blanks }
+
+pub fn Entry.has_gaps(self) -> Bool { @blanks != no_blanks }
 
 pub type Verdict =
   | right    // It matches the key.
@@ -57,7 +60,7 @@ pub type Paper {
 
   // A row is a slip unless it's complete, and is the key's, the expected one or a recovery.
   claim every i, mark in @marks {
-    Entry { row, has_gaps } = mark.written
+    (row, has_gaps) = (mark.written.row, mark.written.has_gaps())
     is_on_key = @key.get(i) == row
     recovers =
       i > 0 and @marks[i - 1].verdict == :slip and @program.step(@marks[i - 1].expected) == row
@@ -81,21 +84,21 @@ pub type Paper {
   claim every mark in @marks {
     every variant in mark.explanations {
       mark.verdict == :slip
-        and not mark.written.has_gaps
+        and not mark.written.has_gaps()
         and @program.step(mark.before, variant) == mark.written.row
     }
   }
 
   // A complete, wrong row gets every single misunderstanding that fits, or else every pair.
   claim every mark in @marks {
-    if mark.verdict == :slip and not mark.written.has_gaps {
+    if mark.verdict == :slip and not mark.written.has_gaps() {
       are_the_simplest(@program, mark.before, mark.written.row, mark.explanations)
     }
   }
 
   // Nobody loses a mark for a row that follows from their last one, or that's on the key.
   claim every i, mark in @marks {
-    if mark.verdict == :slip and not mark.written.has_gaps {
+    if mark.verdict == :slip and not mark.written.has_gaps() {
       @program.step(if i == 0 { Row {} } else { @marks[i - 1].written.row }) != mark.written.row
         and @key.get(i) != mark.written.row
     }
@@ -105,7 +108,7 @@ pub type Paper {
   // and flags there, or that has blanks.
   claim every i, mark in @marks {
     if i > 0 and mark.verdict == :slip and @program.halts_at(@marks[i - 1].written.row.next) {
-      not mark.written.has_gaps
+      not mark.written.has_gaps()
         and Row { ..mark.written.row, next: 0 } != Row { ..@marks[i - 1].written.row, next: 0 }
     }
   }
@@ -182,14 +185,14 @@ pub fn Paper.is_past_halt(self, written: Entry) -> Bool {
     @marks.last() is some(last)
       and @program.halts_at(last.written.row.next)
       and @verdict(written) == :slip
-      and (written.has_gaps or written.row == Row { ..last.written.row, next: written.row.next })
+      and (written.has_gaps() or written.row == Row { ..last.written.row, next: written.row.next })
   }
 
   if @expected() is none { return true }
   own = @marks.last()?.written.row else return false
   @program.halts_at(own.next)
     and @verdict(written) == :slip
-    and (written.has_gaps or written.row == Row { ..own, next: written.row.next })
+    and (written.has_gaps() or written.row == Row { ..own, next: written.row.next })
 }
 
 pub fn Paper.add(edit self, written: Entry) {
@@ -208,7 +211,7 @@ pub fn Paper.add(edit self, written: Entry) {
   instruction =
     @program.fetch(@address_of(written, verdict)) else panic("a step has an instruction")
   var explanations = List<Variant>()
-  if verdict == :slip and not written.has_gaps {
+  if verdict == :slip and not written.has_gaps() {
     explanations = explain(@program, before, written.row)
   }
 
@@ -218,7 +221,7 @@ pub fn Paper.add(edit self, written: Entry) {
 }
 
 pub fn Paper.verdict(self, written: Entry) -> Verdict {
-  if written.has_gaps { return :slip }
+  if written.has_gaps() { return :slip }
   if @key.get(@marks.size) == written.row { return :right }
   if @expected() == written.row or @recovers(written.row) { :follows } else { :slip }
 }
@@ -262,7 +265,7 @@ pub fn Paper.is_flawless(self) -> Bool { @slips() == 0 and @has_halted() }
 
 spec fn is_on_key(paper: Paper, index: Int) -> Bool {
   paper.marks.get(index) is some(mark)
-    and not mark.written.has_gaps
+    and not mark.written.has_gaps()
     and paper.key.get(index) == mark.written.row
 }
 
@@ -270,7 +273,7 @@ spec fn is_on_key(paper: Paper, index: Int) -> Bool {
 spec fn is_carried_on(paper: Paper, index: Int) -> Bool {
   paper.marks.get(index - 1) is some(above)
     and paper.marks.get(index) is some(mark)
-    and not mark.written.has_gaps
+    and not mark.written.has_gaps()
     and paper.program.step(above.written.row) == mark.written.row
 }
 
@@ -300,7 +303,7 @@ pub proof fn miscopy_is_forgiven(paper: Paper, miscopied: Size, meant: Row) {
   require 0 < miscopied < paper.marks.size - 1
   require paper.program.step(paper.marks[miscopied - 1].written.row) == meant
   require paper.program.step(meant) == paper.marks[miscopied + 1].written.row
-  require not paper.marks[miscopied + 1].written.has_gaps
+  require not paper.marks[miscopied + 1].written.has_gaps()
 
   claim paper.marks[miscopied].verdict != :slip or paper.marks[miscopied + 1].verdict != :slip
 }

@@ -71,7 +71,7 @@ test "after a Next that's miscopied as HALT's, a row that goes on is marked, rig
 
 test "a row with a gap is a slip, and isn't explained" {
   var paper = paper_after(4)
-  paper.add(Entry { row: Row { a: 100, b: 2, next: 2 }, has_gaps: true })
+  paper.add(Entry { row: Row { a: 100, b: 2, next: 2 }, blanks: no_blanks.plus(:carry) })
   expect paper.slips() == 1 and paper.marks[4].explanations.is_empty()
 
   expect paper.undo()

@@ -72,3 +72,16 @@ test "after a miscopied Next, a right row is printed beside the instruction that
   expect session.reply("{sum} 0 0 0 1 10")
     == "   4  ADD 60       {sum}    0 0 0 1   10  {verdict}\n"
 }
+
+test "a blank is printed as ?, and named like any wrong box" {
+  var session = Session.new()
+  for line in ["paper PFT03-G70JX", "ok", "ok"] { _ = session.reply(line) }
+  expect session.reply("? 3 0 1 ? 6")
+    == "   3  SUB 195        ?    3 0 1 ?    6  "
+      + "SLIP: A should be 236, B should be 2, V should be 0\n"
+
+  // The box has its usual width, however wide the value that should be in it.
+  _ = session.reply("b=123456")
+  expect session.reply("b=?")
+    == "   5  ADC 85        66    ? 0 1 0   10  SLIP: B should be 123456\n"
+}

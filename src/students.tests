@@ -1,8 +1,10 @@
 // Imagined students, for tests that compare the fast code with the plain code.
 import random { Rng }
+import ./blanks { Blanks, no_blanks }
 import ./machine { Program, Row }
 import ./marking { Entry, Paper }
 import ./misunderstandings { Misunderstanding, Variant, correct }
+import ./notation { Column }
 import ./tracing
 import ./worksheet { Worksheet }
 
@@ -16,6 +18,13 @@ pub fn sheet_by_chance(edit rng: Rng) -> Worksheet {
   loop {
     if Worksheet.of(rng.below(1 << 30), rng.between(5, 60)) is some(sheet) { return sheet }
   }
+}
+
+// From one box to all six.
+pub fn blanks_by_chance(edit rng: Rng) -> Blanks {
+  var blanks = no_blanks
+  for column in rng.sample(Column.all, rng.between(1, 6)) { blanks = blanks.plus(column) }
+  blanks
 }
 
 // The student has up to three misunderstandings, most of the time, and makes other slips too.
@@ -37,7 +46,11 @@ pub fn paper_by_chance(seed: Int) -> Paper {
       else => {}
     }
 
-    entry = Entry { row, has_gaps: rng.chance(0.02) }
+    entry = Entry {
+      row,
+      blanks: if rng.chance(0.02) { blanks_by_chance(edit rng) } else { no_blanks },
+    }
+
     if not paper.is_past_halt(entry) { paper.add(entry) }
   }
 

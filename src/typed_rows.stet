@@ -89,7 +89,7 @@ pub fn parse_row(line: Str, expected: Row) -> Entry {
 
 fn fill_box(edit entry: Entry, column: Column, text: Str) {
   if text == "?" {
-    entry.has_gaps = true
+    entry.blanks = entry.blanks.plus(column)
     return
   }
 

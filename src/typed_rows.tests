@@ -1,3 +1,4 @@
+import ./blanks { no_blanks }
 import ./notation { cells }
 
 const expected = Row { a: 44, b: 3, carry: true, next: 6 }
@@ -14,7 +15,7 @@ test "only the boxes that differ have to be typed" {
 
 test "a gap is filled with the expected value" {
   expect parse_row(each("45 3 0 ? 0 6", "a=45 c=?"), expected)
-    == Entry { row: Row { ..expected, a: 45 }, has_gaps: true }
+    == Entry { row: Row { ..expected, a: 45 }, blanks: no_blanks.plus(:carry) }
 }
 
 test "a mistyped row is refused" {

@@ -45,7 +45,7 @@ Step  Instruction    A    B Z C V Next
    1  LDA 125      125    0 0 0 0    2  right
    2  CMP 235      125    0 0 1 1    4  right
    3  JC +2        125    0 0 1 1    8  right
-   4  ADD 60       185    0 0 0 1   10  SLIP: a blank is filled in here
+   4  ADD 60       185    0 0 0 ?   10  SLIP: V should be 1
    5  JV +2        185    0 0 0 1   14  right
    6  INC B        185    1 0 0 1   16  right
    7  ADD 155      340    1 0 0 1   18  SLIP: A should be 84, C should be 1
