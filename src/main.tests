@@ -58,6 +58,133 @@ test "papers are marked, and their slips explained" with scenarios {
   })
 }
 
+const right_marks = """
+  Ada, sheet PFT03-G70JX
+  Step  Instruction    A    B Z C V Next
+     1  LDA 175      175    0 0 0 0    2  right
+     2  LDB 2        175    2 0 0 0    4  right
+     3  SUB 195      236    2 0 1 0    6  right
+     4  JV +6        236    2 0 1 0    8  right
+     5  ADC 85        66    2 0 1 0   10  right
+     6  JC +2         66    2 0 1 0   14  right
+     7  ADC 175      242    2 0 0 0   16  right
+     8  DEC B        242    1 0 0 0   18  right
+     9  JNZ -6       242    1 0 0 0   14  right
+    10  ADC 175      161    1 0 1 0   16  right
+    11  DEC B        161    0 1 1 0   18  right
+    12  JNZ -6       161    0 1 1 0   20  right
+  """
+
+// Ada's first rows are right. The rest are typed with "; " between them.
+fn expect_marks(right_rows: Size, typed: Str, printed: Str) {
+  input = "paper PFT03-G70JX Ada\n{"ok\n".repeat(right_rows)}{typed.replace("; ", "\n")}\n"
+  stdout = "{right_marks.lines()[..2 + right_rows].join("\n")}\n{printed}\n\n"
+  with_tool(() => {
+    expect run_command("mark", input: input) == CommandResult { stdout }
+  })
+}
+
+test "an unreadable box costs one mark, whatever was in it" with scenarios {
+  expect_marks(
+    3,
+    "c=?; 65 2 0 1 0 10; ok; ok; ok; ok; ok; ok; ok",
+    """
+         4  JV +6        236    2 0 ? 0    8  SLIP: C should be 1
+         5  ADC 85        65    2 0 1 0   10  right, from their own values
+         6  JC +2         65    2 0 1 0   14  right, from their own values
+         7  ADC 175      241    2 0 0 0   16  right, from their own values
+         8  DEC B        241    1 0 0 0   18  right, from their own values
+         9  JNZ -6       241    1 0 0 0   14  right, from their own values
+        10  ADC 175      160    1 0 1 0   16  right, from their own values
+        11  DEC B        160    0 1 1 0   18  right, from their own values
+        12  JNZ -6       160    0 1 1 0   20  right, from their own values
+      Ada: 1 slip in 12 rows.
+      """,
+  )
+}
+
+test "a row that follows from a blank doesn't count against a finding" with scenarios {
+  expect_marks(
+    3,
+    "c=?; 65 2 0 1 0 10; ok; 240 2 0 0 0 16",
+    """
+         4  JV +6        236    2 0 ? 0    8  SLIP: C should be 1
+         5  ADC 85        65    2 0 1 0   10  right, from their own values
+         6  JC +2         65    2 0 1 0   14  right, from their own values
+         7  ADC 175      240    2 0 0 0   16  SLIP: A should be 241
+              fits a student who leaves C out of ADC and SBC
+      Ada: 2 slips in 7 rows, and didn't reach HALT.
+        Likely leaves C out of ADC and SBC (step 7)
+      """,
+  )
+}
+
+test "a row may follow from a blank and a wrong box together" with scenarios {
+  expect_marks(
+    2,
+    "? 3 0 1 0 6; 235 3 0 1 0 8; 65 3 0 1 0 10",
+    """
+         3  SUB 195        ?    3 0 1 0    6  SLIP: A should be 236, B should be 2
+         4  JV +6        235    3 0 1 0    8  right, from their own values
+         5  ADC 85        65    3 0 1 0   10  right, from their own values
+      Ada: 1 slip in 5 rows, and didn't reach HALT.
+      """,
+  )
+}
+
+test "after a blank Next, a row is printed beside the instruction that gives it" with scenarios {
+  expect_marks(
+    5,
+    "next=?; 106 2 0 1 0 14; ok",
+    """
+         6  JC +2         66    2 0 1 0    ?  SLIP: Next should be 14
+         7  SBC 215      106    2 0 1 0   14  right, from their own values
+         8  ADC 175       26    2 0 1 0   16  right, from their own values
+      Ada: 1 slip in 8 rows, and didn't reach HALT.
+      """,
+  )
+}
+
+test "a row that no value of the blank gives is a slip, and is explained" with scenarios {
+  expect_marks(
+    3,
+    "c=?; 322 2 0 1 0 10",
+    """
+         4  JV +6        236    2 0 ? 0    8  SLIP: C should be 1
+         5  ADC 85       322    2 0 1 0   10  SLIP: A should be 66
+              fits a student who keeps a result that's above 255 or below 0
+      Ada: 2 slips in 5 rows, and didn't reach HALT.
+        Perhaps keeps a result that's above 255 or below 0 (step 5; but not step 3)
+      """,
+  )
+}
+
+test "a row may follow from six blanks" with scenarios {
+  expect_marks(
+    2,
+    "? ? ? ? ? ?; 10 7 0 0 0 8; ? ? ? ? ? ?; 10 7 0 0 0 14",
+    """
+         3  SUB 195        ?    ? ? ? ?    ?  SLIP: A should be 236, B should be 2, Z should be 0, C should be 1, V should be 0, Next should be 6
+         4  JV +6         10    7 0 0 0    8  right, from their own values
+         5  ADC 85         ?    ? ? ? ?    ?  SLIP: A should be 95, B should be 7, Z should be 0, C should be 0, V should be 0, Next should be 10
+         6  SBC 215       10    7 0 0 0   14  right, from their own values
+      Ada: 2 slips in 6 rows, and didn't reach HALT.
+      """,
+  )
+}
+
+test "a blank Next that should have been HALT's ends the trace" with scenarios {
+  expect_marks(
+    11,
+    "next=?; 81 0 0 1 1 16",
+    """
+        12  JNZ -6       161    0 1 1 0    ?  SLIP: Next should be 20
+            not marked, since the trace has reached HALT
+      Ada: 1 slip in 12 rows.
+      """,
+  )
+}
+
 test "a bad line in a file ends the run, and is named" with scenarios {
   with_tool(() => {
     expect run_command("mark", input: "ok\n") == CommandResult {
