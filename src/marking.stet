@@ -104,6 +104,13 @@ pub type Paper {
     }
   }
 
+  // Nor for one that could follow from their last one, whatever was in its blanks.
+  claim every i, mark in @marks {
+    if i > 0 and mark.verdict == :slip and not mark.written.has_gaps() {
+      not could_follow(@program, @marks[i - 1].written, mark.written.row)
+    }
+  }
+
   // However a student got to HALT, they lose no mark for a row that only repeats their registers
   // and flags there, or that has blanks.
   claim every i, mark in @marks {
@@ -112,6 +119,13 @@ pub type Paper {
         and Row { ..mark.written.row, next: 0 } != Row { ..@marks[i - 1].written.row, next: 0 }
     }
   }
+
+// The row is one right step on from the one above, with some value in each of that one's blanks.
+pub spec fn could_follow(program: Program, above: Entry, row: Row) -> Bool {
+  any filled: Row {
+    above.blanks.allow(program, above.row, filled) and program.step(filled) == row
+  }
+}
 
 spec fn is_worked_from(program: Program, above: Row, mark: Mark) -> Bool {
   program.fetch(above.next) == mark.instruction and program.step(above) == mark.written.row

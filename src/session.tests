@@ -1,3 +1,8 @@
+import random
+import ./notation { Column, cells }
+import ./plain { bytes_of, plain_step }
+import ./students
+
 fn Session.reply(edit self, line: Str) -> Text {
   var output = List<u8>()
   @take_line(line, edit output)
@@ -84,4 +89,35 @@ test "a blank is printed as ?, and named like any wrong box" {
   _ = session.reply("b=123456")
   expect session.reply("b=?")
     == "   5  ADC 85        66    ? 0 1 0   10  SLIP: B should be 123456\n"
+}
+
+// The student is the plain processor, and goes on from whatever they wrote under the smudges.
+test "any smudged row costs one mark, and shows no misunderstanding" (seed: u16) {
+  var rng = random.new(seed), session = Session.new()
+  sheet = students.sheet_by_chance(edit rng)
+  bytes = bytes_of(sheet.program)
+  for smudged_at, key_row in sheet.key() {
+    var row = copy key_row, boxes = cells(key_row)
+    blanks = students.blanks_by_chance(edit rng)
+    if blanks.has(:a) { row.a = rng.below(256) }
+    if blanks.has(:b) { row.b = rng.below(256) }
+    if blanks.has(:zero) { row.zero = rng.chance(0.5) }
+    if blanks.has(:carry) { row.carry = rng.chance(0.5) }
+    if blanks.has(:overflow) { row.overflow = rng.chance(0.5) }
+    if blanks.has(:next) { row.next = 2 * rng.below(sheet.program.size) }
+    for index, column in Column.all {
+      if blanks.has(column) { boxes[index] = "?" }
+    }
+
+    _ = session.reply("paper {sheet_code.code_of(sheet)} Ada")
+    for _ in 0..smudged_at { _ = session.reply("ok") }
+    expect session.reply(boxes.join(" ")).contains("SLIP")
+    for _ in 0..5 {
+      row = plain_step(bytes, row) else break
+      expect not session.reply(cells(row).join(" ")).contains("SLIP")
+    }
+
+    summary = session.reply("paper same")
+    expect summary.starts_with("Ada: 1 slip in ") and summary.lines()[1].is_empty()
+  }
 }
