@@ -10,9 +10,11 @@
 - **Should two miscopied rows in a row both be forgiven?** Marking looks back only one row. So a
   student who has already left the key, miscopies two rows in a row and then goes on from what they
   meant, can lose a mark for that row too: four marks for three slips.
-- **Should the row after a blank be right if it follows from any value of that blank?** Here the
-  blank is taken as the expected value. So a student whose unreadable C was a wrong 0, and who goes
-  on from it, loses two marks, and may be told that they likely leave C out of ADC and SBC.
+- **Should a row for HALT be known whatever is in the blanks above it?** Here it's known as if they
+  held the expected values, since no step gives such a row, and a row that no values fit is a slip.
+  So if a student jumps wrongly to HALT, and that Next or another wrong box is unreadable, their row
+  for HALT costs a second mark. And after a readable wrong Next that is HALT's, a row that seems to
+  change only Next is unmarked, even if other values in the blanks would give it.
 - **Should `undo` after a row that wasn't marked take back just that row?** Here it takes back the
   last marked row, and says which step that was.
 - **Should a paper that's typed in again replace the first?** A finished paper can't be reopened,
@@ -25,6 +27,10 @@
 4. An explanation is offered only if it reproduces the student's row exactly.
 5. Later rows are marked from the student's own values, so one slip counts once.
 6. A paper is marked against the program that's printed on it, and no other.
+7. One wrong or unreadable row costs one mark, if the student goes on rightly from it, with each
+   blank in its range.
+8. A student is never said to have a misunderstanding on the strength of a row that could follow
+   rightly from their blanks.
 
 ## Other rules
 Worksheets
@@ -46,8 +52,13 @@ Marking
 - After a wrong Next where nothing runs, any further row is marked from the student's registers and
   flags, at the address that they should have written. But if that Next is HALT's, a wrong row that
   has a blank, or changes nothing but Next, is taken as a row for HALT.
-- A row with a `?` is one slip and gets no explanation. The blank is taken as the expected value.
-  It's printed as `?`, and named like any wrong box.
+- A row with blanks is one slip and gets no explanation. Each is printed as `?`, and named like any
+  wrong box. The prompt, `ok` and `a=65` go on from the expected values, and a blank Next that
+  should have been HALT's ends the trace.
+- A complete row just after it, which would otherwise be a slip, is "right, from their own values"
+  if some values in the blanks give it. It gets no explanation, and counts neither for nor against a
+  finding. It's printed beside the expected instruction if that gives it, and else beside the one
+  at the lowest address that does. If no values fit, it's a slip, from the expected values.
 - Rows for HALT or after it aren't marked. Missing rows aren't slips, but the paper "didn't reach
   HALT".
 - Two misunderstandings are offered together only if no single one fits the row.
@@ -56,6 +67,6 @@ Marking
   jump-to-number beats the other ways to miscount. overflow-is-carry copies the student's own C.
 - An explanation is "likely" if it fits more wrong rows than there are right rows that it would have
   got wrong, and for one of its rows no other does better. Ties are all listed. The best one for a
-  row is otherwise "perhaps", which the class tally leaves out. A right row counts here only if it
-  follows from the student's own values.
+  row is otherwise "perhaps", which the class tally leaves out. A right row counts here only if it's
+  the expected one.
 - At a terminal, a bad line can be typed again. In a file or a pipe it ends the run.

@@ -53,6 +53,9 @@ The same lines can come from a pipe or a file (`pencil mark FILE`), where `#` st
     Ada: 1 slip in 6 rows, and didn't reach HALT.
       Likely leaves C out of ADC and SBC (step 5)
 
+A row with blanks is one slip. The complete row after it is right if it follows from some value in
+each blank: 0 or 1 for a flag, 0 to 255 for A or B, and any instruction's address for Next.
+
 To see what a student with some misunderstanding would hand in:
 
     pencil trace PFT03-G70JX --as jump-from-self | pencil mark
@@ -86,12 +89,17 @@ Proved, of codes:
 Proved, of marking:
 - Each row is worked out from the student's own last row. If that was a slip and nothing runs at its
   Next, their registers and flags are used at the address that they should have written.
-- A row is right if it's complete and matches the key, follows from their own values, or follows
-  from what a slip just above it should have been. Every other row that's marked is a slip.
-- So one wrong row costs exactly one mark, if each later row follows from the one above or is the
-  key's. A blank counts as the expected value, so going on from another value can cost a second.
+- A row is right if it's complete and matches the key, follows from their own values, follows from
+  some values in the blanks just above it, or follows from what a slip just above it should have
+  been. Every other row that's marked is a slip.
+- So one wrong or unreadable row costs exactly one mark, if each later row is complete, and follows
+  from the one above or is the key's.
+- A row that could follow from the blanks above it gets no explanation, and supports no finding.
+  Unless it's the expected row, it doesn't count against one either.
 - A row for HALT, which repeats the registers and flags, costs nothing, even after a wrong jump.
-- A row that's called right is what the instruction beside it gives.
+  For this, a blank above it counts as the expected value.
+- A row that's called right is what the instruction beside it gives. If only a blank makes it right,
+  that's the expected instruction if it can be, and else the first that gives it.
 - A paper is "finished without a slip" exactly if its marked rows are the whole key.
 - An explanation is attached only to a complete, wrong row that it reproduces in every box. Such a
   row gets every single misunderstanding that fits. Only if none does, it gets every pair that fits.

@@ -1,7 +1,7 @@
 // Weighs a paper's explanations against the whole paper. One row may fit several misunderstandings,
 // or fit one by chance, and the other rows show which the student really has.
 import ./explaining { may_misread }
-import ./marking { Mark, Paper }
+import ./marking { Mark, Paper, could_follow }
 import ./misunderstandings { Variant }
 import ./step_set { StepSet }
 
@@ -47,6 +47,19 @@ spec fn lead_of(paper: Paper, variant: Variant) -> Int {
   indexes = range_list(0, paper.marks.size)
   indexes.count(index => explains(paper, variant, index + 1))
     - indexes.count(index => contradicts(paper, variant, index + 1))
+}
+
+// No finding rests on a row that could follow rightly from the student's blanks. Nor does that row
+// count against one, unless it's the expected row.
+pub proof fn blanks_are_no_evidence(paper: Paper, finding: Finding, step: Size) {
+  require names_its_steps(paper, finding), 2 <= step <= paper.marks.size
+
+  spec mark = paper.marks[step - 1]
+
+  require could_follow(paper.program, paper.marks[step - 2].written, mark.written.row)
+
+  claim mark.explanations.is_empty() and not finding.explained.has(step)
+  claim mark.written.row == mark.expected or not finding.contradicted.has(step)
 }
 
 // Returns the findings that are the best, or tie for best, for some wrong step. The best are first.

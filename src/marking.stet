@@ -14,7 +14,7 @@ pub fn Entry.has_gaps(self) -> Bool { @blanks != no_blanks }
 
 pub type Verdict =
   | right    // It matches the key.
-  | follows  // It's right, given the student's earlier slips.
+  | follows  // It's right, given the student's earlier slips and what could be in their blanks.
   | slip
 
 pub data Mark {
@@ -58,26 +58,29 @@ pub type Paper {
     }
   }
 
-  // A row is a slip unless it's complete, and is the key's, the expected one or a recovery.
+  // A row is a slip unless it's complete, and is the key's, the expected one or a recovery, or
+  // follows from some values in the blanks just above it.
   claim every i, mark in @marks {
     (row, has_gaps) = (mark.written.row, mark.written.has_gaps())
     is_on_key = @key.get(i) == row
     recovers =
       i > 0 and @marks[i - 1].verdict == :slip and @program.step(@marks[i - 1].expected) == row
+    follows = row == mark.expected or recovers or filled_above(@program, @marks, i) is not none
     match mark.verdict {
       :right => not has_gaps and is_on_key
-      :follows => not has_gaps and not is_on_key and (row == mark.expected or recovers)
-      :slip => has_gaps or not (is_on_key or row == mark.expected or recovers)
+      :follows => not has_gaps and not is_on_key and follows
+      :slip => has_gaps or not (is_on_key or follows)
     }
   }
 
   // A row that's called right is what the instruction beside it gives, from the student's last row,
-  // from what that should have been, or from the key's.
+  // from what that should have been, from the key's, or from their last with its blanks filled.
   claim every i, mark in @marks {
     mark.verdict == :slip
       or is_worked_from(@program, mark.before, mark)
       or (i > 0 and is_worked_from(@program, @marks[i - 1].expected, mark))
       or (i < @key.size and is_worked_from(@program, row_before(@key, i), mark))
+      or (filled_above(@program, @marks, i) is some(row) and is_worked_from(@program, row, mark))
   }
 
   // An explanation reproduces the whole of a wrong row.
@@ -122,9 +125,14 @@ pub type Paper {
 
 // The row is one right step on from the one above, with some value in each of that one's blanks.
 pub spec fn could_follow(program: Program, above: Entry, row: Row) -> Bool {
-  any filled: Row {
-    above.blanks.allow(program, above.row, filled) and program.step(filled) == row
-  }
+  any filled: Row { above.blanks.lead_to(program, above.row, filled, row) }
+}
+
+// The row that this mark's was worked out from, if some values in the blanks above it give it.
+spec fn filled_above(program: Program, marks: [Mark], index: Int) -> Row? {
+  above = try marks.get(index - 1)
+  mark = try marks.get(index)
+  above.written.blanks.fill(program, mark.before, mark.written.row)
 }
 
 spec fn is_worked_from(program: Program, above: Row, mark: Mark) -> Bool {
@@ -198,14 +206,14 @@ pub fn Paper.is_past_halt(self, written: Entry) -> Bool {
   claim if result and @expected() is not none {
     @marks.last() is some(last)
       and @program.halts_at(last.written.row.next)
-      and @verdict(written) == :slip
+      and @verdict_as_filled(written) == :slip
       and (written.has_gaps() or written.row == Row { ..last.written.row, next: written.row.next })
   }
 
   if @expected() is none { return true }
   own = @marks.last()?.written.row else return false
   @program.halts_at(own.next)
-    and @verdict(written) == :slip
+    and @verdict_as_filled(written) == :slip
     and (written.has_gaps() or written.row == Row { ..own, next: written.row.next })
 }
 
@@ -235,6 +243,12 @@ pub fn Paper.add(edit self, written: Entry) {
 }
 
 pub fn Paper.verdict(self, written: Entry) -> Verdict {
+  verdict = @verdict_as_filled(written)
+  if verdict == :slip and @refilled_for(written) is not none { :follows } else { verdict }
+}
+
+// The verdict if any blanks in the last row held the expected values.
+fn Paper.verdict_as_filled(self, written: Entry) -> Verdict {
   if written.has_gaps() { return :slip }
   if @key.get(@marks.size) == written.row { return :right }
   if @expected() == written.row or @recovers(written.row) { :follows } else { :slip }
@@ -245,13 +259,21 @@ fn Paper.recovers(self, row: Row) -> Bool {
   @marks.last() is some(last) and last.verdict == :slip and @program.step(last.expected) == row
 }
 
+// The student's last row, with values in its blanks that give this complete one.
+fn Paper.refilled_for(self, written: Entry) -> Row? {
+  last = try @marks.last()
+  if written.has_gaps() or not last.written.has_gaps() { return none }
+  last.written.blanks.fill(@program, @before(), written.row)
+}
+
 // Where a row's instruction is. If the row is right but isn't the expected one, the last Next may
-// have been miscopied, so it's the address that the student meant.
+// have been miscopied or blank, so it's the address that the student meant.
 fn Paper.address_of(self, written: Entry, verdict: Verdict) -> Int {
   proved require verdict == @verdict(written)
 
   if verdict == :slip or @expected() == written.row { return @before().next }
   if verdict == :right { return row_before(@key, @marks.size).next }
+  if not @recovers(written.row) and @refilled_for(written) is some(filled) { return filled.next }
   last = @marks.last() else panic("a row that recovers comes after a slip")
   last.expected.next
 }
@@ -283,12 +305,13 @@ spec fn is_on_key(paper: Paper, index: Int) -> Bool {
     and paper.key.get(index) == mark.written.row
 }
 
-// The row is one right step on from the one that the student wrote above it.
+// The row is one right step on from the one that the student wrote above it, which may have had
+// anything in its blanks.
 spec fn is_carried_on(paper: Paper, index: Int) -> Bool {
   paper.marks.get(index - 1) is some(above)
     and paper.marks.get(index) is some(mark)
     and not mark.written.has_gaps()
-    and paper.program.step(above.written.row) == mark.written.row
+    and could_follow(paper.program, above.written, mark.written.row)
 }
 
 // Nobody leaves the key without losing a mark.
@@ -299,7 +322,8 @@ pub proof fn first_wrong_row_is_a_slip(paper: Paper, wrong: Size) {
   claim paper.marks[wrong].verdict == :slip
 }
 
-// One wrong row costs exactly one mark, whether the student goes on from it or back to the key.
+// One wrong or unreadable row costs exactly one mark, whether the student goes on from it or back
+// to the key.
 pub proof fn one_slip_counts_once(paper: Paper, wrong: Size) {
   require wrong < paper.marks.size, not is_on_key(paper, wrong)
   require every i in 0..wrong { is_on_key(paper, i) }

@@ -109,3 +109,42 @@ test "one slip anywhere costs exactly one mark" (seed: u16, slip: Slip, is_carri
     expect paper.slips() == Int(slip.applied_to(key_row) != key_row)
   }
 }
+
+test "if several instructions give the row after a blank Next, the expected or the first is shown" {
+  // From C = 0, the jumps at 4, 6 and 8 all lead to 10.
+  program = assemble("lda 1; ldb 1; jnc 4; jnc 2; jz -2; halt")
+  var paper = blank_paper(program)
+  paper.add(Entry { row: Row { a: 1, next: 2 }, blanks: no_blanks.plus(:b).plus(:next) })
+  paper.add(Entry { row: Row { a: 1, b: 9, next: 10 } })
+  expect paper.marks[1].verdict == :follows and paper.marks[1].instruction == program.slots[2]
+
+  // Here the one at 6 is expected, and the one at 4 gives the row too.
+  later = assemble("jnc 4; halt; jnc 4; jnc 2; halt; halt")
+  paper = blank_paper(later)
+  paper.add(Entry { row: Row { next: 6 }, blanks: no_blanks.plus(:b).plus(:next) })
+  paper.add(Entry { row: Row { b: 9, next: 10 } })
+  expect paper.marks[1].verdict == :follows and paper.marks[1].instruction == later.slots[3]
+}
+
+test "a blank register holds only a byte" {
+  (b, verdict) = each((0, Verdict.follows), (255, :follows), (256, :slip), (-1, :slip))
+  var paper = blank_paper(assemble(triple))
+  paper.add(Entry { row: Row { b: 3, next: 2 }, blanks: no_blanks.plus(:b) })
+  expect paper.verdict(Entry { row: Row { b, next: 4 } }) == verdict
+}
+
+test "a row may follow from a blank beside a Next where nothing runs" {
+  var paper = paper_after(2)
+  next = each(5, 10)
+  paper.add(Entry { row: Row { a: 100, b: 3, next }, blanks: no_blanks.plus(:a) })
+  paper.add(Entry { row: Row { a: 7, b: 2, next: 8 } })
+  expect paper.slips() == 1
+}
+
+// NOTES.md has this as an open question.
+test "a row for HALT is known by the expected values in the blanks above it" {
+  var paper = paper_after(2)
+  paper.add(Entry { row: Row { a: 100, b: 3, next: 10 }, blanks: no_blanks.plus(:b) })
+  expect paper.is_past_halt(Entry { row: Row { a: 100, b: 3, next: each(8, 10) } })
+  expect not paper.is_past_halt(Entry { row: Row { a: 100, b: 9, next: 10 } })
+}
