@@ -185,6 +185,22 @@ test "a blank Next that should have been HALT's ends the trace" with scenarios {
   )
 }
 
+test "undo takes back a row that wasn't marked" with scenarios {
+  expect_marks(
+    12,
+    "161 0 1 1 0 20; undo; undo; ok; 161 0 1 1 0 22; undo",
+    """
+            not marked, since the trace has reached HALT
+            the unmarked row is taken back
+            step 12 is taken back
+        12  JNZ -6       161    0 1 1 0   20  right
+            not marked, since the trace has reached HALT
+            the unmarked row is taken back
+      Ada: 0 slips in 12 rows.
+      """,
+  )
+}
+
 test "a bad line in a file ends the run, and is named" with scenarios {
   with_tool(() => {
     expect run_command("mark", input: "ok\n") == CommandResult {
