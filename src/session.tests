@@ -121,3 +121,34 @@ test "any smudged row costs one mark, and shows no misunderstanding" (seed: u16)
     expect summary.starts_with("Ada: 1 slip in ") and summary.lines()[1].is_empty()
   }
 }
+
+fn Session.standing(self) -> (Text, Text) {
+  var finished = copy self
+  (@prompt(), finished.reply("paper same"))
+}
+
+// This starts at any row, so that rows for HALT are common. HALT is at 26.
+test "each undo goes back to before one more typed row" (start: u8, lines: List<Line>) {
+  var session = Session.new(), earlier = List<((Text, Text), Text)>()
+  _ = session.reply("paper PFTK8-Q7CZD")
+  for line in List.filled(start % 12, Line.expected) + lines + List.filled(12, Line.undo) {
+    if line is :paper | :same {
+      _ = session.reply(line.text)
+      earlier.clear()
+    } else if line != :undo {
+      standing = session.standing()
+      earlier.push((standing, session.reply(line.text)))
+    } else if earlier.pop() is some((standing, printed)) {
+      row = if printed.contains("not marked") {
+        "the unmarked row"
+      } else {
+        "step {printed[..4].trim()}"
+      }
+
+      expect session.reply("undo") == "      {row} is taken back\n"
+      expect session.standing() == standing
+    } else {
+      expect session.reply("undo") fails Refusal { message: "there's no row to take back" }
+    }
+  }
+}
