@@ -15,8 +15,6 @@
   So if a student jumps wrongly to HALT, and that Next or another wrong box is unreadable, their row
   for HALT costs a second mark. And after a readable wrong Next that is HALT's, a row that seems to
   change only Next is unmarked, even if other values in the blanks would give it.
-- **Should `undo` after a row that wasn't marked take back just that row?** Here it takes back the
-  last marked row, and says which step that was.
 - **Should a paper that's typed in again replace the first?** A finished paper can't be reopened,
   and names aren't compared, so the class tally counts both.
 
@@ -31,6 +29,7 @@
    blank in its range.
 8. A student is never said to have a misunderstanding on the strength of a row that could follow
    rightly from their blanks.
+9. Typing any valid row and then `undo` leaves the paper as it was.
 
 ## Other rules
 Worksheets
@@ -61,6 +60,8 @@ Marking
   at the lowest address that does. If no values fit, it's a slip, from the expected values.
 - Rows for HALT or after it aren't marked. Missing rows aren't slips, but the paper "didn't reach
   HALT".
+- `undo` says which step it took back, or "the unmarked row is taken back", which changes no marks.
+  It doesn't reach an earlier paper.
 - Two misunderstandings are offered together only if no single one fits the row.
 - Where two clash, carry-sticks beats carry-not-set, which beats borrow-reversed. no-wrap beats
   stops-at-limit, overflow-not-set beats overflow-is-carry, always-jumps beats test-reversed, and

@@ -35,7 +35,7 @@ Run `pencil mark`. It shows each row that it expects, and you type what the stud
 | `175 0 0 0 0 2` | a row: A, B, Z, C, V and Next, with `?` for a blank |
 | `ok` | the expected row |
 | `a=65 c=0` | the expected row, apart from these boxes |
-| `undo` | taking back the last row |
+| `undo` | taking back the last typed row, marked or not. Each further `undo` goes back one more |
 | `done` | ending, with a tally of the class's misunderstandings |
 
 The same lines can come from a pipe or a file (`pencil mark FILE`), where `#` starts a comment line:
@@ -100,6 +100,7 @@ Proved, of marking:
   For this, a blank above it counts as the expected value.
 - A row that's called right is what the instruction beside it gives. If only a blank makes it right,
   that's the expected instruction if it can be, and else the first that gives it.
+- Entering any row, marked or not, and then taking it back leaves the paper as it was.
 - A paper is "finished without a slip" exactly if its marked rows are the whole key.
 - An explanation is attached only to a complete, wrong row that it reproduces in every box. Such a
   row gets every single misunderstanding that fits. Only if none does, it gets every pair that fits.

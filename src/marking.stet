@@ -34,12 +34,17 @@ pub type Paper {
   pub readonly key: List<Row>,
   pub readonly marks: List<Mark> = [],
 
+  // For each row that was typed and not marked, how many marks there were then. Rows can be marked
+  // after it, if a wrong Next was HALT's.
+  unmarked: List<Size> = [],
+
   // What `before` and `expected` return, which is worked out once for each row.
   start: Row = Row {},
   following: Row?,
 }
   claim is_key_of(@program, @key)
   claim every method { @program == old @program and @key == old @key }
+  claim @unmarked.is_sorted() and every count in @unmarked { count <= @marks.size }
   claim @start == start_after(@program, @marks) and @following == @program.step(@start)
 
   // Each row is expected to be one real step on from the student's own values.
@@ -217,10 +222,27 @@ pub fn Paper.is_past_halt(self, written: Entry) -> Bool {
     and (written.has_gaps() or written.row == Row { ..own, next: written.row.next })
 }
 
+pub type TypedRow = marked | unmarked
+
+// Takes the next row that's typed, and marks it unless it's past HALT.
+pub inline fn Paper.enter(edit self, written: Entry) -> TypedRow {
+  claim (result == :unmarked) == (old self).is_past_halt(written)
+  claim @marks.size == (old @marks).size + Int(result == :marked)
+
+  if @is_past_halt(written) {
+    @unmarked.push(@marks.size)
+    return :unmarked
+  }
+
+  @add(written)
+  :marked
+}
+
 pub fn Paper.add(edit self, written: Entry) {
   require not @is_past_halt(written)
 
   claim @marks.size == (old @marks).size + 1 and @marks[..@marks.size - 1] == old @marks
+  claim @unmarked == old @unmarked
   claim @marks.last() is some(mark)
     and mark.written == written
     and mark.before == (old self).before()
@@ -278,15 +300,20 @@ fn Paper.address_of(self, written: Entry, verdict: Verdict) -> Int {
   last.expected.next
 }
 
-// Takes back the last row. Returns false if there's none.
-pub fn Paper.undo(edit self) -> Bool {
-  claim result == not (old @marks).is_empty()
-  claim @marks == (old @marks)[..max((old @marks).size - 1, 0)]
+// Takes back the last typed row that's still there. Returns none if there isn't one.
+pub fn Paper.undo(edit self) -> TypedRow? {
+  claim (result is none) == ((old @marks).is_empty() and (old @unmarked).is_empty())
+  claim @marks == (old @marks)[..(old @marks).size - Int(result == :marked)]
 
-  _ = @marks.pop() else return false
+  if @unmarked.last() == @marks.size {
+    _ = @unmarked.pop()
+    return :unmarked
+  }
+
+  _ = try @marks.pop()
   @start = start_after(@program, @marks)
   @following = @program.step(@start)
-  true
+  :marked
 }
 
 pub fn Paper.slips(self) -> Int { @marks.count(mark => mark.verdict == :slip) }
@@ -344,6 +371,16 @@ pub proof fn miscopy_is_forgiven(paper: Paper, miscopied: Size, meant: Row) {
   require not paper.marks[miscopied + 1].written.has_gaps()
 
   claim paper.marks[miscopied].verdict != :slip or paper.marks[miscopied + 1].verdict != :slip
+}
+
+// Typing any row and then undo leaves the paper as it was, so each further undo goes back one more.
+// Nothing calls this. It isn't a lemma only because those can't edit.
+pub fn undo_takes_back_the_typed_row(paper: Paper, written: Entry) -> Bool {
+  claim result
+
+  var later = copy paper
+  typed = later.enter(written)
+  later.undo() == typed and later == paper
 }
 
 // A paper is called finished without a slip exactly if it has the key's rows, and no others.

@@ -74,7 +74,7 @@ test "a row with a gap is a slip, and isn't explained" {
   paper.add(Entry { row: Row { a: 100, b: 2, next: 2 }, blanks: no_blanks.plus(:carry) })
   expect paper.slips() == 1 and paper.marks[4].explanations.is_empty()
 
-  expect paper.undo()
+  expect paper.undo() == :marked
   paper.add(Entry { row: Row { a: 100, b: 2, next: 2 } })
   expect paper.marks[4].explanations.map(variant => variant.label()) == ["jump-from-self"]
 }

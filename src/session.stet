@@ -150,18 +150,16 @@ fn Session.add_row(edit self, line: [u8], edit out: List<u8>) {
 }
 
 inline fn mark_row(edit paper: Paper, entry: Entry, edit out: List<u8>) {
-  if paper.is_past_halt(entry) {
-    out.extend("      not marked, since the trace has reached HALT\n")
-    return
+  match paper.enter(entry) {
+    :marked => feedback.add_last_mark(edit out, paper)
+    :unmarked => out.extend("      not marked, since the trace has reached HALT\n")
   }
-
-  paper.add(entry)
-  feedback.add_last_mark(edit out, paper)
 }
 
 fn Session.undo(edit self, edit out: List<u8>) {
-  if edit @paper is some(paper) and paper.undo() {
-    out.extend("      step {paper.marks.size + 1} is taken back\n")
+  if edit @paper is some(paper) and paper.undo() is some(taken) {
+    row = if taken == :marked { "step {paper.marks.size + 1}" } else { "the unmarked row" }
+    out.extend("      {row} is taken back\n")
     return
   }
 

@@ -152,3 +152,16 @@ test "each undo goes back to before one more typed row" (start: u8, lines: List<
     }
   }
 }
+
+test "undo goes back through marked and unmarked rows in the order that they were typed" {
+  var session = Session.new()
+
+  // After the wrong jump to HALT, the row for HALT isn't marked, but the one that goes on is.
+  for line in ["paper K7RR4-A6KGN", "ok", "ok", "ok", "next=20", "50 2 0 1 0 20", "c=?", "ok"] {
+    _ = session.reply(line)
+  }
+
+  for row in ["step 5", "the unmarked row", "the unmarked row", "step 4"] {
+    expect session.reply("undo") == "      {row} is taken back\n"
+  }
+}

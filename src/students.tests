@@ -51,7 +51,7 @@ pub fn paper_by_chance(seed: Int) -> Paper {
       blanks: if rng.chance(0.02) { blanks_by_chance(edit rng) } else { no_blanks },
     }
 
-    if not paper.is_past_halt(entry) { paper.add(entry) }
+    _ = paper.enter(entry)
   }
 
   paper
