@@ -48,6 +48,14 @@ cmp from_file from_pipe
 expect_text from_file 'The class: 100000 papers, 25000 finished without a slip.'
 expect_text from_file 'Likely copies C into V (25000)'
 
+# Six blanks cause no wait, even if no values fit the next row. Trying them all would take hours.
+awk 'BEGIN {
+  print "paper PFT03-G70JX Ada"
+  for (i = 0; i < 100000; i++) print "? ? ? ? ? ?\n999 7 0 0 0 2"
+}' > smudged
+timeout 60 "$PROGRAM" mark smudged | tail -n 2 > out
+expect_text out 'Ada: 200,000 slips in 200,000 rows'
+
 # A pipe that stays open gets an answer to each line, and "done" ends the run.
 mkfifo typed answers
 "$PROGRAM" mark < typed > answers &
