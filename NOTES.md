@@ -1,22 +1,11 @@
 # Notes
 
 ## Open questions
-- **What is a worksheet's "answer"?** SPEC.md doesn't say. Here it's A and B when the program
-  halts, which is stricter than "some row differs": a teacher can spot a targeted misunderstanding
-  from the answer boxes alone.
-- **What if a student slips in one row and is back on the key in the next?** Marked only from their
-  own values, that slip would count twice. So a row that matches the key is also right. But then a
-  second mistake that cancels the first is free, as when C is left out of an ADC and the next SBC.
-- **Should two miscopied rows in a row both be forgiven?** Marking looks back only one row. So a
-  student who has already left the key, miscopies two rows in a row and then goes on from what they
-  meant, can lose a mark for that row too: four marks for three slips.
 - **Should a row for HALT be known whatever is in the blanks above it?** Here it's known as if they
   held the expected values, since no step gives such a row, and a row that no values fit is a slip.
   So if a student jumps wrongly to HALT, and that Next or another wrong box is unreadable, their row
   for HALT costs a second mark. And after a readable wrong Next that is HALT's, a row that seems to
   change only Next is unmarked, even if other values in the blanks would give it.
-- **Should a paper that's typed in again replace the first?** A finished paper can't be reopened,
-  and names aren't compared, so the class tally counts both.
 
 ## Rules that must always hold
 1. The key is right: it does what the rules printed on the worksheet say.
@@ -33,6 +22,7 @@
 
 ## Other rules
 Worksheets
+- A worksheet's answer is A and B at HALT.
 - HALT isn't a step and has no row. The stated number of steps is a limit, from 5 to 60, so that the
   number of rows doesn't give the trace away. At the usual 14, a sheet fits a page of 60 lines.
 - The best sheets are those whose key tells the targets apart. Then come those that fill three
@@ -47,10 +37,14 @@ Worksheets
 Marking
 - Boxes are decimal. A, B and Next may be anything up to a billion either way, so a student's 300 is
   carried on as 300. A later sum with it has to wrap, and sets C if the result isn't a byte.
+- A row that matches the key is right, even if a second mistake cancelled the first.
 - After a slip, the next row is also right if it follows from what the slip should have been.
+  Marking looks back one row only, so two miscopied rows in a row, off the key, may cost a further
+  mark.
 - After a wrong Next where nothing runs, any further row is marked from the student's registers and
   flags, at the address that they should have written. But if that Next is HALT's, a wrong row that
-  has a blank, or changes nothing but Next, is taken as a row for HALT.
+  has a blank, or changes nothing but Next, is taken as a row for HALT, even if it was really a
+  wrong jump.
 - A row with blanks is one slip and gets no explanation. Each is printed as `?`, and named like any
   wrong box. The prompt, `ok` and `a=65` go on from the expected values, and a blank Next that
   should have been HALT's ends the trace.
@@ -70,4 +64,5 @@ Marking
   got wrong, and for one of its rows no other does better. Ties are all listed. The best one for a
   row is otherwise "perhaps", which the class tally leaves out. A right row counts here only if it's
   the expected one.
+- A paper that's typed in twice is tallied twice.
 - At a terminal, a bad line can be typed again. In a file or a pipe it ends the run.

@@ -18,7 +18,7 @@ jump-from-self. `--no-keys` leaves out the keys, and `--seed` repeats an earlier
 
 The processor has two byte registers, flags for zero, carry and overflow, and relative jumps. Each
 [worksheet](test/expected/sheet.txt) has all of its rules. Each [key](test/expected/key.txt) has the
-right rows, and the wrong answer that each misunderstanding leads to.
+right rows, and the wrong answer that each misunderstanding leads to. An answer is A and B at HALT.
 
 Nothing is saved. The code at the top of a sheet is enough to mark it or print it again:
 
@@ -55,6 +55,14 @@ The same lines can come from a pipe or a file (`pencil mark FILE`), where `#` st
 
 A row with blanks is one slip. The complete row after it is right if it follows from some value in
 each blank: 0 or 1 for a flag, 0 to 255 for A or B, and any instruction's address for Next.
+
+Marking has these limits:
+- A row that matches the key is right, even if a second mistake cancelled the first.
+- It looks back one row only, so two miscopied rows in a row, off the key, may cost a further mark.
+- After a wrong Next that is HALT's, a wrong row that has a blank or changes only Next is taken as a
+  row for HALT, even if it was really a wrong jump.
+- A row for HALT may cost a mark if a blank just above it hid a wrong value.
+- A paper that's typed in twice is tallied twice.
 
 To see what a student with some misunderstanding would hand in:
 

@@ -32,7 +32,7 @@ test "a miscopied row counts once, even after another slip" {
   expect paper.marks.map(mark => mark.verdict)[2..] == [:slip, :slip, :follows]
 }
 
-// NOTES.md has this as an open question.
+// Marking looks back one row only.
 test "off the key, the row after two miscopied ones in a row is a slip too" {
   var paper = paper_after(2)
   paper.add(Entry { row: Row { a: 101, b: 3, next: 6 } })
