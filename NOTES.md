@@ -1,11 +1,9 @@
 # Notes
 
 ## Open questions
-- **Should a row for HALT be known whatever is in the blanks above it?** Here it's known as if they
-  held the expected values, since no step gives such a row, and a row that no values fit is a slip.
-  So if a student jumps wrongly to HALT, and that Next or another wrong box is unreadable, their row
-  for HALT costs a second mark. And after a readable wrong Next that is HALT's, a row that seems to
-  change only Next is unmarked, even if other values in the blanks would give it.
+- **Should a paper that stops at an unreadable Next lose its missing rows?** It does, since a blank
+  Next counts as the expected one. So a student who jumped wrongly to HALT, with that Next
+  unreadable, has one slip (rule 7), but is `(unfinished)` and loses more than one point.
 
 ## Rules that must always hold
 1. The key is right: it does what the rules printed on the worksheet say.
@@ -19,6 +17,11 @@
 8. A student is never said to have a misunderstanding on the strength of a row that could follow
    rightly from their blanks.
 9. Typing any valid row and then `undo` leaves the paper as it was.
+10. However a session ends, the book has every paper whose summary was printed, and no partly saved
+    paper.
+11. A paper read from the book has the marks and findings that it had when it was typed.
+12. One wrong, readable row costs one point, if the student goes on rightly from it as far as the
+    program and the sheet's rows allow.
 
 ## Other rules
 Worksheets
@@ -54,6 +57,7 @@ Marking
   at the lowest address that does. If no values fit, it's a slip, from the expected values.
 - Rows for HALT or after it aren't marked. Missing rows aren't slips, but the paper "didn't reach
   HALT".
+- A row for HALT is known as if the blanks above it held the expected values.
 - `undo` says which step it took back, or "the unmarked row is taken back", which changes no marks.
   It doesn't reach an earlier paper.
 - Two misunderstandings are offered together only if no single one fits the row.
@@ -64,5 +68,33 @@ Marking
   got wrong, and for one of its rows no other does better. Ties are all listed. The best one for a
   row is otherwise "perhaps", which the class tally leaves out. A right row counts here only if it's
   the expected one.
-- A paper that's typed in twice is tallied twice.
+- Without a book, a paper that's typed in twice is tallied twice.
 - At a terminal, a bad line can be typed again. In a file or a pipe it ends the run.
+
+The markbook
+- A paper ends at the next `paper` line, even one that's refused, at `done`, or at the end of the
+  input. It's saved then, even with no marked rows. One that's cut off by a crash, by Ctrl-C, or by
+  any other bad line in a file or a pipe isn't.
+- A saved paper is `paper CODE NAME`, with the full code and the name as its heading has it, and
+  then its marked rows as six boxes, with `?` for blanks. It goes at the end, and earlier lines stay.
+- In a book, `done` is skipped, so rows after it belong to the paper above.
+- With a book, a paper with no name is refused as a wrong code is, so the next one needs its code.
+  A typed `same` never reaches into the book.
+- A paper replaces an earlier one with the same sheet and name, ignoring extra spaces and ASCII
+  case, unless it has no marked rows.
+- What's edited by hand or saved by another session during a sitting is kept, and is in the closing
+  tally. But "this will replace an earlier paper" goes by the book as it was opened, and the papers
+  typed since. A bad line that's added meanwhile stops only the closing tally.
+- A book with a bad line or a nameless paper stops `mark` and `report` before anything is printed or
+  saved. No book is created if FILE can't be opened.
+- A book that's FILE itself is refused. One that's fed to standard input is marked and saved again.
+
+Scores
+- A paper is out of its key's number of rows. Each slip costs a point, and no score is below 0.
+- A paper with fewer marked rows than its key is `(unfinished)` if it has none, or its last Next is
+  the address of an instruction other than HALT. A blank Next counts as the expected one. Each
+  missing row then costs a point.
+- Other missing rows are free, but such a paper is `(short)` with fewer than half of the key's rows.
+- The report is sorted by name (by bytes, in ASCII lower case, with single spaces), and then by code.
+- Percentages, and the mean of those that are printed, are rounded to whole numbers, halves up.
+- A book of one paper has no tally, and an empty one's report is only the heading.

@@ -141,7 +141,6 @@ test "a row may follow from a blank beside a Next where nothing runs" {
   expect paper.slips() == 1
 }
 
-// NOTES.md has this as an open question.
 test "a row for HALT is known by the expected values in the blanks above it" {
   var paper = paper_after(2)
   paper.add(Entry { row: Row { a: 100, b: 3, next: 10 }, blanks: no_blanks.plus(:b) })
