@@ -3,6 +3,7 @@ import printf
 import ./class_tally { Tally }
 import ./diagnosis { diagnose }
 import ./feedback
+import ./markbook { Markbook }
 import ./marking { Entry, Paper }
 import ./sheet_code { Found }
 import ./typed_rows { parse_row, parse_usual_row }
@@ -27,7 +28,11 @@ pub type Session {
   name: List<u8> = [],
 
   papers_started: Size = 0,
+
+  // Finished papers go in the book if there is one, and otherwise in the tally.
+  pub readonly book: Markbook? = none,
   tally: Tally = Tally.new(),
+
   pub readonly is_done: Bool = false,
 }
   // Rows are marked against the last sheet that was named, and no other.
@@ -36,6 +41,8 @@ pub type Session {
   }
 
 pub fn Session.new() -> Session { Session {} }
+
+pub fn Session.with_book(take book: Markbook) -> Session { Session { book } }
 
 // There may be something to print even if the line is refused.
 pub inline fn Session.take_line(edit self, line: [u8], edit out: List<u8>) {
@@ -107,7 +114,8 @@ pub fn Session.take_tally(edit self) -> Tally { replace(edit @tally, Tally.new()
 
 fn Session.start_paper(edit self, details: [u8], edit out: List<u8>) {
   spec typed = first_word(details).0
-  claim @sheet == if is_same(typed) { old @sheet } else { sheet_code.find_sheet(typed) }
+  spec named = if is_same(typed) { old @sheet } else { sheet_code.find_sheet(typed) }
+  claim @sheet == if @book is not none and first_word(details).1.is_empty() { none } else { named }
   claim fails == (@sheet is none)
   claim if succeeds { @paper is some(paper) and paper.marks.is_empty() }
 
@@ -122,6 +130,11 @@ fn Session.start_paper(edit self, details: [u8], edit out: List<u8>) {
     } else {
       "no worksheet has the code {code.utf8_lossy()}"
     },
+  }
+
+  if @book is not none and typed_name.is_empty() {
+    @sheet = none
+    fail Refusal { message: "a paper in a book needs a name, as in: paper CODE NAME" }
   }
 
   @papers_started += 1
@@ -169,7 +182,13 @@ fn Session.undo(edit self, edit out: List<u8>) {
 pub fn Session.finish_paper(edit self, edit out: List<u8>) {
   paper = @paper.take() else return
   findings = diagnose(paper)
-  @tally.add(@name, paper.is_flawless(), findings)
+  if edit @book is some(book) {
+    code = @sheet?.code else panic("a paper has a sheet")
+    book.add(@name, code, paper, findings)
+  } else {
+    @tally.add(@name, paper.is_flawless(), findings)
+  }
+
   feedback.add_paper_summary(edit out, @name, paper, findings)
 }
 
