@@ -2,10 +2,12 @@
 import ./class_tally { Tally }
 import ./diagnosis { Finding }
 import ./machine { Instruction, Program, Row }
+import ./markbook { Markbook }
 import ./marking { Entry, Mark, Paper }
 import ./misunderstandings { Variant }
 import ./notation { Column, assembly, cells, headings, padded_assembly }
 import ./printing { add_wrapped, in_four_columns, write_wrapped }
+import ./scoring
 import ./step_set { StepSet }
 
 const heading_line = "\n{row_line("Step", "Instruction", headings())}\n"
@@ -166,4 +168,25 @@ pub fn write_class_summary<E>(tally: Tally, write: fn([u8]) fails E) {
   for group in tally.commonest_first() {
     write_wrapped(2, "Likely {group.misunderstanding.habit} ({group.size}): ", group.names, write)
   }
+}
+
+pub fn score_table(book: Markbook) -> Text {
+  outcomes = book.in_order()
+  var text = "Score    %  Sheet        Name\n"
+  for outcome in outcomes {
+    points = "{outcome.score.points}/{outcome.score.out_of}".pad_start(5)
+    percent = "{outcome.score.percent()}".pad_start(3)
+    text.add("{points}  {percent}  {outcome.code.utf8_lossy()}  {outcome.name.utf8_lossy()}")
+    text.add(match outcome.score.extent {
+      :full => "\n"
+      :short => " (short)\n"
+      :unfinished => " (unfinished)\n"
+    })
+  }
+
+  if scoring.mean_percent(outcomes.map(outcome => outcome.score)) is some(mean) {
+    text.add("\nMean: {mean}%\n")
+  }
+
+  text
 }

@@ -5,6 +5,7 @@ import io
 import parallel
 import system
 import unicode
+import ./book_file { BadBook }
 import ./candidates { Steps }
 import ./class_tally { Tally }
 import ./feedback
@@ -24,6 +25,7 @@ type Command =
   | sheet(code: Text)         // print a worksheet again, from the code on it
   | key(code: Text)           // print a worksheet's key
   | mark(file: cli.File?)     // mark students' rows, typed in or read from a file
+  | report(book: cli.File)    // print the scores of the papers in a markbook
   | trace(code: Text, Trace)  // print the rows that a student would write, ready for mark
   | list                      // list the misunderstandings that it knows
 
@@ -217,6 +219,14 @@ fn Source.read_whole_lines(edit self) -> Size {
 
 fn unreadable(error: io.Error) -> Failure { Failure { exit_code: 2, message: "{error}" } }
 
+fn report(path: Path) {
+  claim never uses files except [files.read]
+
+  book = book_file.load(path)
+  io.write_stdout(feedback.score_table(book))
+  print_class_summary(book.tally())
+}
+
 fn find_sheet(code: Str) -> Worksheet {
   sheet_code.find_sheet(code)?.sheet
     else fail Failure { exit_code: 2, message: "no worksheet has the code {code}" }
@@ -244,6 +254,7 @@ fn run(command: Command) {
     :sheet(code) => io.write_stdout(worksheet_page(find_sheet(code)))
     :key(code) => io.write_stdout(key_page(find_sheet(code), []))
     :mark(file) => mark(file?.path())
+    :report(book) => report(book.path())
     :trace(code, options) => io.write_stdout(imagined_paper(find_sheet(code), options))
     :list => io.write_stdout(misunderstanding_table())
   }
@@ -255,6 +266,7 @@ fn main() -> u8 {
     return match e {
       Failure(failure) =>
         io.report(failure.exit_code, "pencil: {system.unquoted_line(failure.message)}")
+      BadBook(bad) => io.report(2, "pencil: {system.unquoted_line(bad.message)}")
       io.Error(error) => io.report(3, "pencil: {error}")
     }
   }

@@ -341,3 +341,71 @@ test "a student who follows the printed sheet gets the printed key, and full mar
     }
   })
 }
+
+// The tests below are of the markbook.
+
+// Lines are written with "; " between them.
+fn typing(lines: [Str]) -> Text { "{lines.join("\n").replace("; ", "\n")}\n" }
+
+const report_heading = "Score    %  Sheet        Name\n"
+
+test "a book that was written by hand is reported" with scenarios {
+  with_tool(() => {
+    write_file("class.txt", typing([
+      "# Written by hand.",
+      "paper PFT03-G70JX Jumps to HALT; ok; next=20",
+      "paper same Jumps nowhere; ok; ok; ok; ok; ok; next=13",
+      "paper same Gives up; ok; ok; ok; ok; a=65",
+      "paper same Fills the sheet; ok; b=3{"; ok".repeat(12)}; done",
+      "paper same Blank page",
+      "paper same ada{"; ok".repeat(12)}",
+      "paper PFT4Z-32Q1X Ada; a=1; a=1; next=?",
+      "paper PFTNQ-95CED Rounds up; ok; ok; ok; ok; ok",
+      "paper PFT4Z-32Q1X Five slips; b=1; b=2; next=6; b=3; b=4",
+    ]))
+    stdout = """
+      Score    %  Sheet        Name
+      12/12  100  PFT03-G70JX  ada
+        0/4    0  PFT4Z-32Q1X  Ada (unfinished)
+       0/12    0  PFT03-G70JX  Blank page (unfinished)
+      11/12   92  PFT03-G70JX  Fills the sheet
+        0/4    0  PFT4Z-32Q1X  Five slips
+       4/12   33  PFT03-G70JX  Gives up (unfinished)
+      11/12   92  PFT03-G70JX  Jumps nowhere
+      11/12   92  PFT03-G70JX  Jumps to HALT (short)
+        5/8   63  PFTNQ-95CED  Rounds up (unfinished)
+
+      Mean: 52%
+      The class: 9 papers, 1 finished without a slip.
+        Likely counts a jump from the jump's own address (1): Five slips
+        Likely jumps exactly when the jump shouldn't be taken (1): Five slips
+        Likely leaves C out of ADC and SBC (1): Gives up
+
+      """
+    expect run_command("report class.txt") == CommandResult { stdout }
+  })
+}
+
+test "an empty book's report is its heading, and one paper has no tally" with scenarios {
+  with_tool(() => {
+    write_file("class.txt", "")
+    expect run_command("report class.txt") == CommandResult { stdout: report_heading }
+
+    write_file("class.txt", "paper PFT4Z-32Q1X Ada\nnext=10\n")
+    expect run_command("report class.txt").stdout
+      == "{report_heading}  3/4   75  PFT4Z-32Q1X  Ada (short)\n\nMean: 75%\n"
+  })
+}
+
+test "nothing is reported from a book that's missing or has a bad line" with scenarios {
+  with_tool(() => {
+    expect run_command("report class.txt")
+      == CommandResult { exit_code: 2, stderr: "pencil: \"class.txt\": no such file or folder\n" }
+
+    write_file("class.txt", "paper PFT4Z-32Q1X Ada\nok\npaper same Bo\nz=2\n")
+    expect run_command("report class.txt") == CommandResult {
+      exit_code: 2,
+      stderr: "pencil: class.txt: line 4: Z, C and V take 0, 1 or ?\n",
+    }
+  })
+}
