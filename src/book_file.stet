@@ -17,6 +17,7 @@ pub fn load(path: Path) -> Markbook {
     line_number += 1
     marking.take_line(line, edit unprinted)
     unprinted.clear()
+    _ = marking.take_unsaved()
   }) catch e {
     fail BadBook {
       message: match e {

@@ -6,7 +6,7 @@ import ./feedback
 import ./markbook { Markbook }
 import ./marking { Entry, Paper }
 import ./sheet_code { Found }
-import ./typed_rows { parse_row, parse_usual_row }
+import ./typed_rows { add_typed_row, parse_row, parse_usual_row }
 
 pub const instructions = """
   paper CODE NAME   starts a student's paper. For CODE, "same" is the last sheet
@@ -32,6 +32,9 @@ pub type Session {
   // Finished papers go in the book if there is one, and otherwise in the tally.
   pub readonly book: Markbook? = none,
   tally: Tally = Tally.new(),
+
+  // The lines that those papers add to the book's file.
+  unsaved: List<u8> = [],
 
   pub readonly is_done: Bool = false,
 }
@@ -112,6 +115,10 @@ pub fn Session.skipping(self, papers: Size, last_code: [u8]?) -> Session {
 // Returns the tally of the papers that were finished since the last call.
 pub fn Session.take_tally(edit self) -> Tally { replace(edit @tally, Tally.new()) }
 
+// Returns the book's lines for the papers that were finished since the last call. They have to be
+// saved before the output is printed, since that has their summaries.
+pub fn Session.take_unsaved(edit self) -> List<u8> { replace(edit @unsaved, []) }
+
 fn Session.start_paper(edit self, details: [u8], edit out: List<u8>) {
   spec typed = first_word(details).0
   spec named = if is_same(typed) { old @sheet } else { sheet_code.find_sheet(typed) }
@@ -148,6 +155,10 @@ fn Session.start_paper(edit self, details: [u8], edit out: List<u8>) {
   }
 
   feedback.add_paper_heading(edit out, @name, found.code)
+  if @book is some(book) and book.has(@name, found.code) {
+    out.extend("      this will replace an earlier paper\n")
+  }
+
   @paper = Paper.with_key(found.sheet.program, found.key)
 }
 
@@ -185,6 +196,8 @@ pub fn Session.finish_paper(edit self, edit out: List<u8>) {
   if edit @book is some(book) {
     code = @sheet?.code else panic("a paper has a sheet")
     book.add(@name, code, paper, findings)
+    @unsaved.extend(concat(["paper ", code, " ", @name, "\n"]))
+    for mark in paper.marks { add_typed_row(edit @unsaved, mark.written) }
   } else {
     @tally.add(@name, paper.is_flawless(), findings)
   }

@@ -1,4 +1,5 @@
 import random
+import ./misunderstandings { Misunderstanding, Variant }
 import ./notation { Column, cells }
 import ./plain { bytes_of, plain_step }
 import ./students
@@ -164,4 +165,66 @@ test "undo goes back through marked and unmarked rows in the order that they wer
   for row in ["step 5", "the unmarked row", "the unmarked row", "step 4"] {
     expect session.reply("undo") == "      {row} is taken back\n"
   }
+}
+
+test "a paper is saved when it ends, with its full code and its marked rows" {
+  var session = Session.with_book(Markbook.new())
+  for line in ["paper pft4z32qlx  Bo  Li ", "ok", "a=1", "undo", "a=-5 c=?", "next=10", "c=?"] {
+    _ = session.reply(line)
+  }
+
+  expect session.take_unsaved().is_empty()
+  _ = session.reply("paper same Cy")
+  expect session.take_unsaved().utf8_lossy()
+    == "paper PFT4Z-32Q1X Bo  Li\n65 0 0 0 0 2\n-5 0 0 ? 0 4\n-5 0 0 1 0 10\n"
+  _ = session.reply("paper same Di")
+  expect session.take_unsaved().utf8_lossy() == "paper PFT4Z-32Q1X Cy\n"
+}
+
+test "with a book, a nameless paper is refused as a wrong code is" {
+  var session = Session.with_book(Markbook.new())
+  _ = session.reply("paper PFTK8-Q7CZD Ada")
+  expect session.reply(each("paper same", "paper PFT03-G70JX")) fails Refusal { .. }
+  expect session.reply(each("ok", "undo", "paper same Bo")) fails Refusal { .. }
+  expect session.take_unsaved().utf8_lossy() == "paper PFTK8-Q7CZD Ada\n"
+}
+
+test "the teacher is told when a paper will replace one, even the one just before" {
+  var session = Session.with_book(Markbook.new())
+  notice = "Next\n      this will replace an earlier paper\n"
+  expect not session.reply("paper PFTK8-Q7CZD Ada").ends_with(notice)
+  expect session.reply("paper same ADA").ends_with(notice)
+  expect not session.reply("paper PFT03-G70JX Ada").ends_with(notice)
+}
+
+const odd_names: List<Text> = ["Ada", "same", "# 1", "Bo \t Li", "Zoë\r\u{b}", "\u{feff}"]
+
+test "a saved paper reads back with the same name, marks and findings" (seed: u16) {
+  var rng = random.new(seed), session = Session.with_book(Markbook.new())
+  sheet = students.sheet_by_chance(edit rng)
+  variant = Variant.of(rng.sample(Misunderstanding.all, 2))
+  _ = session.reply("paper {sheet_code.code_of(sheet)} {odd_names[rng.below(odd_names.size)]}")
+  for _ in 0..rng.below(80) {
+    before = session.paper?.before() else panic("a paper was started")
+    line = match rng.below(12) {
+      0 => "undo"
+      1 => Line.huge.text
+      2 => "next={rng.between(-2, 34)}"
+      3 => "next={2 * sheet.program.size - 2}"  // This is HALT's, so some rows go unmarked.
+      4 | 5 => rng.sample(Column.all, rng.between(1, 6)).map(box => "{box.heading}=?").join(" ")
+      else => cells(sheet.program.step(before, variant) else before).join(" ")
+    }
+
+    _ = session.reply(line) catch _ { expect line == "undo" }
+  }
+
+  typed = copy session.paper else panic("a paper was started")
+  var summary = List<u8>(), again = List<u8>(), reader = Session.with_book(Markbook.new())
+  session.finish_paper(edit summary)
+  saved = session.take_unsaved()
+  for line in saved.utf8_lossy().lines() { _ = reader.reply(line) }
+  expect reader.paper?.marks == typed.marks
+
+  reader.finish_paper(edit again)
+  expect again == summary and reader.book == session.book and reader.take_unsaved() == saved
 }

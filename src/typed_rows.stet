@@ -87,6 +87,19 @@ pub fn parse_row(line: Str, expected: Row) -> Entry {
   entry
 }
 
+// Adds the line of six boxes that `parse_row` reads as this entry.
+pub fn add_typed_row(edit out: List<u8>, entry: Entry) {
+  for column in Column.all {
+    if entry.blanks.has(column) {
+      out.push('?')
+    } else {
+      out.extend_number(column.of(entry.row), 10)
+    }
+
+    out.push(if column == :next { '\n' } else { ' ' })
+  }
+}
+
 fn fill_box(edit entry: Entry, column: Column, text: Str) {
   if text == "?" {
     entry.blanks = entry.blanks.plus(column)
