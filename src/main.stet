@@ -21,13 +21,13 @@ import ./worksheet { Worksheet }
 
 // Makes worksheets for tracing a tiny processor by hand, and explains wrong answers.
 type Command =
-  | make(Make)                // print new worksheets, and then their keys
-  | sheet(code: Text)         // print a worksheet again, from the code on it
-  | key(code: Text)           // print a worksheet's key
-  | mark(file: cli.File?)     // mark students' rows, typed in or read from a file
-  | report(book: cli.File)    // print the scores of the papers in a markbook
-  | trace(code: Text, Trace)  // print the rows that a student would write, ready for mark
-  | list                      // list the misunderstandings that it knows
+  | make(Make)                   // print new worksheets, and then their keys
+  | sheet(code: Text)            // print a worksheet again, from the code on it
+  | key(code: Text)              // print a worksheet's key
+  | mark(file: cli.File?, Mark)  // mark students' rows, typed in or read from a file
+  | report(book: cli.File)       // print the scores of the papers in a markbook
+  | trace(code: Text, Trace)     // print the rows that a student would write, ready for mark
+  | list                         // list the misunderstandings that it knows
 
 data Make {
   sheets: SheetCount = 1,           // how many different worksheets to make
@@ -37,11 +37,16 @@ data Make {
   no_keys: Bool,                    // print only the worksheets
 }
 
+data Mark {
+  book: cli.File?,  // a markbook to keep the papers in, which is created if it's missing
+}
+
 data Trace {
   misunderstandings: List<Misunderstanding>,  // a misunderstanding that the student has
 }
 
 Command is cli.Cli
+Mark is cli.Cli { book as "--book BOOK" }
 Trace is cli.Cli { misunderstandings as "--as" }
 Make is cli.Cli { sheets as "-n --sheets", targets as "-t --target" }
 
@@ -115,14 +120,41 @@ fn key_page(sheet: Worksheet, targets: [Misunderstanding]) -> List<u8> {
 
 // At a terminal, a mistyped line can be typed again. Elsewhere it ends the run, because skipping it
 // would put each later row against the wrong step.
-fn mark(file: Path?) {
+fn mark(file: Path?, book: Path?) {
   is_typed = file is none and Terminal.is_terminal(:input)
   input = io.reader_or_stdin(file) catch e { fail unreadable(e) }
-  if is_typed { mark_as_typed(input) } else { mark_in_pieces(input) }
+  if book is some(path) {
+    if file is some(source) and (io.is_same_file(source, path) catch e { fail unreadable(e) }) {
+      fail Failure {
+        exit_code: 2,
+        message: "{path.display()} is both the book and the file to mark",
+      }
+    }
+
+    mark_into_book(input, is_typed, path)
+  } else if is_typed {
+    var marking = Session.new()
+    mark_as_typed(input, edit marking, none)
+    print_class_summary(marking.take_tally())
+  } else {
+    mark_in_pieces(input)
+  }
 }
 
-fn mark_as_typed(take given: io.Reader) {
-  var input = given, marking = Session.new(), output = List<u8>()
+fn mark_into_book(take input: io.Reader, is_typed: Bool, book: Path) {
+  var marking = Session.with_book(book_file.open(book))
+  if is_typed {
+    mark_as_typed(input, edit marking, book)
+  } else {
+    mark_in_batches(input, edit marking, book)
+  }
+
+  // The book may have been edited meanwhile, or added to by another session.
+  print_class_summary(book_file.load(book).tally())
+}
+
+fn mark_as_typed(take given: io.Reader, edit marking: Session, book: Path?) {
+  var input = given, output = List<u8>()
   io.print_error(session.instructions)
   while not marking.is_done {
     _ = Stderr.write(marking.prompt())
@@ -131,15 +163,45 @@ fn mark_as_typed(take given: io.Reader) {
 
     var refused: Text? = none
     marking.take_line(line, edit output) catch refusal { refused = refusal.message }
-    io.write_stdout(output)
-    output.clear()
+    save_and_print(edit marking, edit output, book)
     if refused is some(message) { io.print_error(message) }
   }
 
   io.print_error("")
   marking.finish_paper(edit output)
+  save_and_print(edit marking, edit output, book)
+}
+
+// Each save rewrites the book, so lines that have already arrived are saved together, until they
+// have made this much output.
+const batch_size = 4 * 1024 * 1024
+
+fn mark_in_batches(take given: io.Reader, edit marking: Session, book: Path) {
+  var input = given, output = List<u8>(), line_number = 0
+  while not marking.is_done {
+    read = input.read_line() catch e { fail unreadable(e) }
+    line = read else break
+
+    line_number += 1
+    marking.take_line(line, edit output) catch refusal {
+      save_and_print(edit marking, edit output, book)
+      fail bad_line(line_number, refusal.message)
+    }
+
+    may_wait = input.size() is none and not input.buffered().has('\n')
+    if may_wait or output.size >= batch_size { save_and_print(edit marking, edit output, book) }
+  }
+
+  marking.finish_paper(edit output)
+  save_and_print(edit marking, edit output, book)
+}
+
+// A summary tells the teacher that its paper is safe, so the save comes first.
+fn save_and_print(edit marking: Session, edit output: List<u8>, book: Path?) {
+  papers = marking.take_unsaved()
+  if book is some(path) and not papers.is_empty() { book_file.append(path, papers) }
   io.write_stdout(output)
-  print_class_summary(marking.take_tally())
+  output.clear()
 }
 
 fn print_class_summary(tally: Tally) {
@@ -175,7 +237,7 @@ fn Progress.print(edit self, marked: Marked) {
   @lines += marked.lines_taken
   match marked.ending {
     :more => {}
-    :refused(message) => fail Failure { exit_code: 2, message: "line {@lines}: {message}" }
+    :refused(message) => fail bad_line(@lines, message)
     :done => {
       print_class_summary(@tally)
       fail Done {}
@@ -219,6 +281,10 @@ fn Source.read_whole_lines(edit self) -> Size {
 
 fn unreadable(error: io.Error) -> Failure { Failure { exit_code: 2, message: "{error}" } }
 
+fn bad_line(number: Int, message: Str) -> Failure {
+  Failure { exit_code: 2, message: "line {number}: {message}" }
+}
+
 fn report(path: Path) {
   claim never uses files except [files.read]
 
@@ -253,7 +319,7 @@ fn run(command: Command) {
     :make(options) => make(options)
     :sheet(code) => io.write_stdout(worksheet_page(find_sheet(code)))
     :key(code) => io.write_stdout(key_page(find_sheet(code), []))
-    :mark(file) => mark(file?.path())
+    :mark(file, options) => mark(file?.path(), options.book?.path())
     :report(book) => report(book.path())
     :trace(code, options) => io.write_stdout(imagined_paper(find_sheet(code), options))
     :list => io.write_stdout(misunderstanding_table())

@@ -1,5 +1,7 @@
 // These tests run the real main on a simulated machine.
-import server/scenarios { CommandResult, run_command, start_command, write_file }
+import server/scenarios {
+  CommandResult, main_host, read_file, run_command, start_command, write_file,
+}
 import ./machine { Row }
 import ./plain { plain_step }
 
@@ -407,5 +409,175 @@ test "nothing is reported from a book that's missing or has a bad line" with sce
       exit_code: 2,
       stderr: "pencil: class.txt: line 4: Z, C and V take 0, 1 or ?\n",
     }
+  })
+}
+
+const mark_class = "mark --book class.txt"
+
+test "a later sitting can replace a paper, or back out of replacing one" with scenarios {
+  with_tool(() => {
+    first = typing([
+      "paper PFT4Z-32Q1X Cy; ok; ok; ok; a=226",
+      "paper same Bo Li; ok; a=212; ok; ok",
+      "paper same Ada; ok; a=1; undo; ok; c=?; 226 0 0 0 0 10; 226 0 0 0 0 10; done",
+    ])
+    first_marks = """
+      Cy, sheet PFT4Z-32Q1X
+      Step  Instruction    A    B Z C V Next
+         1  LDA 65        65    0 0 0 0    2  right
+         2  SBC 100      221    0 0 1 0    4  right
+         3  JC +2        221    0 0 1 0    8  right
+         4  ADC 5        226    0 0 0 0   10  SLIP: A should be 227
+              fits a student who leaves C out of ADC and SBC
+      Cy: 1 slip in 4 rows.
+        Likely leaves C out of ADC and SBC (step 4)
+
+      Bo Li, sheet PFT4Z-32Q1X
+      Step  Instruction    A    B Z C V Next
+         1  LDA 65        65    0 0 0 0    2  right
+         2  SBC 100      212    0 0 1 0    4  SLIP: A should be 221
+              fits no known misunderstanding
+         3  JC +2        212    0 0 1 0    8  right, from their own values
+         4  ADC 5        218    0 0 0 0   10  right, from their own values
+      Bo Li: 1 slip in 4 rows.
+
+      Ada, sheet PFT4Z-32Q1X
+      Step  Instruction    A    B Z C V Next
+         1  LDA 65        65    0 0 0 0    2  right
+         2  SBC 100        1    0 0 1 0    4  SLIP: A should be 221
+              fits no known misunderstanding
+            step 2 is taken back
+         2  SBC 100      221    0 0 1 0    4  right
+         3  JC +2        221    0 0 ? 0    8  SLIP: C should be 1
+         4  ADC 5        226    0 0 0 0   10  right, from their own values
+            not marked, since the trace has reached HALT
+      Ada: 1 slip in 4 rows.
+
+      The class: 3 papers, 0 finished without a slip.
+        Likely leaves C out of ADC and SBC (1): Cy
+
+      """
+    expect run_command(mark_class, input: first) == CommandResult { stdout: first_marks }
+
+    second = typing(["paper pft4z32q1x bo  LI; ok; ok; ok; ok", "paper same Cy"])
+    second_marks = """
+      bo  LI, sheet PFT4Z-32Q1X
+      Step  Instruction    A    B Z C V Next
+            this will replace an earlier paper
+         1  LDA 65        65    0 0 0 0    2  right
+         2  SBC 100      221    0 0 1 0    4  right
+         3  JC +2        221    0 0 1 0    8  right
+         4  ADC 5        227    0 0 0 0   10  right
+      bo  LI: 0 slips in 4 rows.
+
+      Cy, sheet PFT4Z-32Q1X
+      Step  Instruction    A    B Z C V Next
+            this will replace an earlier paper
+      Cy: 0 slips in 0 rows, and didn't reach HALT.
+
+      The class: 3 papers, 1 finished without a slip.
+        Likely leaves C out of ADC and SBC (1): Cy
+
+      """
+    expect run_command(mark_class, input: second) == CommandResult { stdout: second_marks }
+
+    scores = """
+      Score    %  Sheet        Name
+        3/4   75  PFT4Z-32Q1X  Ada
+        4/4  100  PFT4Z-32Q1X  bo LI
+        3/4   75  PFT4Z-32Q1X  Cy
+
+      Mean: 83%
+      The class: 3 papers, 1 finished without a slip.
+        Likely leaves C out of ADC and SBC (1): Cy
+
+      """
+    expect run_command("report class.txt") == CommandResult { stdout: scores }
+  })
+}
+
+test "a paper that a bad line cuts off isn't saved, and same doesn't reach the book"
+    with scenarios {
+  with_tool(() => {
+    write_file("class.txt", "paper PFT4Z-32Q1X Ada\nok\nok\nok\nok")
+    write_file("typed.txt", typing([
+      "paper PFT4Z-32Q1X Bo; ok; ok; ok; a=226",
+      "paper same Ada; ok; oops",
+    ]))
+    marks = """
+      Bo, sheet PFT4Z-32Q1X
+      Step  Instruction    A    B Z C V Next
+         1  LDA 65        65    0 0 0 0    2  right
+         2  SBC 100      221    0 0 1 0    4  right
+         3  JC +2        221    0 0 1 0    8  right
+         4  ADC 5        226    0 0 0 0   10  SLIP: A should be 227
+              fits a student who leaves C out of ADC and SBC
+      Bo: 1 slip in 4 rows.
+        Likely leaves C out of ADC and SBC (step 4)
+
+      Ada, sheet PFT4Z-32Q1X
+      Step  Instruction    A    B Z C V Next
+            this will replace an earlier paper
+         1  LDA 65        65    0 0 0 0    2  right
+
+      """
+    stopped = run_command("{mark_class} typed.txt")
+    expect stopped.exit_code == 2 and stopped.stdout == marks
+    expect stopped.stderr.starts_with("pencil: line 8: ")
+
+    expect run_command(mark_class, input: "paper same Cy\nok\n") == CommandResult {
+      exit_code: 2,
+      stderr: "pencil: line 1: give the code that's on the sheet\n",
+    }
+
+    scores = """
+      Score    %  Sheet        Name
+        4/4  100  PFT4Z-32Q1X  Ada
+        3/4   75  PFT4Z-32Q1X  Bo
+
+      Mean: 88%
+      The class: 2 papers, 1 finished without a slip.
+        Likely leaves C out of ADC and SBC (1): Bo
+
+      """
+    expect run_command("report class.txt") == CommandResult { stdout: scores }
+  })
+}
+
+// These are typed just as they're saved.
+const ada = "paper PFT4Z-32Q1X Ada\n65 0 0 0 0 2\n221 0 0 1 0 4\n"
+const bo = "paper PFT4Z-32Q1X Bo\n65 0 0 ? 0 2\n221 0 0 1 0 4\n"
+
+test "a paper is saved if it's ended by a paper line that's refused" with scenarios {
+  refused = each("paper same", "paper PFT4Z-32Q1Y Bo")
+  with_tool(() => {
+    stopped = run_command(mark_class, input: "{ada}{refused}\nok\n")
+    expect stopped.exit_code == 2 and stopped.stdout.contains("Ada: 0 slips")
+    expect read_file("class.txt") == ada
+  })
+}
+
+test "nothing is marked or saved if the book is bad, unreadable or FILE itself" with scenarios {
+  with_tool(() => {
+    nameless = "paper PFT4Z-32Q1X Ada\nok\npaper same\nok\n"
+    write_file("class.txt", nameless)
+    write_file("old/book", ada)
+    for (book, file) in [("class.txt", ""), ("old", ""), ("old/book", "./old/book")] {
+      stopped = run_command("mark --book {book} {file}", input: "paper PFT4Z-32Q1X Bo\nok\n")
+      expect stopped.exit_code == 2 and stopped.stdout == "" and stopped.stderr.contains(book)
+    }
+
+    expect read_file("class.txt") == nameless and read_file("old/book") == ada
+    expect run_command("mark --book new missing").exit_code == 2 and read_file("new") is none
+  })
+}
+
+test "a book that can't be written stops the session before anything is typed" with scenarios {
+  (book, free_bytes) = each(("class.txt", 0), ("missing/class.txt", 1_000_000))
+  with_tool(() => {
+    write_file("class.txt", bo)
+    main_host().edit_disk(disk => { disk.free_bytes = free_bytes })
+    pencil = start_command("mark --book {book}", has_terminal: true)
+    expect pencil.wait_for_exit(1m) == 3 and read_file("class.txt") == bo
   })
 }
