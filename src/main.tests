@@ -1,7 +1,9 @@
 // These tests run the real main on a simulated machine.
 import server/scenarios {
-  CommandResult, main_host, read_file, run_command, start_command, write_file,
+  CommandResult, HostProcess, becomes_true, main_host, read_file, run_command, start_command,
+  write_file,
 }
+import tasks
 import ./machine { Row }
 import ./plain { plain_step }
 
@@ -579,5 +581,64 @@ test "a book that can't be written stops the session before anything is typed" w
     main_host().edit_disk(disk => { disk.free_bytes = free_bytes })
     pencil = start_command("mark --book {book}", has_terminal: true)
     expect pencil.wait_for_exit(1m) == 3 and read_file("class.txt") == bo
+  })
+}
+
+fn type_until(pencil: HostProcess, lines: Str, shown: Str) -> Bool {
+  pencil.type_text(lines)
+  _ = becomes_true(1m, () => pencil.stdout().contains(shown) or pencil.exit_code() is not none)
+  pencil.stdout().contains(shown)
+}
+
+test "whatever fails, the book has each paper that was summed up, and no part of one"
+    with scenarios {
+  set_time_limit(120s)
+  (has_terminal, earlier) = each((true, ""), (false, "paper PFT03-G70JX Cy\nok\n"))
+  with_tool(() => {
+    if not earlier.is_empty() { write_file("class.txt", earlier) }
+    shown = simulate(() => {
+      pencil = start_command(mark_class, has_terminal: has_terminal)
+      if type_until(pencil, ada + bo, "SLIP") { pencil.type_text("done\n") }
+      expect pencil.wait_for_exit(1h) is not none
+      pencil.stdout()
+    })
+
+    main_host().power_loss()
+    book = read_file("class.txt") else ""
+    expect [earlier + "", earlier + ada, earlier + ada + bo].has(book)
+    if shown.contains("Ada: ") { expect book.contains(ada) }
+    if shown.contains("Bo: ") { expect book.contains(bo) }
+  })
+}
+
+test "a paper that can't be saved gets no summary" with scenarios {
+  has_terminal = each(true, false)
+  with_tool(() => {
+    pencil = start_command(mark_class, has_terminal: has_terminal)
+    expect type_until(pencil, ada + bo, "SLIP")
+    main_host().edit_disk(disk => { disk.free_bytes = 0 })
+    expect not type_until(pencil, "done\n", "Bo: ")
+    expect pencil.exit_code() == 3 and read_file("class.txt") == ada
+  })
+}
+
+test "sessions at the same time keep each other's papers" with scenarios {
+  set_time_limit(120s)
+  with_tool(() => {
+    results =
+      simulate(only: [], () => tasks.map([ada, bo], paper => run_command(mark_class, input: paper)))
+    expect results.all(each => each.exit_code == 0)
+    expect read_file("class.txt") == ada + bo or read_file("class.txt") == bo + ada
+  })
+}
+
+test "an edit by hand during a sitting is kept, and is in the tally" with scenarios {
+  with_tool(() => {
+    pencil = start_command(mark_class, has_terminal: true)
+    expect type_until(pencil, "paper PFT4Z-32Q1X\n{bo}", "SLIP")
+    expect pencil.terminal_output().contains("needs a name")
+    write_file("class.txt", "{ada}# Handed in late")
+    expect type_until(pencil, "done\n", "The class: 2 papers")
+    expect read_file("class.txt") == "{ada}# Handed in late\n{bo}"
   })
 }

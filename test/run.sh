@@ -48,6 +48,22 @@ cmp from_file from_pipe
 expect_text from_file 'The class: 100000 papers, 25000 finished without a slip.'
 expect_text from_file 'Likely copies C into V (25000)'
 
+# The same year as a markbook, with a name for each paper. Its closing tally is the report's.
+awk '$1 == "paper" { $0 = "paper " $2 " Student " ++count } { print }' year > named
+timeout 60 "$PROGRAM" mark --book book named | sed -n '/^The class/,$p' > closing
+expect_text closing 'The class: 100000 papers, 25000 finished without a slip.'
+cmp named book
+expect_exit 0 timeout 60 "$PROGRAM" report book
+sed -n '/^The class/,$p' out | cmp - closing
+[ "$(grep -c '^.....  100  ' out)" -eq 25000 ]
+
+# A book may be reached by a link, but can't be the file to mark, or a device.
+ln -s book link
+expect_exit 2 "$PROGRAM" mark --book link book
+expect_exit 3 "$PROGRAM" mark --book /dev/null papers
+echo 'paper PFTK8-Q7CZD Ada' | "$PROGRAM" mark --book link > out
+[ "$(tail -n 1 book)" = 'paper PFTK8-Q7CZD Ada' ]
+
 # Six blanks cause no wait, even if no values fit the next row. Trying them all would take hours.
 awk 'BEGIN {
   print "paper PFT03-G70JX Ada"
