@@ -50,6 +50,8 @@ pub fn open(path: Path) -> Markbook {
 // This replaces the whole file. If it wrote at the end, a power cut could leave the first rows of a
 // paper there, which would read as a whole paper that's unfinished.
 pub fn append(path: Path, papers: [u8]) {
+  claim if succeeds { io.update returned _ }
+
   io.update(path, earlier => with_papers(earlier else [], papers))
 }
 

@@ -198,6 +198,12 @@ fn mark_in_batches(take given: io.Reader, edit marking: Session, book: Path) {
 
 // A summary tells the teacher that its paper is safe, so the save comes first.
 fn save_and_print(edit marking: Session, edit output: List<u8>, book: Path?) {
+  claim before io.write_stdout(_) {
+    any Session.take_unsaved(_) returned taken {
+      book is none or taken.is_empty() or book_file.append(papers: taken) returned _
+    }
+  }
+
   papers = marking.take_unsaved()
   if book is some(path) and not papers.is_empty() { book_file.append(path, papers) }
   io.write_stdout(output)

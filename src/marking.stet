@@ -326,7 +326,7 @@ pub fn Paper.is_flawless(self) -> Bool { @slips() == 0 and @has_halted() }
 
 // The lemmas below say what would be unfair, in terms of the rows that the student wrote.
 
-spec fn is_on_key(paper: Paper, index: Int) -> Bool {
+pub spec fn is_on_key(paper: Paper, index: Int) -> Bool {
   paper.marks.get(index) is some(mark)
     and not mark.written.has_gaps()
     and paper.key.get(index) == mark.written.row
@@ -334,7 +334,7 @@ spec fn is_on_key(paper: Paper, index: Int) -> Bool {
 
 // The row is one right step on from the one that the student wrote above it, which may have had
 // anything in its blanks.
-spec fn is_carried_on(paper: Paper, index: Int) -> Bool {
+pub spec fn is_carried_on(paper: Paper, index: Int) -> Bool {
   paper.marks.get(index - 1) is some(above)
     and paper.marks.get(index) is some(mark)
     and not mark.written.has_gaps()
@@ -383,6 +383,22 @@ pub fn undo_takes_back_the_typed_row(paper: Paper, written: Entry) -> Bool {
   later.undo() == typed and later == paper
 }
 
+// A book keeps only the rows that were marked, and those get the same marks without the others.
+// Nothing calls this either.
+pub fn marked_rows_give_the_same_marks(paper: Paper, rows: [Entry]) -> Bool {
+  claim result
+
+  var typed = copy paper, reread = copy paper
+  for written in rows {
+    invariant typed.program == reread.program and typed.key == reread.key
+    invariant typed.marks == reread.marks
+
+    if typed.enter(written) == :marked { _ = reread.enter(written) }
+  }
+
+  typed.marks == reread.marks
+}
+
 // A paper is called finished without a slip exactly if it has the key's rows, and no others.
 pub proof fn flawless_paper_is_the_key(paper: Paper) {
   require not paper.key.is_empty()
@@ -393,7 +409,7 @@ pub proof fn flawless_paper_is_the_key(paper: Paper) {
   if paper.slips() == 0 { stays_on_key(paper, paper.marks.size) }
 }
 
-proof fn stays_on_key(paper: Paper, rows: Size) {
+pub proof fn stays_on_key(paper: Paper, rows: Size) {
   require rows <= paper.marks.size, every mark in paper.marks { mark.verdict != :slip }
 
   claim rows <= paper.key.size and every i in 0..rows { is_on_key(paper, i) }

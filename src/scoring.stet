@@ -1,5 +1,5 @@
 // Turns a marked paper into a score.
-import ./marking { Paper }
+import ./marking { Paper, is_carried_on, is_on_key }
 
 pub type Extent =
   | full        // No row is missing, or a slip ended the trace halfway or later.
@@ -40,6 +40,29 @@ fn extent_of(paper: Paper) -> Extent {
   }
 
   if 2 * paper.marks.size < paper.key.size { :short } else { :full }
+}
+
+// One wrong row costs one point, wherever it sends a student who goes on rightly from it. They stop
+// when the program does, or when they've filled the sheet, which has room for the key.
+pub proof fn one_wrong_row_costs_one_point(paper: Paper, wrong: Size, sheet_rows: Size) {
+  require wrong < paper.marks.size, not is_on_key(paper, wrong)
+  require every i in 0..wrong { is_on_key(paper, i) }
+  require every i in wrong + 1..paper.marks.size { is_carried_on(paper, i) or is_on_key(paper, i) }
+  require paper.key.size <= sheet_rows, paper.marks.size == sheet_rows or not has_a_step_left(paper)
+
+  claim score(paper).points == paper.key.size - 1
+
+  marking.one_slip_counts_once(paper, wrong)
+}
+
+// Nobody gets every point by stopping early or by jumping to HALT.
+pub proof fn only_a_flawless_paper_gets_every_point(paper: Paper) {
+  require not paper.key.is_empty()
+
+  claim (score(paper).points == paper.key.size) == paper.is_flawless()
+
+  marking.flawless_paper_is_the_key(paper)
+  if paper.slips() == 0 { marking.stays_on_key(paper, paper.marks.size) }
 }
 
 // Every key has a row, since every program starts with LDA.
