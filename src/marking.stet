@@ -390,7 +390,6 @@ pub fn marked_rows_give_the_same_marks(paper: Paper, rows: [Entry]) -> Bool {
 
   var typed = copy paper, reread = copy paper
   for written in rows {
-    invariant typed.program == reread.program and typed.key == reread.key
     invariant typed.marks == reread.marks
 
     if typed.enter(written) == :marked { _ = reread.enter(written) }

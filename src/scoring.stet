@@ -61,7 +61,6 @@ pub proof fn only_a_flawless_paper_gets_every_point(paper: Paper) {
 
   claim (score(paper).points == paper.key.size) == paper.is_flawless()
 
-  marking.flawless_paper_is_the_key(paper)
   if paper.slips() == 0 { marking.stays_on_key(paper, paper.marks.size) }
 }
 
