@@ -76,7 +76,7 @@ The markbook
   input. It's saved then, even with no marked rows. One that's cut off by a crash, by Ctrl-C, or by
   any other bad line in a file or a pipe isn't.
 - A saved paper is `paper CODE NAME`, with the full code and the name as its heading has it, and
-  then its marked rows as six boxes, with `?` for blanks. It goes at the end, and earlier lines stay.
+  then its marked rows as six boxes, with `?` for blanks. It goes after the earlier lines.
 - In a book, `done` is skipped, so rows after it belong to the paper above.
 - With a book, a paper with no name is refused as a wrong code is, so the next one needs its code.
   A typed `same` never reaches into the book.
@@ -86,7 +86,7 @@ The markbook
   tally. But "this will replace an earlier paper" goes by the book as it was opened, and the papers
   typed since. A bad line that's added meanwhile stops only the closing tally.
 - A book with a bad line or a nameless paper stops `mark` and `report` before anything is printed or
-  saved. No book is created if FILE can't be opened.
+  saved. No book is created if FILE is missing.
 - A book that's FILE itself is refused. One that's fed to standard input is marked and saved again.
 
 Scores
@@ -95,6 +95,6 @@ Scores
   the address of an instruction other than HALT. A blank Next counts as the expected one. Each
   missing row then costs a point.
 - Other missing rows are free, but such a paper is `(short)` with fewer than half of the key's rows.
-- The report is sorted by name (by bytes, in ASCII lower case, with single spaces), and then by code.
+- The report is sorted by name (by bytes, in ASCII lower case, with single spaces), then by code.
 - Percentages, and the mean of those that are printed, are rounded to whole numbers, halves up.
 - A book of one paper has no tally, and an empty one's report is only the heading.

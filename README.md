@@ -20,7 +20,7 @@ The processor has two byte registers, flags for zero, carry and overflow, and re
 [worksheet](test/expected/sheet.txt) has all of its rules. Each [key](test/expected/key.txt) has the
 right rows, and the wrong answer that each misunderstanding leads to. An answer is A and B at HALT.
 
-Nothing is saved. The code at the top of a sheet is enough to mark it or print it again:
+Worksheets aren't saved. The code at the top of one is enough to mark it or print it again:
 
     pencil sheet PFT03-G70JX
     pencil key PFT03-G70JX
@@ -62,13 +62,39 @@ Marking has these limits:
 - After a wrong Next that is HALT's, a wrong row that has a blank or changes only Next is taken as a
   row for HALT, even if it was really a wrong jump.
 - A row for HALT may cost a mark if a blank just above it hid a wrong value.
-- A paper that's typed in twice is tallied twice.
+- Without a markbook, a paper that's typed in twice is tallied twice.
 
 To see what a student with some misunderstanding would hand in:
 
     pencil trace PFT03-G70JX --as jump-from-self | pencil mark
 
-The exit code is 1 if too few worksheets can be found, 2 for bad input, and 3 if output was lost.
+## Keeping a markbook
+
+`pencil mark --book marks.txt [FILE]` marks in the same way, and keeps the papers in marks.txt. Each
+needs a name. A paper is saved when it ends, so once you see its summary, a power cut can't lose it.
+The closing tally is the whole book's.
+
+To correct a paper, type it again with the same sheet and name. To back out of that, end it with no
+rows. The book holds the same lines that you type, so you can also edit it by hand. Each save
+replaces the file with a longer copy, so its folder has to be writable too.
+
+    $ pencil report marks.txt
+    Score    %  Sheet        Name
+      3/4   75  PFT4Z-32Q1X  Ada (short)
+      4/4  100  PFT4Z-32Q1X  Bo Li
+      2/4   50  PFT4Z-32Q1X  Cy (unfinished)
+
+    Mean: 75%
+    The class: 3 papers, 1 finished without a slip.
+
+A paper is out of its key's rows, and each slip costs a point. If the student stopped with an
+instruction still to run, it's `(unfinished)`, and each missing row costs a point too. If a slip
+ended the trace, the missing rows are free, but with under half of the key's rows it's `(short)`.
+
+## Exit codes
+
+The exit code is 1 if too few worksheets can be found, 2 for bad input or a book that can't be read,
+and 3 if output was lost or the book can't be written.
 
 ## How sure it is
 
@@ -116,6 +142,19 @@ Proved, of marking:
   "but not", it names exactly those that were written as expected, and that it would have got wrong.
   It's "Likely" exactly if there are more of the first. Which findings are listed is only tested.
 
+Proved, of scores and the markbook:
+- A paper's points, and whether it's unfinished or short, follow the rules above. Only a paper
+  that's finished without a slip gets every point.
+- One wrong, readable row costs exactly one point, if the student goes on rightly from it until the
+  program stops or the sheet is full.
+- A paper's marked rows get the same marks without its unmarked ones. Writing them as lines and
+  reading those back is only tested.
+- A paper's score and findings replace those of a matching paper, unless it has no rows, and no
+  other paper changes. Which names and sheets match is only tested.
+- The function that prints a sitting's marks does so only after saving the papers that its session
+  hands it. That those are all the papers that have ended is only tested.
+- `report` changes no file.
+
 Checked on every run:
 - On each sheet that `make` chooses, a student with any one targeted misunderstanding also reaches
   HALT in time, but with a different A or B. The check itself is proved right.
@@ -128,6 +167,9 @@ Only tested:
 - Finding enough good sheets that all differ, saying that a paper "didn't reach HALT", choosing
   which findings to list, the class tally, reading what's typed, and all that's printed. The tests
   compare these with plain versions or with worked examples.
+- That the book has every paper whose summary was printed, and no part of any other, after simulated
+  crashes, power cuts and disk failures. Also that a second session or an edit by hand loses nothing.
+- The report's order, percentages and mean.
 - That screening, which proposes and runs 64 candidates at once, agrees with the plain code.
   slow/every_seed.stet checks its shortcut for random numbers on every seed.
 
@@ -141,3 +183,6 @@ about twice as long, and the search for all fifteen targets about three and a ha
 | Forty worksheets and their keys | 2.3 ms | 3 MB |
 | The same with all fifteen targets in 14 steps, from some 20 million programs | 40 ms | 3 MB |
 | Marking 100,000 papers | 80 ms | 6 MB |
+| Reporting a book of 10,000 papers | 30 ms | 13 MB |
+| Opening that book, saving one more paper and printing the tally | 80 ms | 13 MB |
+| Marking 100,000 papers into a book from a file (7 s from a pipe) | 1.1 s | 120 MB |
