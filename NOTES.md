@@ -1,14 +1,19 @@
 # Notes
 
 ## Open questions
-- **Should a paper that stops at an unreadable Next lose its missing rows?** It does, since a blank
-  Next counts as the expected one. So a student who jumped wrongly to HALT, with that Next
-  unreadable, has one slip (rule 7), but is `(unfinished)` and loses more than one point.
+- **May `make --worked N` choose other sheets than `make` does with the same seed?** It does, to keep
+  rule 3: with four rows worked, some 28 of the usual 40 would no longer catch some target. So if N
+  leaves too few rows to catch the targets in, `make` gives up with exit 1, though N is below
+  `--steps`. A code doesn't hold its targets, so `sheet --worked N` can't check this.
+- **Should a key's wrong answers allow for the worked rows?** They don't, since `key` takes no
+  `--worked`. A line whose "From step" is a worked row gives the answer of a student who did that
+  row too. `make` prefers sheets with no starred line like that.
 
 ## Rules that must always hold
 1. The key is right: it does what the rules printed on the worksheet say.
 2. Every worksheet halts within its stated number of steps.
-3. Each targeted misunderstanding changes the worksheet's answer.
+3. Each targeted misunderstanding changes the worksheet's answer, also for a student who starts
+   below the rows that `make` worked.
 4. An explanation is offered only if it reproduces the student's row exactly.
 5. Later rows are marked from the student's own values, so one slip counts once.
 6. A paper is marked against the program that's printed on it, and no other.
@@ -22,6 +27,8 @@
 11. A paper read from the book has the marks and findings that it had when it was typed.
 12. One wrong, readable row costs one point, if the student goes on rightly from it as far as the
     program and the sheet's rows allow.
+13. A worked row is exactly the key's row for that step, and no later row is filled in.
+14. Every worksheet leaves the student at least one row to do.
 
 ## Other rules
 Worksheets
@@ -30,6 +37,12 @@ Worksheets
   number of rows doesn't give the trace away. At the usual 14, a sheet fits a page of 60 lines.
 - The best sheets are those whose key tells the targets apart. Then come those that fill three
   quarters of their rows, those with a loop, and those that catch the most other misunderstandings.
+- For that ranking, a key doesn't tell a target apart if its "From step" is a worked row.
+- `--worked N` is a whole number, below `--steps` for `make` and below the key's number of rows for
+  `sheet`. Anything else is exit 2, with no pages. `make` passes over programs of N steps or fewer.
+- A worked row has the listing's instruction and all six boxes, centred on the line with its step's
+  number. Worked rows count among the stated steps, and one more line says which step to start at.
+- A sheet's code, key, marks and score don't depend on its worked rows.
 - `make` prints nothing and gives up once about 17 million programs in a row yield no new sheet.
 - A key leaves out a misunderstanding that gives the right answer, or doesn't reach HALT in time.
   Marking still explains its rows.
@@ -92,8 +105,8 @@ The markbook
 Scores
 - A paper is out of its key's number of rows. Each slip costs a point, and no score is below 0.
 - A paper with fewer marked rows than its key is `(unfinished)` if it has none, or its last Next is
-  the address of an instruction other than HALT. A blank Next counts as the expected one. Each
-  missing row then costs a point.
+  the address of an instruction other than HALT. Each missing row then costs a point.
+- A paper that stops at an unreadable Next is scored as if that Next were the expected one.
 - Other missing rows are free, but such a paper is `(short)` with fewer than half of the key's rows.
 - The report is sorted by name (by bytes, in ASCII lower case, with single spaces), then by code.
 - Percentages, and the mean of those that are printed, are rounded to whole numbers, halves up.
