@@ -9,6 +9,7 @@ import ./book_file { BadBook }
 import ./candidates { Steps }
 import ./class_tally { Tally }
 import ./feedback
+import ./handout { Handout }
 import ./misunderstandings { Misunderstanding, Variant, correct }
 import ./notation
 import ./pages
@@ -22,7 +23,7 @@ import ./worksheet { Worksheet }
 // Makes worksheets for tracing a tiny processor by hand, and explains wrong answers.
 type Command =
   | make(Make)                   // print new worksheets, and then their keys
-  | sheet(code: Text)            // print a worksheet again, from the code on it
+  | sheet(code: Text, Sheet)     // print a worksheet again, from the code on it
   | key(code: Text)              // print a worksheet's key
   | mark(file: cli.File?, Mark)  // mark students' rows, typed in or read from a file
   | report(book: cli.File)       // print the scores of the papers in a markbook
@@ -37,6 +38,10 @@ data Make {
   no_keys: Bool,                    // print only the worksheets
 }
 
+data Sheet {
+  worked: Size = 0,  // how many rows to fill in, which is fewer than the key has
+}
+
 data Mark {
   book: cli.File?,  // a markbook to keep the papers in, which is created if it's missing
 }
@@ -46,6 +51,7 @@ data Trace {
 }
 
 Command is cli.Cli
+Sheet is cli.Cli
 Mark is cli.Cli { book as "--book BOOK" }
 Trace is cli.Cli { misunderstandings as "--as" }
 Make is cli.Cli { sheets as "-n --sheets", targets as "-t --target" }
@@ -97,7 +103,8 @@ fn some_pages(sheets: [Worksheet], targets: [Misunderstanding], first: Int, end:
   for page in first..end {
     if page > 0 { out.extend(page_break) }
     if page < sheets.size {
-      pages.add_worksheet_page(edit out, sheets[page])
+      blank = Handout.of(sheets[page], 0) else panic("every program starts with LDA")
+      pages.add_worksheet_page(edit out, blank)
     } else {
       pages.add_key_page(edit out, sheets[page - sheets.size], targets)
     }
@@ -106,9 +113,14 @@ fn some_pages(sheets: [Worksheet], targets: [Misunderstanding], first: Int, end:
   out
 }
 
-fn worksheet_page(sheet: Worksheet) -> List<u8> {
+fn worksheet_page(sheet: Worksheet, worked: Size) -> List<u8> {
+  given = Handout.of(sheet, worked) else fail Failure {
+    exit_code: 2,
+    message: "--worked has to be below {sheet.key().size}, the number of rows in this sheet's key",
+  }
+
   var page = List<u8>()
-  pages.add_worksheet_page(edit page, sheet)
+  pages.add_worksheet_page(edit page, given)
   page
 }
 
@@ -323,7 +335,7 @@ fn misunderstanding_table() -> Text {
 fn run(command: Command) {
   match command {
     :make(options) => make(options)
-    :sheet(code) => io.write_stdout(worksheet_page(find_sheet(code)))
+    :sheet(code, options) => io.write_stdout(worksheet_page(find_sheet(code), options.worked))
     :key(code) => io.write_stdout(key_page(find_sheet(code), []))
     :mark(file, options) => mark(file?.path(), options.book?.path())
     :report(book) => report(book.path())

@@ -21,6 +21,34 @@ test "a sheet and its key are printed from the code" with scenarios {
   })
 }
 
+const worked_sheets: Str = embed "../test/expected/worked_sheets.txt"
+
+test "a sheet is printed with its first rows worked" with scenarios {
+  (page, options) = each(
+    (0, "PFT4Z-32Q1X --worked 1"),
+    (1, "PFT03-G70JX --worked 2"),
+    (2, "PFVAY-C7BK5 --worked 4"),
+    (3, "PFTNM-E7EG3 --worked 3"),
+    (4, "PFT4Z-32Q1X --worked 0"),
+  )
+  stdout = worked_sheets.split_text(page_break).list()[page]
+  with_tool(() => {
+    expect run_command("sheet {options}") == CommandResult { stdout }
+  })
+}
+
+fn expect_worked_refused(command: Str) {
+  with_tool(() => {
+    refused = run_command(command)
+    expect refused.exit_code == 2 and refused.stdout == "" and refused.stderr.contains("--worked")
+  })
+}
+
+test "sheet refuses --worked unless it's a whole number below the key's rows" with scenarios {
+  worked = each("4", "5", "-1", "1.5", "two", "", "1000000000000", "99999999999999999999")
+  expect_worked_refused("sheet PFT4Z-32Q1X --worked {worked}")
+}
+
 test "make prints the worksheets and then the keys, each on a page of its own" with scenarios {
   set_time_limit(120s)
   with_tool(() => {

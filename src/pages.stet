@@ -1,7 +1,8 @@
 // Lays out worksheets and keys as plain text, at most 80 columns wide.
+import ./handout { Handout }
 import ./machine { Instruction, Program, Row, instruction_size }
 import ./misunderstandings { Misunderstanding }
-import ./notation { cells, headings, padded_assembly }
+import ./notation { assembly, cells, headings, padded_assembly }
 import ./printing { add_right_aligned, width_of }
 import ./sheet_code { code_of }
 import ./tracing { Answer, row_before }
@@ -44,7 +45,8 @@ const grid_line_size = tallest_grid.bytes.find_or_end('\n') + 1
 
 const name_blank = "_".repeat(25)
 
-pub fn add_worksheet_page(edit out: List<u8>, sheet: Worksheet) {
+pub fn add_worksheet_page(edit out: List<u8>, given: Handout) {
+  Handout { sheet, worked } = given
   out.extend("PENCIL AND PAPER PROCESSOR   Sheet {code_of(sheet)}   Name {name_blank}\n\n")
 
   // There are more rules than any listing has lines.
@@ -59,9 +61,28 @@ pub fn add_worksheet_page(edit out: List<u8>, sheet: Worksheet) {
   }
 
   out.extend("\nRun the instruction at Next, and write the registers and flags after it. Go on\n")
-  out.extend("until Next is the address of HALT. That takes at most {sheet.steps} steps.\n\n")
-  out.extend(tallest_grid.bytes[..(2 + 2 * sheet.steps) * grid_line_size])
+  out.extend("until Next is the address of HALT. That takes at most {sheet.steps} steps.\n")
+  if not worked.is_empty() {
+    out.extend("Start at step {worked.size + 1}. The rows above it are done for you.\n")
+  }
+
+  out.push('\n')
+  add_grid(edit out, given)
   out.extend("\nAt HALT, A = __________ and B = __________\n")
+}
+
+// Adds a blank grid, and then writes each worked row over the line that has its step's number.
+fn add_grid(edit out: List<u8>, given: Handout) {
+  Handout { sheet, worked } = given
+  top = out.size
+  out.extend(tallest_grid.bytes[..(2 + 2 * sheet.steps) * grid_line_size])
+  for index, row in worked {
+    step = index + 1
+    instruction = sheet.program.fetch(row_before(worked, index).next)
+      else panic("a trace's row has an instruction")
+    line = grid_line("{step}", assembly(instruction), cells(row), ' ')
+    out[top + 2 * step * grid_line_size..][..grid_line_size].copy_from(line.bytes)
+  }
 }
 
 const hex_digits = "0123456789ABCDEF"

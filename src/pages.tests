@@ -1,20 +1,36 @@
 import unicode
 import ./candidates { Seed, Steps }
-import ./notation { assembly }
 
 // The plain layouts, which build a Text for every line and cell.
-fn plain_worksheet_page(sheet: Worksheet) -> Text {
+fn plain_worksheet_page(sheet: Worksheet, worked: Size) -> Text {
+  start = "Start at step {worked + 1}. The rows above it are done for you.\n"
   """
     PENCIL AND PAPER PROCESSOR   Sheet {code_of(sheet)}   Name {"_".repeat(25)}
 
     {side_by_side(listing(sheet.program), rules.lines())}
     Run the instruction at Next, and write the registers and flags after it. Go on
     until Next is the address of HALT. That takes at most {sheet.steps} steps.
-
-    {grid(sheet.steps)}
+    {if worked > 0 { start } else { "" }}
+    {plain_grid(sheet, worked)}
     At HALT, A = __________ and B = __________
 
     """
+}
+
+fn plain_grid(sheet: Worksheet, worked: Size) -> Text {
+  var text = "", address = 0
+  key = sheet.key()
+  for line in grid(sheet.steps).lines() {
+    if line[1..5].trim().to_int() is some(step) and step <= worked {
+      instruction = sheet.program.instructions()[address / instruction_size]
+      text.add(grid_line("{step}", assembly(instruction), cells(key[step - 1]), ' '))
+      address = key[step - 1].next
+    } else {
+      text.add("{line}\n")
+    }
+  }
+
+  text
 }
 
 fn listing(program: Program) -> List<Text> {
@@ -89,10 +105,15 @@ fn wrong_answer_table(sheet: Worksheet, targets: [Misunderstanding]) -> Text {
 }
 
 fn expect_plain_pages(sheet: Worksheet, targets: [Misunderstanding]) {
-  var page = List<u8>(), key = List<u8>()
-  add_worksheet_page(edit page, sheet)
+  rows = sheet.key().size
+  for worked in [0, rows / 2, rows - 1] {
+    var page = List<u8>()
+    add_worksheet_page(edit page, Handout.of(sheet, worked) else panic("a row is left"))
+    expect page.utf8() == plain_worksheet_page(sheet, worked)
+  }
+
+  var key = List<u8>()
   add_key_page(edit key, sheet, targets)
-  expect page.utf8() == plain_worksheet_page(sheet)
   expect key.utf8() == plain_key_page(sheet, targets)
 }
 
