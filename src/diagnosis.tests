@@ -34,12 +34,13 @@ test "a mistake that's avoided as often as it's made isn't called likely" {
 test "a student with a targeted misunderstanding is found to have it, and no other" {
   set_time_limit(120s)
   target = each(Misunderstanding.all)
-  for sheet in screening.select(Request {
+  for given in screening.select(Request {
     sheets: 40,
     steps: 14,
     targets: [target],
     seed: 2,
   }).sheets {
+    sheet = given.sheet
     var paper = blank_paper(sheet.program)
     for row in tracing.trace(sheet.program, sheet.steps, target.alone()) {
       paper.add(Entry { row })

@@ -33,10 +33,11 @@ type Command =
 data Make {
   sheets: SheetCount = 1,           // how many different worksheets to make
   steps: Steps = 14,                // the most steps that a program may take
+  worked: Size = 0,                 // how many rows to fill in, which is fewer than --steps
   targets: List<Misunderstanding>,  // a misunderstanding that every sheet has to catch
   seed: Int?,                       // with the same options, repeats an earlier run
   no_keys: Bool,                    // print only the worksheets
-}
+} where worked < steps, "--worked has to be below --steps"
 
 data Sheet {
   worked: Size = 0,  // how many rows to fill in, which is fewer than the key has
@@ -71,12 +72,14 @@ type Failure { exit_code: u8, message: Text }
 fn make(options: Make) {
   targets = if options.targets.is_empty() { usual_targets } else { options.targets }
   seed = options.seed else Random.below(1_000_000)
-  request = Request { sheets: options.sheets, steps: options.steps, targets, seed }
+  Make { sheets, steps, worked, .. } = options
+  request = Request { sheets, steps, targets, seed, worked }
   selection = screening.select(request) catch too_few {
+    advice = if worked > 0 { "lower --worked, allow" } else { "allow" }
     fail Failure {
       exit_code: 1,
       message: "found {too_few.found} of {request.sheets.with_noun("worksheet", "worksheets")} in "
-        + "{too_few.screened.with_commas()} programs; allow more --steps or name fewer targets",
+        + "{too_few.screened.with_commas()} programs; {advice} more --steps or name fewer targets",
     }
   }
 
@@ -97,16 +100,15 @@ fn make(options: Make) {
 }
 
 // The worksheets' pages are numbered from 0, and the keys' follow them.
-fn some_pages(sheets: [Worksheet], targets: [Misunderstanding], first: Int, end: Int) -> List<u8> {
+fn some_pages(sheets: [Handout], targets: [Misunderstanding], first: Int, end: Int) -> List<u8> {
   var out = List<u8>()
   out.reserve(pages_per_job * page_size)
   for page in first..end {
     if page > 0 { out.extend(page_break) }
     if page < sheets.size {
-      blank = Handout.of(sheets[page], 0) else panic("every program starts with LDA")
-      pages.add_worksheet_page(edit out, blank)
+      pages.add_worksheet_page(edit out, sheets[page])
     } else {
-      pages.add_key_page(edit out, sheets[page - sheets.size], targets)
+      pages.add_key_page(edit out, sheets[page - sheets.size].sheet, targets)
     }
   }
 

@@ -49,6 +49,11 @@ test "sheet refuses --worked unless it's a whole number below the key's rows" wi
   expect_worked_refused("sheet PFT4Z-32Q1X --worked {worked}")
 }
 
+test "make refuses --worked unless it's a whole number below --steps" with scenarios {
+  options = each("--steps 8 --worked 8", "--worked 14", "--worked -1", "--worked 1.5", "--worked")
+  expect_worked_refused("make {options}")
+}
+
 test "make prints the worksheets and then the keys, each on a page of its own" with scenarios {
   set_time_limit(120s)
   with_tool(() => {
@@ -370,6 +375,38 @@ test "a student who follows the printed sheet gets the printed key, and full mar
     for index in 0..12 {
       expect printed[index].contains("at most {steps} steps")
       expect_sound_pages(printed[index], printed[12 + index], 2)
+    }
+  })
+}
+
+// The six boxes of each numbered row of the grid, which are "" if they're blank.
+fn grid_rows(page: Str) -> List<Text> {
+  page.lines().filter_map(line => {
+    parts = line.split('|').list()
+    _ = try parts.get(1)?.trim().to_int()
+    parts[3..].join("").words().list().join(" ")
+  })
+}
+
+test "make works just the first rows, and sheet and key print its pages again" with scenarios {
+  set_time_limit(120s)
+  (worked, options, targets) =
+    each((4, "", 3), (4, "--steps 5 -t forgets-carry", 1), (20, "--steps 40", 3))
+  with_tool(() => {
+    made = run_command("make -n 6 --seed 3 --worked {worked} {options}")
+    printed = made.stdout.split_text(page_break).list()
+    expect printed.size == 12
+    for index, page in printed[..6] {
+      (key, rows, shown) = (printed[6 + index], work_through(page), grid_rows(page))
+      expect_sound_pages(page, key, targets)
+      expect rows.size > worked and page.contains("\nStart at step {worked + 1}. ")
+      expect shown[..worked] == rows[..worked].map(row => boxes(row))
+      expect shown[worked..].all(row => row == "")
+
+      code = page.words().get(5) else panic("a sheet has a code")
+      expect run_command("sheet {code} --worked {worked}").stdout == page
+      expect run_command("key {code}").stdout
+        == key.replace(" (* is targeted)", "").replace(" *", "")
     }
   })
 }

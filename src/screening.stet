@@ -4,12 +4,13 @@ must only panic explicitly
 import parallel
 import random
 import ./candidates { Seed, Steps, seed_count }
+import ./handout { Handout, is_caught }
 import ./lane_candidates { Shape }
 import ./lanes
 import ./misunderstandings { Misunderstanding }
 import ./shortlist { Shortlist }
 import ./sieve
-import ./worksheet { Worksheet, changes_answer }
+import ./worksheet { Worksheet }
 
 // Candidates are screened a round at a time, and a core takes one part of a round at a time. The
 // sheets that are chosen depend on the size of a round, but not on its parts.
@@ -23,20 +24,21 @@ pub data Request {
   steps: Steps,
   targets: List<Misunderstanding>,
   seed: Int,
+  worked: Size = 0,
 
   // The search gives up after this many rounds in a row that find nothing new.
   patience: Size = 128,
-}
+} where worked < steps
 
-pub data Selection { sheets: List<Worksheet>, screened: Size }
+pub data Selection { sheets: List<Handout>, screened: Size }
 pub data TooFew { found: Size, screened: Size }
 
 // Returns different worksheets, the best first. The same request always gives the same ones.
 pub fn select(request: Request) -> Selection {
   claim if succeeds {
-    result.sheets.size == request.sheets and every sheet in result.sheets {
-      sheet.steps == request.steps
-        and every target in request.targets { changes_answer(sheet, target) }
+    result.sheets.size == request.sheets and every given in result.sheets {
+      given.sheet.steps == request.steps
+        and every target in request.targets { is_caught(given, target) }
     }
   }
 
@@ -52,13 +54,14 @@ pub fn select(request: Request) -> Selection {
   }
 
   sheets = best.passed[..request.sheets].map(found => {
-    Worksheet.of(found.seed, request.steps)
+    sheet = Worksheet.of(found.seed, request.steps)
       else panic("screening passed a program that doesn't halt")
+    Handout.of(sheet, request.worked) else panic("screening passed a sheet with no row left to do")
   })
 
   // This last check lets the search above be changed freely.
-  for sheet in sheets {
-    if sheet.steps != request.steps or not catches_all(sheet, request.targets) {
+  for given in sheets {
+    if given.sheet.steps != request.steps or not catches_all(given, request.targets) {
       panic("screening passed a sheet that misses a target")
     }
   }
@@ -69,13 +72,14 @@ pub fn select(request: Request) -> Selection {
 // Of equal sheets the earlier seed wins. The two shapes are never equal, so they can be screened
 // one after the other. Loops usually fill the list, and then the rest needn't be proposed at all.
 fn screen_round(request: Request, first: Seed, size: Size, edit best: Shortlist) {
-  Request { steps, targets, .. } = request
+  Request { steps, worked, targets, .. } = request
   part_size = size / parts_per_round
   for shape in Shape.all {
     if not sieve.is_worth_sifting(shape, targets, best.cutoff) { continue }
     parts = parallel.filled_by(parts_per_round, part => {
       start = (first + part * part_size) % seed_count
-      copy sieve.sift(start, part_size / lanes.width, steps, shape, targets, best.for_part()).passed
+      batches = part_size / lanes.width
+      copy sieve.sift(start, batches, steps, worked, shape, targets, best.for_part()).passed
     })
 
     var found = parts.join([])
@@ -85,8 +89,8 @@ fn screen_round(request: Request, first: Seed, size: Size, edit best: Shortlist)
   }
 }
 
-fn catches_all(sheet: Worksheet, targets: [Misunderstanding]) -> Bool {
-  claim result == every target in targets { changes_answer(sheet, target) }
+fn catches_all(given: Handout, targets: [Misunderstanding]) -> Bool {
+  claim result == every target in targets { is_caught(given, target) }
 
-  targets.all(target => sheet.wrong_answer(target) is not none)
+  targets.all(target => given.catches(target))
 }

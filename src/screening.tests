@@ -1,5 +1,6 @@
 import sim
 import ./machine { Program, Row }
+import ./misunderstandings { correct }
 import ./plain { bytes_of, plain_step }
 import ./tracing { Answer }
 
@@ -17,6 +18,7 @@ fn expect_plain_answer(sheet: Worksheet) {
 test "a class of forty gets different loops, whose answers tell the targets apart" {
   set_time_limit(120s)
   sheets = select(Request { sheets: 40, steps: 14, targets: usual, seed: 1 }).sheets
+    .map(given => given.sheet)
   expect Set.of(sheets.map(sheet => bytes_of(sheet.program))).size == 40
   for sheet in sheets {
     expect_plain_answer(sheet)
@@ -27,7 +29,9 @@ test "a class of forty gets different loops, whose answers tell the targets apar
 }
 
 test "every pair of misunderstandings can be targeted together" {
-  sheets = List.filled_by(20_000, seed => Worksheet.of(seed, 14)).filter_map(sheet => sheet)
+  sheets = List
+    .filled_by(20_000, seed => Worksheet.of(seed, 14))
+    .filter_map(sheet => Handout.of(try sheet, 0))
   for first in Misunderstanding.all {
     for second in Misunderstanding.all {
       expect sheets.any(sheet => catches_all(sheet, [first, second]))
@@ -46,18 +50,30 @@ fn plain_best_of(
   first: Seed,
   seeds: Size,
   steps: Steps,
+  worked: Size,
   targets: [Misunderstanding],
 ) -> List<Seed> {
   var passed = List<(Seed, PlainRank)>(), programs = Set<Program>()
   for index in 0..seeds {
     sheet = Worksheet.of((first + index) % seed_count, steps) else continue
-    if targets.all(target => sheet.wrong_answer(target) is not none)
+    if sheet.key().size > worked
+        and targets.all(target => sheet.wrong_answer(target) is not none)
+        and targets.all(target => goes_wrong_after(sheet, worked, target))
         and programs.add(sheet.program) {
       passed.push((sheet.seed, plain_rank(sheet, targets)))
     }
   }
 
   passed.sorted_by(((_, rank)) => rank).map(((seed, _)) => seed)
+}
+
+fn goes_wrong_after(sheet: Worksheet, worked: Size, target: Misunderstanding) -> Bool {
+  var row = Row {}
+  for step in 1..=sheet.steps {
+    row = sheet.program.step(row, if step <= worked { correct } else { target.alone() }) else break
+  }
+
+  sheet.program.halts_at(row.next) and Answer { a: row.a, b: row.b } != sheet.answer
 }
 
 // The smaller rank is the better sheet, and an earlier field matters more.
@@ -107,13 +123,19 @@ fn is_unique(answer: Answer?, answers: [Answer?]) -> Bool {
 }
 
 // Screens two small rounds, with this many batches in each part.
-fn expect_plain_choice(first: Seed, batches: Size, steps: Steps, targets: [Misunderstanding]) {
+fn expect_plain_choice(
+  first: Seed,
+  batches: Size,
+  steps: Steps,
+  targets: [Misunderstanding],
+  worked: Size = 0,
+) {
   size = batches * parts_per_round * lanes.width
-  plain = plain_best_of(first, 2 * size, steps, targets)
+  plain = plain_best_of(first, 2 * size, steps, worked, targets)
   for wanted in [1, 7, 40, 100_000] {
     var best = Shortlist.new(wanted)
     for round in 0..2 {
-      request = Request { sheets: wanted, steps, targets, seed: 0 }
+      request = Request { sheets: wanted, steps, targets, seed: 0, worked }
       screen_round(request, (first + round * size) % seed_count, size, edit best)
     }
 
@@ -143,4 +165,15 @@ test "a program that two seeds propose is chosen once" {
 test "it does so for any seeds, steps and targets" (first: Seed, steps: Steps) {
   targets = List.filled_by(Sim.below(6), _ => sim.one_of(Misunderstanding.all))
   expect_plain_choice(first, 1, steps, targets)
+}
+
+test "it does so with rows worked, up to all but the last" {
+  set_time_limit(120s)
+  (steps, worked) = each((5, 4), (14, 4), (14, 13), (30, 15), (60, 59))
+  for targets in [usual, [:forgets_carry], []] { expect_plain_choice(0, 1, steps, targets, worked) }
+}
+
+test "it does so for any number of worked rows" (first: Seed, steps: Steps) {
+  targets = List.filled_by(Sim.below(4), _ => sim.one_of(Misunderstanding.all))
+  expect_plain_choice(first, 1, steps, targets, Sim.below(steps))
 }

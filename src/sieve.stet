@@ -3,12 +3,14 @@
 import masks
 import cpu/simd512
 import ./candidates { Seed, Steps }
+import ./handout { Handout }
 import ./lane_candidates { SeedSource, Shape }
 import ./lane_machine { Outcomes }
 import ./lanes { Batch, LaneSet, Lanes, byte_table, first_lanes, opcode, width }
 import ./machine { Op, max_instructions }
 import ./misunderstandings { Misunderstanding, Variant }
 import ./shortlist { Passed, Rank, Shortlist }
+import ./worksheet { Worksheet }
 
 // A sheet's rank is the sum of these costs, of which any one outweighs all that come after it.
 
@@ -36,17 +38,18 @@ fn shape_cost(shape: Shape) -> Rank {
 }
 
 // Goes through 64 seeds for each batch, in order, and offers the shortlist the programs of one
-// shape that halt and catch every target.
+// shape that halt and catch every target, with their first rows worked.
 pub fn sift(
   first: Seed,
   batches: Size,
   steps: Steps,
+  worked: Size,
   shape: Shape,
   targets: [Misunderstanding],
   take shortlist: Shortlist,
 ) -> Shortlist {
   order = rarest_first.filter(each => targets.has(each))
-  var sieve = Sieve { steps, shape, targets, order, shortlist }
+  var sieve = Sieve { steps, worked, shape, targets, order, shortlist }
   sieve.sift(first, batches)
   sieve.shortlist.trim()
   take sieve.shortlist
@@ -73,6 +76,7 @@ const rarest_first: [Misunderstanding; 15] = [
 
 type Sieve {
   steps: Steps,
+  worked: Size,
   shape: Shape,
   targets: [Misunderstanding],
 
@@ -115,7 +119,8 @@ fn Sieve.run_stage(edit self, stage: Size) {
     var left = first_lanes(@waiting[stage].size)
       & if stage == 0 {
         most_wasted = (@allowance() - 1) / wasted_row_cost
-        work_out_keys(edit @waiting[0], @steps, u8(max(@steps * 3 / 4 - most_wasted, 0)))
+        fewest_rows = max(@steps * 3 / 4 - most_wasted, @worked + 1)
+        work_out_keys(edit @waiting[0], @steps, u8(fewest_rows))
       } else {
         var outcomes = Outcomes {}
         catches(@waiting[stage], @steps, @order[stage - 1], edit outcomes)
@@ -136,8 +141,17 @@ fn Sieve.rank_finalists(edit self) {
   costs = costs_of(batch, @steps, @shape, @targets)
   for lane in 0..batch.size {
     found = Passed { seed: batch.seed(lane), rank: costs[lane] + shape_cost(@shape) }
-    @shortlist.offer(found, () => batch.program(lane))
+    if found.rank < @shortlist.cutoff and (@worked == 0 or @still_catches_all(found.seed)) {
+      @shortlist.offer(found, () => batch.program(lane))
+    }
   }
+}
+
+// The lanes run each program from its start, but a target may matter only in the worked rows.
+fn Sieve.still_catches_all(self, seed: Seed) -> Bool {
+  sheet = Worksheet.of(seed, @steps) else panic("a finalist halts")
+  given = Handout.of(sheet, @worked) else panic("a finalist has more rows than are worked")
+  @order.all(target => given.catches(target))
 }
 
 // What a program has to have, for some misunderstandings to make any difference to its answer.

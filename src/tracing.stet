@@ -32,20 +32,14 @@ pub proof fn one_more_step(program: Program, row: Row, steps: Int, variant: Vari
 }
 
 // Returns none unless the program reaches HALT within the steps.
-pub fn answer(program: Program, steps: Size, variant: Variant) -> Answer? {
+pub fn answer(program: Program, steps: Size, variant: Variant, start: Row = Row {}) -> Answer? {
+  spec last = row_reached(program, start, steps, variant)
   claim result
-    == if program.halts_at(last_row(program, steps, variant).next) {
-      some(Answer {
-        a: last_row(program, steps, variant).a,
-        b: last_row(program, steps, variant).b,
-      })
-    } else {
-      none
-    }
+    == if program.halts_at(last.next) { some(Answer { a: last.a, b: last.b }) } else { none }
 
-  var row = Row {}
+  var row = start
   for done in 0..steps {
-    invariant row_reached(program, row, steps - done, variant) == last_row(program, steps, variant)
+    invariant row_reached(program, row, steps - done, variant) == last
 
     row = program.step(row, variant) else break
   }
