@@ -37,7 +37,8 @@ Worksheets
   number of rows doesn't give the trace away. At the usual 14, a sheet fits a page of 60 lines.
 - The best sheets are those whose key tells the targets apart. Then come those that fill three
   quarters of their rows, those with a loop, and those that catch the most other misunderstandings.
-- For that ranking, a key doesn't tell a target apart if its "From step" is a worked row.
+- Sheets where a target's "From step" is a worked row come after all others. `make` goes on
+  searching for as long as each round of 131,072 programs replaces one.
 - `--worked N` is a whole number, below `--steps` for `make` and below the key's number of rows for
   `sheet`. Anything else is exit 2, with no pages. `make` passes over programs of N steps or fewer.
 - A worked row has the listing's instruction and all six boxes, centred on the line with its step's

@@ -53,6 +53,17 @@ pub fn select(request: Request) -> Selection {
     screened += round_size
   }
 
+  // Sheets with a target that first goes wrong in a worked row are a last resort, so the search
+  // goes on for as long as each round replaces one.
+  var preferred = 0
+  while screened < seed_count {
+    found = best.passed.count(each => each.rank < sieve.early_target_cost)
+    if found == preferred or found >= request.sheets { break }
+    preferred = found
+    screen_round(request, (start + screened) % seed_count, round_size, edit best)
+    screened += round_size
+  }
+
   sheets = best.passed[..request.sheets].map(found => {
     sheet = Worksheet.of(found.seed, request.steps)
       else panic("screening passed a program that doesn't halt")

@@ -28,6 +28,18 @@ test "a class of forty gets different loops, whose answers tell the targets apar
   }
 }
 
+test "with four rows worked, a class of forty still gets the starred answers of its keys" {
+  set_time_limit(120s)
+  steps = each(8, 14)  // Eight steps take more than one round.
+  sheets = select(Request { sheets: 40, steps, targets: usual, seed: 1, worked: 4 }).sheets
+  for given in sheets {
+    expect given.worked.size == 4 and given.sheet.key().size >= steps * 3 / 4
+    expect usual.all(target => {
+      given.sheet.wrong_answer(target) is not none and given.sheet.first_wrong_step(target) > 4
+    })
+  }
+}
+
 test "every pair of misunderstandings can be targeted together" {
   sheets = List
     .filled_by(20_000, seed => Worksheet.of(seed, 14))
@@ -60,7 +72,7 @@ fn plain_best_of(
         and targets.all(target => sheet.wrong_answer(target) is not none)
         and targets.all(target => goes_wrong_after(sheet, worked, target))
         and programs.add(sheet.program) {
-      passed.push((sheet.seed, plain_rank(sheet, targets)))
+      passed.push((sheet.seed, plain_rank(sheet, worked, targets)))
     }
   }
 
@@ -78,6 +90,9 @@ fn goes_wrong_after(sheet: Worksheet, worked: Size, target: Misunderstanding) ->
 
 // The smaller rank is the better sheet, and an earlier field matters more.
 data PlainRank {
+  // Targets that first go wrong in a worked row.
+  early_targets: Int,
+
   confusable_targets: Int,
 
   // How far the key falls short of filling three quarters of the rows.
@@ -92,9 +107,10 @@ data PlainRank {
 
 PlainRank is Ordered
 
-fn plain_rank(sheet: Worksheet, targets: [Misunderstanding]) -> PlainRank {
+fn plain_rank(sheet: Worksheet, worked: Size, targets: [Misunderstanding]) -> PlainRank {
   answers: List<Answer?> = Misunderstanding.all.map(each => sheet.wrong_answer(each))
   PlainRank {
+    early_targets: targets.count(target => sheet.first_wrong_step(target) <= worked),
     confusable_targets: targets.count(target => is_confusable(sheet, target, targets, answers)),
     wasted_rows: max(sheet.steps * 3 / 4 - sheet.key().size, 0),
     lacks_loop: not sheet.program.instructions()

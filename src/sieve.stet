@@ -14,6 +14,10 @@ import ./worksheet { Worksheet }
 
 // A sheet's rank is the sum of these costs, of which any one outweighs all that come after it.
 
+// For each target that first goes wrong in a worked row. A student who has it goes wrong later, and
+// so may not get the key's wrong answer.
+pub const early_target_cost = 1 << 40
+
 // For each target that the key could mislead the teacher about: another target has its wrong
 // answer, or any other misunderstanding has that answer and first goes wrong at the same step.
 const confusable_target_cost = 1 << 16
@@ -138,7 +142,7 @@ fn Sieve.run_stage(edit self, stage: Size) {
 
 fn Sieve.rank_finalists(edit self) {
   batch = @waiting[@order.size + 1]
-  costs = costs_of(batch, @steps, @shape, @targets)
+  costs = costs_of(batch, @steps, @worked, @shape, @targets)
   for lane in 0..batch.size {
     found = Passed { seed: batch.seed(lane), rank: costs[lane] + shape_cost(@shape) }
     if found.rank < @shortlist.cutoff and (@worked == 0 or @still_catches_all(found.seed)) {
@@ -254,6 +258,7 @@ simd fn catches(
 simd fn costs_of(
   batch: Batch,
   steps: Steps,
+  worked: Size,
   shape: Shape,
   targets: [Misunderstanding],
 ) -> [Rank; width] {
@@ -312,7 +317,9 @@ simd fn costs_of(
 
   for target in targets {
     is_confusable = confusable[Int(target)]
+    right_rows = outcomes[Int(target)].right_rows
     for lane in 0..width {
+      costs[lane] += Int(right_rows[lane] < worked) * early_target_cost
       costs[lane] += Int(is_confusable[lane]) * confusable_target_cost
     }
   }

@@ -93,6 +93,28 @@ expect_exit 1 "$PROGRAM" make --steps 5 --seed 7 --target jump-to-number
 expect_text err 'found 0 of 1 worksheet in 16,777,216 programs'
 [ ! -s out ]
 
+# With four rows worked, each target still shows on all forty sheets. Those rows are typed as ok.
+expect_exit 0 "$PROGRAM" make --sheets 40 --seed 7 --worked 4
+for code in $(sed -n 's/.* Sheet \([^ ]*\) .*/\1/p' out | sort -u); do
+  for target in forgets-carry overflow-is-carry jump-from-self; do
+    "$PROGRAM" trace "$code" --as "$target" | sed '2,5s/.*/ok/'
+  done
+done > beginners
+
+expect_exit 0 "$PROGRAM" mark beginners
+expect_text out 'The class: 120 papers, 0 finished without a slip.'
+expect_text out 'Likely leaves C out of ADC and SBC (40)'
+expect_text out 'Likely copies C into V (40)'
+expect_text out "Likely counts a jump from the jump's own address (40)"
+
+# The most rows that can be worked. One row can catch a forgotten carry, but not the usual three.
+expect_exit 0 "$PROGRAM" make --sheets 40 --steps 60 --worked 59 --seed 7 --target forgets-carry
+[ "$(grep -c '^| 59 | *[A-Z]' out)" -eq 40 ]
+[ "$(grep -c '^| 60 |[ |]*$' out)" -eq 40 ]
+expect_exit 1 "$PROGRAM" make --worked 13 --seed 7
+expect_text err 'lower --worked'
+[ ! -s out ]
+
 # Output that's lost is never passed off as printed.
 if [ -w /dev/full ]; then
   for command in 'make --seed 7' 'key PFTK8-Q7CZD' 'mark papers'; do
