@@ -3,15 +3,27 @@ must only panic explicitly
 
 import ./machine { Row }
 import ./misunderstandings { Misunderstanding, correct }
-import ./tracing { row_before, row_reached }
+import ./tracing { last_row, row_before, row_reached }
 import ./worksheet { Worksheet, changes_answer }
 
 pub type Handout { pub readonly sheet: Worksheet, pub readonly worked: List<Row> }
+  // Each worked row is the one that the real processor reaches in that many steps.
+  claim every i, row in @worked { row == last_row(@sheet.program, i + 1, correct) }
+
+  // The student has a blank row, and hasn't reached HALT.
+  claim @worked.size < @sheet.steps
+  claim not @sheet.program.halts_at(row_before(@worked, @worked.size).next)
 
 // Returns none if that many worked rows would leave the student nothing to do.
 pub fn Handout.of(sheet: Worksheet, count: Size) -> Handout? {
+  claim (result is not none) == (count < sheet.key().size)
+  claim if result is some(given) {
+    given.sheet == sheet and given.worked == sheet.key()[..count]
+  }
+
   if count >= sheet.steps { return none }
   worked = tracing.trace(sheet.program, count, correct)
+  proof tracing.short_trace_is_a_prefix(sheet.program, count, sheet.steps, correct)
   if sheet.program.halts_at(row_before(worked, worked.size).next) { return none }
   Handout { sheet, worked }
 }

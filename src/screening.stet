@@ -38,6 +38,7 @@ pub fn select(request: Request) -> Selection {
   claim if succeeds {
     result.sheets.size == request.sheets and every given in result.sheets {
       given.sheet.steps == request.steps
+        and given.worked.size == request.worked
         and every target in request.targets { is_caught(given, target) }
     }
   }

@@ -60,6 +60,7 @@ pub fn trace(program: Program, steps: Size, variant: Variant) -> List<Row> {
   claim every i, row in result { program.step(row_before(result, i), variant) == row }
   claim every i, row in result { row == last_row(program, i + 1, variant) }
   claim row_before(result, result.size) == last_row(program, steps, variant)
+  claim result.size == steps or program.step(row_before(result, result.size), variant) is none
 
   var rows = List<Row>(), row = Row {}
   rows.reserve(steps)
@@ -74,6 +75,19 @@ pub fn trace(program: Program, steps: Size, variant: Variant) -> List<Row> {
   }
 
   rows
+}
+
+// With fewer steps, a trace has the same rows as far as it goes.
+pub proof fn short_trace_is_a_prefix(program: Program, fewer: Size, steps: Size, variant: Variant) {
+  require fewer <= steps
+
+  spec short = trace(program, fewer, variant)
+  spec whole = trace(program, steps, variant)
+  claim short.size == min(fewer, whole.size)
+  claim every i, row in short { row == whole[i] }
+
+  spec shared = min(short.size, whole.size)
+  prove row_before(short, shared) == row_before(whole, shared)
 }
 
 // These are the real processor's rows, from the start until it reaches HALT.
