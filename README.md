@@ -25,6 +25,23 @@ Worksheets aren't saved. The code at the top of one is enough to mark it or prin
     pencil sheet PFT03-G70JX
     pencil key PFT03-G70JX
 
+## Starting with a few rows worked
+
+    pencil make --sheets 40 --worked 4
+    pencil sheet PFT03-G70JX --worked 2
+
+`--worked N` fills in the grid's first N rows from the key, and tells the student where to start. At
+least one row is always left, so N has to be below `--steps` for `make`, and below the key's number
+of rows for `sheet`. A sheet's code and key stay the same. When you mark, type `ok` for those rows.
+
+`make` chooses sheets that still catch every target in the rows that are left, so the same seed may
+give other sheets than it does without `--worked`. If too few rows are left for that, it gives up.
+- A key's wrong answers are those of a student who does every row, so one whose "From step" is a
+  worked row may not be what your student gets. In marking, that row also counts as one that they
+  got right. `make` avoids this for its targets where it can, as it does in the run above.
+- A code doesn't hold its targets, so `sheet` can't check them. With more rows worked than it was
+  made with, a sheet may no longer catch one.
+
 ## Marking
 
 Run `pencil mark`. It shows each row that it expects, and you type what the student wrote.
@@ -91,6 +108,9 @@ A paper is out of its key's rows, and each slip costs a point. If the student st
 instruction still to run, it's `(unfinished)`, and each missing row costs a point too. If a slip
 ended the trace, the missing rows are free, but with under half of the key's rows it's `(short)`.
 
+A paper that stops at an unreadable Next is scored as if that Next were the expected one, since it
+can't show where the student went. So if they really jumped to HALT, they lose the missing rows too.
+
 ## Exit codes
 
 The exit code is 1 if too few worksheets can be found, 2 for bad input or a book that can't be read,
@@ -111,7 +131,10 @@ Proved, of the processor and the worksheets:
   program is run, and no worksheet can be made from one that doesn't halt.)
 - Each row of a key follows from the one before by those rules, from the start to HALT.
 - A key's wrong answer is the one that its misunderstanding leads to, and "From step" is the first
-  row that differs.
+  row that differs. Both are for a student who does every row.
+- The rows that are handed over as worked are exactly the key's first N, and every worksheet leaves
+  at least one row to do. Any N below the key's number of rows is accepted. That the grid shows
+  those rows and no others is only tested.
 
 Proved, of codes:
 - A sheet's code finds that very sheet, with the same program, in either case, with any hyphens, and
@@ -157,7 +180,8 @@ Proved, of scores and the markbook:
 
 Checked on every run:
 - On each sheet that `make` chooses, a student with any one targeted misunderstanding also reaches
-  HALT in time, but with a different A or B. The check itself is proved right.
+  HALT in time, but with a different A or B, whether they start at the top or below the worked rows.
+  The check itself is proved right.
 
 Only tested:
 - That seeds go on proposing what they did in the first version, so that old sheets can be marked.
@@ -181,7 +205,8 @@ about twice as long, and the search for all fifteen targets about three and a ha
 | Job | Time | Memory |
 |-|-|-|
 | Forty worksheets and their keys | 2.3 ms | 3 MB |
-| The same with all fifteen targets in 14 steps, from some 20 million programs | 40 ms | 3 MB |
+| The same with four rows worked | 3 ms | 3 MB |
+| Forty with all fifteen targets in 14 steps, from some 20 million programs | 40 ms | 3 MB |
 | Marking 100,000 papers | 80 ms | 6 MB |
 | Reporting a book of 10,000 papers | 30 ms | 13 MB |
 | Opening that book, saving one more paper and printing the tally | 80 ms | 13 MB |
