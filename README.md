@@ -38,7 +38,7 @@ of rows for `sheet`. A sheet's code and key stay the same. When you mark, type `
 give other sheets than it does without `--worked`. If too few rows are left for that, it gives up.
 - A key's wrong answers are those of a student who does every row, so one whose "From step" is a
   worked row may not be what your student gets. In marking, that row also counts as one that they
-  got right. `make` avoids this for its targets where it can, as it does in the run above.
+  got right. `make` prefers sheets with no starred line like that, and the run above has none.
 - A code doesn't hold its targets, so `sheet` can't check them. With more rows worked than it was
   made with, a sheet may no longer catch one.
 
@@ -205,7 +205,7 @@ about twice as long, and the search for all fifteen targets about three and a ha
 | Job | Time | Memory |
 |-|-|-|
 | Forty worksheets and their keys | 2.3 ms | 3 MB |
-| The same with four rows worked | 3 ms | 3 MB |
+| The same with four rows worked | 3 ms | 4 MB |
 | Forty with all fifteen targets in 14 steps, from some 20 million programs | 40 ms | 3 MB |
 | Marking 100,000 papers | 80 ms | 6 MB |
 | Reporting a book of 10,000 papers | 30 ms | 13 MB |
