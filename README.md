@@ -121,9 +121,14 @@ and 3 if output was lost or the book can't be written.
 The proofs start from a code's text and a row's values, and stop at the values that are handed over
 for printing. Reading lines and rows, and all that's printed, are only tested.
 
+One known bug limits several of the rules below. If a student leaves A below -128 or above 383,
+`pencil` wraps it before working out V, and the worksheet's rule doesn't. So a student who goes on
+by the worksheet may lose more marks, or be given a misunderstanding that they don't have. What's
+said of no-wrap, such as its wrong answer in a key, may be off too. REVIEWS.md has examples.
+
 Proved, of the processor and the worksheets:
-- Each instruction is fetched from its address, and does what the worksheet's rules say. A student's
-  300 is carried on until a sum wraps it.
+- Each instruction is fetched from its address, and does what the worksheet's rules say, if A and B
+  are from 0 to 255. A student's 300 is carried on until a sum wraps it.
 - Each misunderstanding does what its description says, alone or with others, unless A or B is
   within 1,000 of a billion either way. (The rules and the descriptions are written out again as
   formulas in src/machine.stet. Only a reader can check that those match the English.)
@@ -132,16 +137,16 @@ Proved, of the processor and the worksheets:
 - Each row of a key follows from the one before by those rules, from the start to HALT.
 - A key's wrong answer is the one that its misunderstanding leads to, and "From step" is the first
   row that differs. Both are for a student who does every row.
-- The rows that are handed over as worked are exactly the key's first N, and every worksheet leaves
-  at least one row to do. Any N below the key's number of rows is accepted. That the grid shows
-  those rows and no others is only tested.
+- The worked rows are exactly the key's first N, and every worksheet leaves at least one row to do.
+  `sheet` accepts any N below the key's number of rows. That the grid shows those rows and no others
+  is only tested.
 
 Proved, of codes:
 - A sheet's code finds that very sheet, with the same program, in either case, with any hyphens, and
   with O for 0 and I or L for 1. Nothing else finds it.
 - A code with one wrong symbol is refused. (Swapping two may, by chance, find another sheet.)
-- A paper is marked against the program of the last code that its session was given, and against
-  that program's key. Passing `paper same` from one piece of a file to the next is only tested.
+- A paper is marked against the program and the key of the last code that was given. In a file or a
+  pipe, that `paper same` gets the right sheet is only tested.
 
 Proved, of marking:
 - Each row is worked out from the student's own last row. If that was a slip and nothing runs at its
@@ -153,29 +158,30 @@ Proved, of marking:
   from the one above or is the key's.
 - A row that could follow from the blanks above it gets no explanation, and supports no finding.
   Unless it's the expected row, it doesn't count against one either.
-- A row for HALT, which repeats the registers and flags, costs nothing, even after a wrong jump.
-  For this, a blank above it counts as the expected value.
-- A row that's called right is what the instruction beside it gives. If only a blank makes it right,
-  that's the expected instruction if it can be, and else the first that gives it.
+- Once a student's Next is HALT's, even by a wrong jump, a row that repeats their registers and
+  flags costs nothing. For this, a blank above it counts as the expected value.
+- A row that's called right is what the instruction beside it gives. After a blank, several may give
+  it. The expected one is shown if it does, and otherwise the first in the listing.
 - Entering any row, marked or not, and then taking it back leaves the paper as it was.
 - A paper is "finished without a slip" exactly if its marked rows are the whole key.
 - An explanation is attached only to a complete, wrong row that it reproduces in every box. Such a
   row gets every single misunderstanding that fits. Only if none does, it gets every pair that fits.
 - A "Likely" or "Perhaps" finding names exactly the complete, wrong rows that it reproduces. After
-  "but not", it names exactly those that were written as expected, and that it would have got wrong.
-  It's "Likely" exactly if there are more of the first. Which findings are listed is only tested.
+  "but not", it names exactly the rows that the student wrote as expected and it would get wrong.
+  It's "Likely" exactly if the first list is longer. Which findings are listed is only tested.
 
 Proved, of scores and the markbook:
 - A paper's points, and whether it's unfinished or short, follow the rules above. Only a paper
   that's finished without a slip gets every point.
 - One wrong, readable row costs exactly one point, if the student goes on rightly from it until the
   program stops or the sheet is full.
-- A paper's marked rows get the same marks without its unmarked ones. Writing them as lines and
-  reading those back is only tested.
+- The book leaves out a paper's unmarked rows, and that changes none of its marks. Writing the rest
+  to the book and reading them back is only tested.
 - A paper's score and findings replace those of a matching paper, unless it has no rows, and no
-  other paper changes. Which names and sheets match is only tested.
-- The function that prints a sitting's marks does so only after saving the papers that its session
-  hands it. That those are all the papers that have ended is only tested.
+  other paper changes. Which names and sheets match is only tested, and has a known bug: in a file
+  that isn't UTF-8, two students' names may match, and then only the later paper counts.
+- When papers are waiting to be saved, no marks are printed until the save has succeeded. That the
+  save puts every paper that has ended in your book is only tested.
 - `report` changes no file.
 
 Checked on every run:
