@@ -72,3 +72,56 @@ All of these were seen. The first six are as README.md or NOTES.md describes, bu
   shared by eight sessions at once. Ctrl-C, SIGTERM and a closed terminal in the middle of a paper.
   Power cuts and full disks weren't tried.
 - Large and nearly hopeless searches. The slowest, a million sheets of five steps, took 4 s.
+
+## 2027-01-08, a second review, at 4f84499
+This looked where the first didn't, and found one small bug. Bugs 1 and 2 above are still there.
+
+### Bug 3: with count-sets-carry, a student who "never puts C back to 0" does
+    pencil trace PFT03-G70JX --as carry-sticks --as count-sets-carry
+
+- **Right answer:** C is 1 from step 3 on, and the last row is `162 0 1 1 0 20`. README.md says that
+  each misunderstanding does what its description says, "alone or with others". NOTES.md lists the
+  pairs where one gives way. This isn't among them, and wherever carry-sticks is listed, it wins.
+- **What it did:** step 8, `DEC B`, takes C from 1 to 0, and the last row is `161 0 1 0 0 20`, which
+  has the key's answer.
+
+C went back to 0 on all forty sheets of `make --sheets 40 --seed 7`. It was seen only in `trace`,
+and costs no student a mark. If the owner wants it so, it's README.md and NOTES.md that are wrong.
+
+### For the owner to decide
+All of these were seen, with exit 0. Nothing rules them out, but they could hurt.
+- **Papers after `done` are dropped without a word.** If two days' files each end with `done`,
+  `cat mon tue | pencil mark --book book` neither marks nor saves Tuesday's.
+- **Commenting out a `paper` line in a book gives its rows to the student above.** On PFT4Z-32Q1X,
+  Ada has two `ok`s and then Bo has four. With `#` before Bo's `paper` line, Ada goes from
+  `2/4 (unfinished)` to 3/4, and `report` says nothing of the rows that are left over.
+- **A book that's moved during a sitting is begun again, with no warning.** After `mv book other`,
+  later papers go in a new `book`, and the closing tally has only those. No paper is lost.
+- **Leaving out one row can cost four points.** On PFT03-G70JX, `ok`, `b=1` and seven `ok`s get
+  11/12. With six, it's 7/12, since three rows that the student's own trace never had count too.
+- **The sheet doesn't say to wrap twice.** On PFSST-675AB, after `ok`, `ok`, `a=425` and `ok`, the
+  sum is 601. A student who "takes away 256" writes 345, and gets a second slip: `A should be 89`.
+- **Names that look the same can be two students,** so a correction is counted twice. It happens
+  with a no-break space, and with José spelled with one character for é and with two.
+- **A file whose lines end in CR alone is one paper with no rows.** The whole class becomes its
+  name, and is saved in the book at 0%.
+- **The tally counts papers, and joins names with commas.** One student, `Li, Ada`, with two sheets
+  is `(2): Li, Ada, Li, Ada`.
+
+One more wasn't seen. `stet doc io.save` says that on FAT or exFAT, as on most USB sticks, a power
+cut during a save can lose the whole file. README.md says that a power cut can't lose a saved paper.
+
+### What was tried
+- A second marker, written in Python, on 6,000 papers of up to 90 rows with up to three
+  misunderstandings, slips, miscopies and blanks. It took V and the clashes as the program has them.
+  Every paper's slips, findings and score agreed, and so did the mean and the tally.
+- 500 of those at a terminal, with bad lines and `undo` among them. The book was the same.
+- 1,388 runs of `mark --book` with a system call made to fail (a full disk, an I/O error or an
+  interruption) or the program killed there. The book was always whole, no summary came before its
+  save, and the next run worked and left no stray file. A real power cut wasn't tried.
+- `make` with each target at every number of steps, and each pair of targets at four. It gave up
+  only for jump-to-number in five steps. Also 1, 2 and 4 cores, a repeated target, the extreme
+  seeds, and a search that runs past the last program's seed (`--seed 3505`).
+- `trace` into `mark`, for each target on 120 sheets made for it. It was always called "Likely".
+- The same file marked twice into a book, UTF-16, `make` and `mark` piped into `mark`, a book's
+  permissions, a paper of 300,000 rows and a name of 10 MB. Neither of those took half a second.
