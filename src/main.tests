@@ -238,6 +238,82 @@ test "undo takes back a row that wasn't marked" with scenarios {
   )
 }
 
+const unwrapped_papers = [
+  "paper PFT56-T790Y Ada; ok; ok; a=-175; -175 2 0 1 1 8; ok; ok; ok; -175 1 0 1 1 8; ok; ok; ok",
+  "paper same Bo; ok; ok; a=-129; ok",
+  "paper same Cy; ok; ok; a=384; ok",
+  "paper PFSST-675AB Di; ok; ok; a=425; ok; 89 2 0 1 0 14",
+]
+
+test "after an A that isn't a byte, V goes by the sheet's rule" with scenarios {
+  stdout = """
+    Ada, sheet PFT56-T790Y
+    Step  Instruction    A    B Z C V Next
+       1  LDA 65        65    0 0 0 0    2  right
+       2  LDB 2         65    2 0 0 0    4  right
+       3  SUB 240     -175    2 0 1 0    6  SLIP: A should be 81
+            fits a student who keeps a result that's above 255 or below 0
+       4  CMP 90      -175    2 0 1 1    8  right, from their own values
+       5  JV +2       -175    2 0 1 1   12  right, from their own values
+       6  DEC B       -175    1 0 1 1   14  right, from their own values
+       7  JNZ -10     -175    1 0 1 1    6  right, from their own values
+       8  CMP 90      -175    1 0 1 1    8  right, from their own values
+       9  JV +2       -175    1 0 1 1   12  right, from their own values
+      10  DEC B       -175    0 1 1 1   14  right, from their own values
+      11  JNZ -10     -175    0 1 1 1   16  right, from their own values
+    Ada: 1 slip in 11 rows.
+      Likely keeps a result that's above 255 or below 0 (step 3)
+
+    Bo, sheet PFT56-T790Y
+    Step  Instruction    A    B Z C V Next
+       1  LDA 65        65    0 0 0 0    2  right
+       2  LDB 2         65    2 0 0 0    4  right
+       3  SUB 240     -129    2 0 1 0    6  SLIP: A should be 81
+            fits no known misunderstanding
+       4  CMP 90      -129    2 0 1 1    8  right, from their own values
+    Bo: 1 slip in 4 rows, and didn't reach HALT.
+
+    Cy, sheet PFT56-T790Y
+    Step  Instruction    A    B Z C V Next
+       1  LDA 65        65    0 0 0 0    2  right
+       2  LDB 2         65    2 0 0 0    4  right
+       3  SUB 240      384    2 0 1 0    6  SLIP: A should be 81
+            fits no known misunderstanding
+       4  CMP 90       384    2 0 1 0    8  right, from their own values
+    Cy: 1 slip in 4 rows, and didn't reach HALT.
+
+    Di, sheet PFSST-675AB
+    Step  Instruction    A    B Z C V Next
+       1  LDA 215      215    0 0 0 0    2  right
+       2  LDB 2        215    2 0 0 0    4  right
+       3  ADC 210      425    2 0 1 0    6  SLIP: A should be 169
+            fits a student who keeps a result that's above 255 or below 0
+       4  JNV +4       425    2 0 1 0   12  right, from their own values
+       5  ADC 175       89    2 0 1 0   14  right, from their own values
+    Di: 1 slip in 5 rows, and didn't reach HALT.
+      Perhaps keeps a result that's above 255 or below 0 (step 3; but not step 5)
+
+    The class: 4 papers, 0 finished without a slip.
+      Likely keeps a result that's above 255 or below 0 (1): Ada
+
+    """
+  with_tool(() => {
+    expect run_command("mark", input: typing(unwrapped_papers)) == CommandResult { stdout }
+
+    write_file("class.txt", typing(unwrapped_papers))
+    expect run_command("report class.txt").stdout.contains("11/12   92  PFT56-T790Y  Ada\n")
+  })
+}
+
+const unwrapped_key: Str = embed "../test/expected/unwrapped_key.txt"
+
+test "so it does in a key and a trace, for a student who never wraps" with scenarios {
+  with_tool(() => {
+    expect run_command("key PDCH7-Z7DDZ") == CommandResult { stdout: unwrapped_key }
+    expect run_command("trace PDCH7-Z7DDZ --as no-wrap").stdout.ends_with("\n757 0 1 1 1 18\n")
+  })
+}
+
 test "a bad line in a file ends the run, and is named" with scenarios {
   with_tool(() => {
     expect run_command("mark", input: "ok\n") == CommandResult {
