@@ -1,6 +1,6 @@
 import ./candidates { Seed, seed_count }
 import ./lane_candidates { Shape, propose_all, seeds_with_shape }
-import ./machine { Program }
+import ./machine { Instruction, Program, Row }
 import ./tracing { trace }
 
 fn expect_plain_outcome(
@@ -51,4 +51,32 @@ test "each lane ends as the plain processor does, for every number of steps" {
 
 test "any candidates end as they do on the plain processor" (first: Seed, steps: Steps) {
   expect_plain_outcomes(first, steps)
+}
+
+// A wrong flag shows in an outcome only if a jump happens to read it, so this looks at each step.
+test "a lane that doesn't wrap calculates as the processor does, from any A" {
+  op = each(Op.add, :adc, :sub, :sbc, :cmp)
+  carry = each(false, true)
+  variant = Misunderstanding.no_wrap.alone()
+  for operand in 0..256 {
+    program = Program.of([Instruction { op, operand: u8(operand) }])
+    for a in -600..900 {
+      before = Row { a, carry }
+      after = program.step(before, variant) else panic("the result fits a box")
+      expect state_of(before).step(opcode(op), u8(operand), variant) == state_of(after)
+    }
+  }
+}
+
+fn state_of(row: Row) -> State {
+  State {
+    a: u8.wrap(row.a),
+    a_high: u8.wrap(row.a >> 8),
+    b: u8.wrap(row.b),
+    b_high: u8.wrap(row.b >> 8),
+    flags: flag_if(row.zero, zero_flag)
+      | flag_if(row.carry, carry_flag)
+      | flag_if(row.overflow, overflow_flag),
+    next: u8.wrap(row.next),
+  }
 }

@@ -173,38 +173,12 @@ inline fn destination(address: Value, offset: i8, variant: Variant) -> Int {
 
 fn signed(byte: u8) -> Int { i8.wrap(byte) }
 
-// The processor does what the worksheet says.
-pub proof fn step_follows_the_rules(program: Program, before: Row) {
-  require 0 <= before.a <= 255, 0 <= before.b <= 255
-
+// The processor does what the worksheet says and nothing else, even from a student's 300 or -175.
+pub proof fn step_follows_the_rules(program: Program, before: Row, after: Row) {
   claim match program.fetch(before.next) {
-    some(instruction) if instruction.op != :halt =>
-      program.step(before) is some(after) and follows_the_rules(instruction, before, after)
+    some(instruction) if instruction.op != :halt => program.step(before) is not none
+      and (program.step(before) == after) == follows_the_rules(instruction, before, after)
     else => program.step(before) is none
-  }
-}
-
-// A student's 300 is carried on as 300, until a sum with it wraps.
-pub proof fn step_takes_any_values(program: Program, before: Row) {
-  claim match program.fetch(before.next) {
-    some(instruction) if instruction.op != :halt =>
-      program.step(before) is some(after) and carries_on(instruction, before, after)
-    else => program.step(before) is none
-  }
-}
-
-spec fn carries_on(instruction: Instruction, before: Row, after: Row) -> Bool {
-  n = Int(instruction.operand) + if before.carry and instruction.op is :adc | :sbc { 1 } else { 0 }
-  sum = if instruction.op is :add | :adc { before.a + n } else { before.a - n }
-  has_carry = after.carry == (sum < 0 or sum > 255)
-  match instruction.op {
-    :lda => after.a == n and after.b == before.b
-    :ldb => after.a == before.a and after.b == n
-    :add | :adc | :sub | :sbc => after.a == sum.floor_mod(256) and after.b == before.b and has_carry
-    :cmp => after.a == before.a and after.b == before.b and has_carry
-    :inc => after.a == before.a and after.b == (before.b + 1).floor_mod(256)
-    :dec => after.a == before.a and after.b == (before.b - 1).floor_mod(256)
-    else => after.a == before.a and after.b == before.b
   }
 }
 
@@ -263,12 +237,12 @@ spec fn has_flags_of(row: Row, exact: Int, signed_exact: Int) -> Bool {
     and row.overflow == (signed_exact < -128 or signed_exact > 127)
 }
 
-spec fn as_byte(n: Int) -> Int {
-  if n > 255 { n - 256 } else if n < 0 { n + 256 } else { n }
-}
+// A result wraps all the way to a byte, so 601 is 89.
+spec fn as_byte(n: Int) -> Int { n.floor_mod(256) }
 
-spec fn as_signed(byte: Int) -> Int {
-  if byte >= 128 { byte - 256 } else { byte }
+// For V, 256 is taken away only once, and never added.
+spec fn as_signed(n: Int) -> Int {
+  if n >= 128 { n - 256 } else { n }
 }
 
 // Each misunderstanding does what its description says, whichever others go with it.
@@ -313,7 +287,7 @@ spec fn calculates_with(
   Instruction { op, operand } = instruction
   adds = op is :add | :adc
   c = if op is :adc | :sbc and before.carry and not habits.has(:forgets_carry) { 1 } else { 0 }
-  (signed_a, signed_n) = (as_signed(before.a.floor_mod(256)), as_signed(operand))
+  (signed_a, signed_n) = (as_signed(before.a), as_signed(operand))
   sum = if adds { before.a + operand + c } else { before.a - operand - c }
   signed_sum = if adds { signed_a + signed_n + c } else { signed_a - signed_n - c }
 

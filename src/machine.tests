@@ -32,7 +32,7 @@ test "every instruction matches the plain processor, for every operand and regis
   for operand in 0..256 {
     program = Program.of([Instruction { op, operand: u8(operand) }])
     bytes = bytes_of(program)
-    for value in 0..256 {
+    for value in -300..600 {
       for carry in [false, true] {
         before = Row { a: value, b: 255 - value, carry, zero: value % 3 == 0, overflow: value > 99 }
         expect program.step(before) == plain_step(bytes, before)

@@ -3,7 +3,7 @@ must only panic explicitly
 
 import ./blanks { Blanks, no_blanks }
 import ./explaining { are_the_simplest, explain }
-import ./machine { Instruction, Program, Row }
+import ./machine { Instruction, Program, Row, follows_the_rules }
 import ./misunderstandings { Variant }
 import ./tracing { is_key_of, row_before }
 
@@ -347,6 +347,22 @@ pub proof fn first_wrong_row_is_a_slip(paper: Paper, wrong: Size) {
   require wrong == 0 or is_on_key(paper, wrong - 1)
 
   claim paper.marks[wrong].verdict == :slip
+}
+
+// A student who goes on by the printed rules loses nothing more, whatever they wrote above.
+pub proof fn following_the_sheet_is_no_slip(paper: Paper, index: Size) {
+  require 0 < index < paper.marks.size, not paper.marks[index].written.has_gaps()
+
+  spec above = paper.marks[index - 1].written.row
+  spec row = paper.marks[index].written.row
+
+  require paper.program.fetch(above.next) is some(instruction)
+    and instruction.op != :halt
+    and follows_the_rules(instruction, above, row)
+
+  claim paper.marks[index].verdict != :slip
+
+  machine.step_follows_the_rules(paper.program, above, row)
 }
 
 // One wrong or unreadable row costs exactly one mark, whether the student goes on from it or back

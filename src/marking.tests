@@ -79,12 +79,17 @@ test "a row with a gap is a slip, and isn't explained" {
   expect paper.marks[4].explanations.map(variant => variant.label()) == ["jump-from-self"]
 }
 
-type Slip = a(u8) | b(u8) | zero | carry | overflow | next(u8)
+type Slip = a(u8) | b(u8) | unwrapped(i8, i8) | zero | carry | overflow | next(u8)
 
 fn Slip.applied_to(self, row: Row) -> Row {
   match self {
     :a(a) => Row { ..row, a }
     :b(b) => Row { ..row, b }
+    :unwrapped(a_times, b_times) => Row {
+      ..row,
+      a: row.a + 256 * Int(a_times),
+      b: row.b + 256 * Int(b_times),
+    }
     :zero => Row { ..row, zero: not row.zero }
     :carry => Row { ..row, carry: not row.carry }
     :overflow => Row { ..row, overflow: not row.overflow }

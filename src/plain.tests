@@ -31,7 +31,24 @@ fn ripple_add(x: u8, y: u8, carry_in: Bool) -> (u8, Bool, Bool) {
   (sum, carry, carry != carry_into_bit)
 }
 
-// The registers have to hold bytes.
+// No adder holds an A that isn't a byte, so this works as a student does. Opcodes 3 to 7 are ADD,
+// ADC, SUB, SBC and CMP.
+fn calculate_by_hand(row: Row, opcode: u8, n: Int) -> Row {
+  c = Int(opcode is 4 | 6 and row.carry)
+  a_for_v = if row.a > 127 { row.a - 256 } else { row.a }
+  n_for_v = if n > 127 { n - 256 } else { n }
+  sum = if opcode <= 4 { row.a + n + c } else { row.a - n - c }
+  sum_for_v = if opcode <= 4 { a_for_v + n_for_v + c } else { a_for_v - n_for_v - c }
+  wrapped = sum.floor_mod(256)
+  Row {
+    ..row,
+    a: if opcode == 7 { row.a } else { wrapped },
+    zero: wrapped == 0,
+    carry: wrapped != sum,
+    overflow: sum_for_v < -128 or sum_for_v > 127,
+  }
+}
+
 pub fn plain_step(bytes: [u8], before: Row) -> Row? {
   if before.next % 2 != 0 { return none }
   opcode = try bytes.get(before.next)
@@ -41,6 +58,7 @@ pub fn plain_step(bytes: [u8], before: Row) -> Row? {
     0 => return none
     1 => row.a = operand
     2 => row.b = operand
+    3..=7 if not 0 <= row.a <= 255 => row = calculate_by_hand(row, opcode, operand)
     3 | 4 => {
       (sum, carry, overflow) = ripple_add(u8(row.a), operand, opcode == 4 and row.carry)
       row = Row { ..row, a: sum, zero: sum == 0, carry, overflow }
@@ -51,7 +69,7 @@ pub fn plain_step(bytes: [u8], before: Row) -> Row? {
       if opcode != 7 { row.a = sum }
     }
     8 | 9 => {
-      row.b = (row.b + if opcode == 8 { 1 } else { 255 }) % 256
+      row.b = (row.b + if opcode == 8 { 1 } else { -1 }).floor_mod(256)
       row.zero = row.b == 0
     }
     else => {

@@ -105,5 +105,5 @@ pub proof fn key_follows_the_rules(program: Program, key: List<Row>, index: Size
     and follows_the_rules(instruction, row_before(key, index), key[index])
 
   if index > 0 { key_follows_the_rules(program, key, index - 1) }
-  machine.step_follows_the_rules(program, row_before(key, index))
+  machine.step_follows_the_rules(program, row_before(key, index), key[index])
 }
