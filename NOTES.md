@@ -29,6 +29,8 @@
     program and the sheet's rows allow.
 13. A worked row is exactly the key's row for that step, and no later row is filled in.
 14. Every worksheet leaves the student at least one row to do.
+15. A student who goes on from their own values by the printed rules, even with an A that isn't a
+    byte, loses nothing more.
 
 ## Other rules
 Worksheets
@@ -53,7 +55,10 @@ Worksheets
 
 Marking
 - Boxes are decimal. A, B and Next may be anything up to a billion either way, so a student's 300 is
-  carried on as 300. A later sum with it has to wrap, and sets C if the result isn't a byte.
+  carried on as 300. A later sum with it has to wrap all the way to a byte, so 601 is 89, and sets C
+  if it had to.
+- For V, 256 is taken from any A once, and only if it's over 127. So it is in keys, `trace` and
+  `make` too, and for papers that are already in a book.
 - A row that matches the key is right, even if a second mistake cancelled the first.
 - After a slip, the next row is also right if it follows from what the slip should have been.
   Marking looks back one row only, so two miscopied rows in a row, off the key, may cost a further

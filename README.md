@@ -121,14 +121,9 @@ and 3 if output was lost or the book can't be written.
 The proofs start from a code's text and a row's values, and stop at the values that are handed over
 for printing. Reading lines and rows, and all that's printed, are only tested.
 
-One known bug limits several of the rules below. If a student leaves A below -128 or above 383,
-`pencil` wraps it before working out V, and the worksheet's rule doesn't. So a student who goes on
-by the worksheet may lose more marks, or be given a misunderstanding that they don't have. What's
-said of no-wrap, such as its wrong answer in a key, may be off too. REVIEWS.md has examples.
-
 Proved, of the processor and the worksheets:
-- Each instruction is fetched from its address, and does what the worksheet's rules say, if A and B
-  are from 0 to 255. A student's 300 is carried on until a sum wraps it.
+- Each instruction is fetched from its address, and does what the worksheet's rules say, for any A
+  and B. A student's 300 is carried on until a sum wraps it all the way to a byte, so 601 is 89.
 - Each misunderstanding does what its description says, alone or with others, unless A or B is
   within 1,000 of a billion either way. (The rules and the descriptions are written out again as
   formulas in src/machine.stet. Only a reader can check that those match the English.)
@@ -154,6 +149,8 @@ Proved, of marking:
 - A row is right if it's complete and matches the key, follows from their own values, follows from
   some values in the blanks just above it, or follows from what a slip just above it should have
   been. Every other row that's marked is a slip.
+- A complete row that follows from the one above by the worksheet's rules is never a slip, even if
+  A or B there isn't a byte.
 - So one wrong or unreadable row costs exactly one mark, if each later row is complete, and follows
   from the one above or is the key's.
 - A row that could follow from the blanks above it gets no explanation, and supports no finding.

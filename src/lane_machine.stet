@@ -217,6 +217,13 @@ inline fn State.step(self, op: u8, operand: u8, variant: Variant) -> State {
   if variant.has(:carry_sticks) { carry |= @flags & carry_flag }
 
   var overflow = flag_if(overflows, overflow_flag)
+  if variant.has(:no_wrap) {
+    // Taking 256 from A or from the operand changes only the result's high byte.
+    a_is_over_127 = (@a_high < 128) & (@a_high | (@a & 128) != 0)
+    signed_high = high -% flag_if(a_is_over_127, 1) -% flag_if(operand > 127, flip | 1)
+    overflow = flag_if(signed_high != flag_if(kept > 127, 255), overflow_flag)
+  }
+
   if variant.has(:overflow_is_carry) { overflow = flag_if(is_outside, overflow_flag) }
   if variant.has(:overflow_not_set) { overflow = 0 }
 

@@ -124,7 +124,7 @@ inline fn calculate(before: Row, instruction: Instruction, variant: Variant) -> 
   direction = if subtracts { -1 } else { 1 }
   carry_in = Int(op is :adc | :sbc and before.carry and not variant.has(:forgets_carry))
   exact = before.a + direction * (Int(operand) + carry_in)
-  signed_exact = signed(u8.wrap(before.a)) + direction * (signed(operand) + carry_in)
+  signed_exact = signed(before.a) + direction * (signed(operand) + carry_in)
   kept = try keep(exact, variant)
 
   var carry = not 0 <= exact <= 255
@@ -171,7 +171,10 @@ inline fn destination(address: Value, offset: i8, variant: Variant) -> Int {
   base + if variant.has(:jump_by_lines) { Int(offset) * instruction_size } else { Int(offset) }
 }
 
-fn signed(byte: u8) -> Int { i8.wrap(byte) }
+// What a number counts as for V. A student's A needn't be a byte, and then nor is this.
+fn signed(number: Value) -> Int {
+  if number > 127 { number - 256 } else { number }
+}
 
 // The processor does what the worksheet says and nothing else, even from a student's 300 or -175.
 pub proof fn step_follows_the_rules(program: Program, before: Row, after: Row) {
