@@ -783,3 +783,98 @@ test "an edit by hand during a sitting is kept, and is in the tally" with scenar
     expect read_file("class.txt") == "{ada}# Handed in late\n{bo}"
   })
 }
+
+// The tests below are of how a file or a pipe is read.
+
+test "the papers after done are marked and saved" with scenarios {
+  input = typing([
+    "paper PFT4Z-32Q1X Ada Li; ok; ok; ok; a=226; done",
+    "# Tuesday; paper same Bo; ok; ok; ok; ok; done; done",
+  ])
+  stdout = """
+    Ada Li, sheet PFT4Z-32Q1X
+    Step  Instruction    A    B Z C V Next
+       1  LDA 65        65    0 0 0 0    2  right
+       2  SBC 100      221    0 0 1 0    4  right
+       3  JC +2        221    0 0 1 0    8  right
+       4  ADC 5        226    0 0 0 0   10  SLIP: A should be 227
+            fits a student who leaves C out of ADC and SBC
+    Ada Li: 1 slip in 4 rows.
+      Likely leaves C out of ADC and SBC (step 4)
+
+    Bo, sheet PFT4Z-32Q1X
+    Step  Instruction    A    B Z C V Next
+       1  LDA 65        65    0 0 0 0    2  right
+       2  SBC 100      221    0 0 1 0    4  right
+       3  JC +2        221    0 0 1 0    8  right
+       4  ADC 5        227    0 0 0 0   10  right
+    Bo: 0 slips in 4 rows.
+
+    The class: 2 papers, 1 finished without a slip.
+      Likely leaves C out of ADC and SBC (1): Ada Li
+
+    """
+  with_tool(() => {
+    expect run_command(mark_class, input: input) == CommandResult { stdout }
+    expect run_command("report class.txt").stdout.contains("4/4  100  PFT4Z-32Q1X  Bo\n")
+  })
+}
+
+test "without a book, they're numbered on and tallied once" with scenarios {
+  stdout = """
+    Paper 1, sheet PFT4Z-32Q1X
+    Step  Instruction    A    B Z C V Next
+       1  LDA 65        65    0 0 0 0    2  right
+       2  SBC 100      221    0 0 1 0    4  right
+       3  JC +2        221    0 0 1 0    8  right
+       4  ADC 5        226    0 0 0 0   10  SLIP: A should be 227
+            fits a student who leaves C out of ADC and SBC
+    Paper 1: 1 slip in 4 rows.
+      Likely leaves C out of ADC and SBC (step 4)
+
+    Paper 2, sheet PFT4Z-32Q1X
+    Step  Instruction    A    B Z C V Next
+       1  LDA 65        65    0 0 0 0    2  right
+       2  SBC 100      221    0 0 1 0    4  right
+       3  JC +2        221    0 0 1 0    8  right
+       4  ADC 5        226    0 0 0 0   10  SLIP: A should be 227
+            fits a student who leaves C out of ADC and SBC
+    Paper 2: 1 slip in 4 rows.
+      Likely leaves C out of ADC and SBC (step 4)
+
+    The class: 2 papers, 0 finished without a slip.
+      Likely leaves C out of ADC and SBC (2): Paper 1, Paper 2
+
+    """
+  with_tool(() => {
+    write_file("days.txt", typing([
+      "paper PFT4Z-32Q1X; ok; ok; ok; a=226; done",
+      "paper same; ok; ok; ok; a=226; done",
+    ]))
+    expect run_command("mark days.txt") == CommandResult { stdout }
+  })
+}
+
+test "a row or undo between done and the next paper is a bad line" with scenarios {
+  (command, line) = (each("mark", mark_class), each("ok", "undo", "221 0 0 1 0 8"))
+  with_tool(() => {
+    stopped = run_command(command, input: "{ada}done\n{line}\n{bo}")
+    expect stopped.exit_code == 2 and stopped.stderr.starts_with("pencil: line 5: ")
+    expect stopped.stdout.ends_with("Ada: 0 slips in 2 rows, and didn't reach HALT.\n\n")
+    if command == mark_class { expect read_file("class.txt") == ada }
+  })
+}
+
+test "in a pipe that stays open, done saves and sums up its paper at once" with scenarios {
+  command = each("mark", mark_class)
+  with_tool(() => {
+    pencil = start_command(command)
+    expect type_until(pencil, "{ada}done\n", "Ada: 0 slips")
+    if command == mark_class { expect read_file("class.txt") == ada }
+    expect type_until(pencil, "{bo}done\n", "Bo: 1 slip")
+    expect not pencil.stdout().contains("The class")
+
+    pencil.close_input()
+    expect pencil.wait_for_exit(1m) == 0 and pencil.stdout().contains("The class: 2 papers")
+  })
+}
