@@ -878,3 +878,63 @@ test "in a pipe that stays open, done saves and sums up its paper at once" with 
     expect pencil.wait_for_exit(1m) == 0 and pencil.stdout().contains("The class: 2 papers")
   })
 }
+
+// What may come between one paper's rows and the next paper.
+table Filler | line: Str {
+  done       | "done"
+  loud_done  | " DONE "
+  comment    | "# paper same Nobody"
+  blank      | ""
+}
+
+data RightPaper { rows: Int where 0 <= it <= 4, after: List<Filler> }
+
+const short_key = ["65 0 0 0 0 2", "221 0 0 1 0 4", "221 0 0 1 0 8", "227 0 0 0 0 10"]
+
+// Each student is named by their paper's index.
+fn lines_of(papers: [RightPaper]) -> List<Text> {
+  var lines = List<Text>()
+  for index, paper in papers {
+    lines.push("paper {if index == 0 { "PFT4Z-32Q1X" } else { "same" }} Student {index}")
+    for row in short_key[..paper.rows] { lines.push(row) }
+    for filler in paper.after { lines.push(filler.line) }
+  }
+
+  lines
+}
+
+fn run_on(command: Str, input: [u8], is_file: Bool) -> CommandResult {
+  if not is_file { return run_command(command, input: input) }
+  write_file("typed.txt", input)
+  run_command("{command} typed.txt")
+}
+
+fn expect_all_marked(marked: CommandResult, papers: [RightPaper], has_book: Bool) {
+  var summaries = List<Text>(), book = ""
+  for index, paper in papers {
+    ending = if paper.rows == 4 { "." } else { ", and didn't reach HALT." }
+    summaries.push("Student {index}: 0 slips in {paper.rows.with_noun("row", "rows")}{ending}")
+    book.add("paper PFT4Z-32Q1X Student {index}\n")
+    for row in short_key[..paper.rows] { book.add("{row}\n") }
+  }
+
+  if papers.size > 1 {
+    finished = papers.count(paper => paper.rows == 4)
+    summaries.push("The class: {papers.size} papers, {finished} finished without a slip.")
+  }
+
+  expect marked.exit_code == 0
+  expect marked.stdout.lines().filter(line => line.contains(": ")).join("\n")
+    == summaries.join("\n")
+  if has_book { expect read_file("class.txt") == book }
+}
+
+test "every paper in a file or a pipe is marked, tallied and saved" (papers: List<RightPaper>)
+    with scenarios {
+  (has_book, is_file) = (each(false, true), each(false, true))
+  with_tool(() => {
+    marked =
+      run_on(if has_book { mark_class } else { "mark" }, lines_of(papers).join("\n"), is_file)
+    expect_all_marked(marked, papers, has_book)
+  })
+}
