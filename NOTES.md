@@ -31,6 +31,7 @@
 14. Every worksheet leaves the student at least one row to do.
 15. A student who goes on from their own values by the printed rules, even with an A that isn't a
     byte, loses nothing more.
+16. If `mark` exits 0 on a file or a pipe, it has marked every paper there.
 
 ## Other rules
 Worksheets
@@ -89,6 +90,9 @@ Marking
   the expected one.
 - Without a book, a paper that's typed in twice is tallied twice.
 - At a terminal, a bad line can be typed again. In a file or a pipe it ends the run.
+- At a terminal, `done` ends the session. In a file or a pipe it ends only the paper, if there is
+  one, which is saved and summed up then. `paper same` still works after it, but a row or `undo`
+  before the next `paper` line is a bad line. The one tally comes at the end of the input.
 
 The markbook
 - A paper ends at the next `paper` line, even one that's refused, at `done`, or at the end of the

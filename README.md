@@ -55,7 +55,9 @@ Run `pencil mark`. It shows each row that it expects, and you type what the stud
 | `undo` | taking back the last typed row, marked or not. Each further `undo` goes back one more |
 | `done` | ending, with a tally of the class's misunderstandings |
 
-The same lines can come from a pipe or a file (`pencil mark FILE`), where `#` starts a comment line:
+The same lines can come from a pipe or a file (`pencil mark FILE`), where `#` starts a comment line.
+There `done` ends only the paper, and the tally comes at the end of the input, so several days' files
+can be marked together:
 
     $ printf 'paper PFT03-G70JX Ada\n175 0 0 0 0 2\nok\nok\nok\na=65\nok\n' | pencil mark
     Ada, sheet PFT03-G70JX

@@ -11,9 +11,7 @@ pub data BadBook { message: Text }
 pub fn load(path: Path) -> Markbook {
   claim never uses files except [files.read]
 
-  var marking = Session.with_book(Markbook.new()), unprinted = List<u8>(), line_number = 0
-
-  // This never asks whether the session is done, and so it skips "done".
+  var marking = Session.with_book(:book, Markbook.new()), unprinted = List<u8>(), line_number = 0
   io.reader(path).each_line(line => {
     line_number += 1
     marking.take_line(line, edit unprinted)

@@ -15,7 +15,7 @@ import ./notation
 import ./pages
 import ./pieces { Cutter, Marked, Piece }
 import ./screening { Request, SheetCount }
-import ./session { Session }
+import ./session { Origin, Session }
 import ./sheet_code
 import ./tracing
 import ./worksheet { Worksheet }
@@ -147,7 +147,7 @@ fn mark(file: Path?, book: Path?) {
 
     mark_into_book(input, is_typed, path)
   } else if is_typed {
-    var marking = Session.new()
+    var marking = Session.new(:terminal)
     mark_as_typed(input, edit marking, none)
     print_class_summary(marking.take_tally())
   } else {
@@ -156,7 +156,8 @@ fn mark(file: Path?, book: Path?) {
 }
 
 fn mark_into_book(take input: io.Reader, is_typed: Bool, book: Path) {
-  var marking = Session.with_book(book_file.open(book))
+  origin = if is_typed { Origin.terminal } else { :file_or_pipe }
+  var marking = Session.with_book(origin, book_file.open(book))
   if is_typed {
     mark_as_typed(input, edit marking, book)
   } else {
@@ -192,7 +193,7 @@ const batch_size = 4 * 1024 * 1024
 
 fn mark_in_batches(take given: io.Reader, edit marking: Session, book: Path) {
   var input = given, output = List<u8>(), line_number = 0
-  while not marking.is_done {
+  loop {
     read = input.read_line() catch e { fail unreadable(e) }
     line = read else break
 
@@ -233,9 +234,6 @@ fn print_class_summary(tally: Tally) {
 // What's been printed so far.
 type Progress { tally: Tally = Tally.new(), lines: Size = 0 }
 
-// Stops the cores after the line "done".
-type Done {}
-
 fn mark_in_pieces(take input: io.Reader) {
   (progress, _) = cores.fold_stream(
     Source { input },
@@ -244,9 +242,7 @@ fn mark_in_pieces(take input: io.Reader) {
     Progress {},
     (take piece) => piece.mark(),
     (edit progress, take marked) => progress.print(marked),
-  ) catch Done(_) {
-    return
-  }
+  )
 
   print_class_summary(progress.tally)
 }
@@ -255,14 +251,7 @@ fn Progress.print(edit self, marked: Marked) {
   io.write_stdout(marked.output)
   @tally.append(marked.tally)
   @lines += marked.lines_taken
-  match marked.ending {
-    :more => {}
-    :refused(message) => fail bad_line(@lines, message)
-    :done => {
-      print_class_summary(@tally)
-      fail Done {}
-    }
-  }
+  if marked.refusal is some(message) { fail bad_line(@lines, message) }
 }
 
 // A piece of this size makes enough output for one write, and still fits a core's cache.

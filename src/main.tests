@@ -354,7 +354,7 @@ test "an imagined student's rows can be marked" with scenarios {
   })
 }
 
-test "a file of many pieces is marked in order, up to a bad line or done" with scenarios {
+test "a file of many pieces is marked in order, past done and up to a bad line" with scenarios {
   set_time_limit(120s)
   with_tool(() => {
     papers = "\u{feff}paper PFTK8-Q7CZD\r\n" + "paper same\nok\n#{"-".repeat(300)}\n".repeat(200)
@@ -367,8 +367,10 @@ test "a file of many pieces is marked in order, up to a bad line or done" with s
         + "The class: 201 papers, 0 finished without a slip.\n"
     )
 
-    expect run_command("mark", input: "{papers}ok\ndone\n{papers}")
-      == CommandResult { stdout: whole }
+    expect run_command(
+      "mark",
+      input: "{papers.replace("paper same", "done\npaper same")}ok\ndone\n",
+    ) == CommandResult { stdout: whole }
     stopped = run_command("mark", input: "{papers}z=2\n{papers}")
     expect stopped.stderr == "pencil: line 602: Z, C and V take 0, 1 or ?\n"
     expect stopped.stdout.ends_with("right\n") and whole.starts_with(stopped.stdout)
@@ -740,6 +742,7 @@ test "whatever fails, the book has each paper that was summed up, and no part of
     shown = simulate(() => {
       pencil = start_command(mark_class, has_terminal: has_terminal)
       if type_until(pencil, ada + bo, "SLIP") { pencil.type_text("done\n") }
+      if not has_terminal { pencil.close_input() }
       expect pencil.wait_for_exit(1h) is not none
       pencil.stdout()
     })

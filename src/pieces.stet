@@ -3,12 +3,14 @@
 import ./class_tally { Tally }
 import ./session { Session }
 
-pub type Ending =
-  | more
-  | done
-  | refused(Text)  // The last line that was taken was refused, for this reason.
+pub data Marked {
+  output: List<u8>,
+  tally: Tally,
+  lines_taken: Size,
 
-pub data Marked { output: List<u8>, tally: Tally, lines_taken: Size, ending: Ending }
+  // Why the last line that was taken was refused, if it was.
+  refusal: Text? = none,
+}
 
 pub type Piece = whole_papers(Session, List<u8>) | marked(Marked)
 
@@ -28,26 +30,25 @@ pub fn Piece.mark(take self) -> Marked {
 const output_room = 1024 * 1024
 
 fn mark_lines(edit session: Session, lines: [u8], ends_paper: Bool) -> Marked {
-  var output = List<u8>(), lines_taken: Size = 0, ending = Ending.more, at = 0
+  var output = List<u8>(), lines_taken: Size = 0, at = 0
   output.reserve(output_room)
-  while at < lines.size and not session.is_done {
+  while at < lines.size {
     end = at + lines[at..].find_or_end('\n')
     lines_taken += 1
     session.take_line(lines[at..end], edit output) catch refusal {
-      return Marked { output, tally: Tally.new(), lines_taken, ending: :refused(refusal.message) }
+      return Marked { output, tally: Tally.new(), lines_taken, refusal: refusal.message }
     }
 
     at = end + 1
   }
 
-  if session.is_done { ending = :done }
-  if ends_paper or session.is_done { session.finish_paper(edit output) }
-  Marked { output, tally: session.take_tally(), lines_taken, ending }
+  if ends_paper { session.finish_paper(edit output) }
+  Marked { output, tally: session.take_tally(), lines_taken }
 }
 
 pub type Cutter {
   // The state at the end of the last piece, if nothing in that was refused.
-  session: Session = Session.new(),
+  session: Session = Session.new(:file_or_pipe),
 
   // No more lines should be read.
   pub readonly has_ended: Bool = false,
@@ -71,7 +72,7 @@ pub fn Cutter.cut(edit self, lines: [u8]) -> (Piece, Size) {
 
   if end == 0 {
     marked = mark_lines(edit @session, lines, ends_paper: false)
-    @has_ended = marked.ending is not :more
+    @has_ended = marked.refusal is not none
     return (:marked(marked), lines.size)
   }
 

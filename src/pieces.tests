@@ -10,14 +10,12 @@ fn Transcript.add_summary(edit self, tally: Tally) {
 
 // The plain version, which gives every line to one session.
 fn plain_transcript(lines: [Text]) -> Transcript {
-  var transcript = Transcript {}, marking = Session.new()
+  var transcript = Transcript {}, marking = Session.new(:file_or_pipe)
   for index, line in lines {
     marking.take_line(line, edit transcript.output) catch refusal {
       transcript.refusal = (index + 1, refusal.message)
       return transcript
     }
-
-    if marking.is_done { break }
   }
 
   marking.finish_paper(edit transcript.output)
@@ -45,12 +43,10 @@ fn transcript_in_pieces(lines: [Text]) -> Transcript {
     transcript.output.extend(marked.output)
     tally.append(marked.tally)
     lines_taken += marked.lines_taken
-    if marked.ending is :refused(message) {
+    if marked.refusal is some(message) {
       transcript.refusal = (lines_taken, message)
       return transcript
     }
-
-    if marked.ending is :done { break }
   }
 
   transcript.add_summary(tally)
@@ -69,6 +65,12 @@ fn any_line() -> Text {
 }
 
 test "lines that are marked in pieces print what one session does" (count: u8) {
-  lines = ["paper PFTK8-Q7CZD"] + List.filled_by(count, _ => any_line())
+  var lines: List<Text> = ["paper PFTK8-Q7CZD"]
+  for _ in 0..count {
+    line = any_line()
+    if line.starts_with("paper") and Sim.below(2) == 0 { lines.push("done") }
+    lines.push(line)
+  }
+
   expect transcript_in_pieces(lines) == plain_transcript(lines)
 }

@@ -20,7 +20,11 @@ pub const instructions = """
 // Why a line was refused.
 pub data Refusal { message: Text }
 
+// Where a session's lines come from.
+pub type Origin = terminal | file_or_pipe | book
+
 pub type Session {
+  origin: Origin,
   sheet: Found? = none,
 
   // The paper that's being marked, and whose it is.
@@ -36,6 +40,7 @@ pub type Session {
   // The lines that those papers add to the book's file.
   unsaved: List<u8> = [],
 
+  // The teacher has typed "done" at a terminal. Other input is always read to its end.
   pub readonly is_done: Bool = false,
 }
   // Rows are marked against the last sheet that was named, and no other.
@@ -43,9 +48,11 @@ pub type Session {
     @sheet is some(found) and paper.program == found.sheet.program
   }
 
-pub fn Session.new() -> Session { Session {} }
+pub fn Session.new(origin: Origin) -> Session { Session { origin } }
 
-pub fn Session.with_book(take book: Markbook) -> Session { Session { book } }
+pub fn Session.with_book(origin: Origin, take book: Markbook) -> Session {
+  Session { origin, book }
+}
 
 // There may be something to print even if the line is refused.
 pub inline fn Session.take_line(edit self, line: [u8], edit out: List<u8>) {
@@ -67,7 +74,11 @@ fn Session.take_other_line(edit self, line: [u8], edit out: List<u8>) {
   } else if rest.is_empty() and word.equals_no_case_ascii("undo") {
     @undo(edit out)
   } else if rest.is_empty() and word.equals_no_case_ascii("done") {
-    @is_done = true
+    match @origin {
+      :terminal => @is_done = true
+      :file_or_pipe => @finish_paper(edit out)
+      :book => {}
+    }
   } else {
     @add_row(line, edit out)
   }
@@ -109,7 +120,7 @@ pub fn find_paper_line(lines: [u8], from: Size) -> PaperLine? {
 // the last that any of them gave. The tally starts again.
 pub fn Session.skipping(self, papers: Size, last_code: [u8]?) -> Session {
   sheet = if last_code is some(code) { sheet_code.find_sheet(code) } else { @sheet }
-  Session { sheet, papers_started: @papers_started + papers }
+  Session { origin: @origin, sheet, papers_started: @papers_started + papers }
 }
 
 // Returns the tally of the papers that were finished since the last call.

@@ -11,14 +11,14 @@ fn Session.reply(edit self, line: Str) -> Text {
 }
 
 test "after a mistyped code, nothing is marked against the last sheet" {
-  var session = Session.new()
+  var session = Session.new(:terminal)
   _ = session.reply("paper PFTK8-Q7CZD Ada")
   expect session.reply("paper PFTK8-Q7CZE Bo") fails Refusal { .. }
   expect session.reply(each("ok", "undo", "paper same Bo")) fails Refusal { .. }
 }
 
 test "a name can't send the terminal a command" {
-  var session = Session.new()
+  var session = Session.new(:terminal)
   expect not session.reply("paper PFTK8-Q7CZD \u{1b}[2J").has(0x1b)
 }
 
@@ -35,7 +35,7 @@ table Line | text: Str {
 }
 
 test "any lines in any order are marked or refused" (lines: List<Line>, noise: Text) {
-  var session = Session.new()
+  var session = Session.new(:terminal)
   _ = session.reply("paper PFTK8-Q7CZD")
   for line in lines {
     _ = session.reply(line.text) catch _ { "" }
@@ -48,7 +48,7 @@ test "any lines in any order are marked or refused" (lines: List<Line>, noise: T
 }
 
 test "a row is marked against the last code, which \"same\" repeats" {
-  var session = Session.new()
+  var session = Session.new(:terminal)
   for (code, instruction) in [
     ("PFTK8-Q7CZD", "LDA 125"),
     ("pft03g7ojx", "LDA 175"),
@@ -60,7 +60,7 @@ test "a row is marked against the last code, which \"same\" repeats" {
 }
 
 test "a row for HALT isn't marked, even if a wrong jump led there" {
-  var session = Session.new()
+  var session = Session.new(:terminal)
 
   // This student counts JNV +6 in instructions, and so lands on HALT, at 20.
   for line in ["paper K7RR4-A6KGN Ada", "ok", "ok", "ok", "next=20"] { _ = session.reply(line) }
@@ -70,7 +70,7 @@ test "a row for HALT isn't marked, even if a wrong jump led there" {
 }
 
 test "after a miscopied Next, a right row is printed beside the instruction that was run" {
-  var session = Session.new()
+  var session = Session.new(:terminal)
 
   // ADD 60 is at 8, and CMP 25 is at 18. One student is on the key, and the other has left it.
   (a, sum, verdict) = each((125, 185, "right"), (126, 186, "right, from their own values"))
@@ -80,7 +80,7 @@ test "after a miscopied Next, a right row is printed beside the instruction that
 }
 
 test "a blank is printed as ?, and named like any wrong box" {
-  var session = Session.new()
+  var session = Session.new(:terminal)
   for line in ["paper PFT03-G70JX", "ok", "ok"] { _ = session.reply(line) }
   expect session.reply("? 3 0 1 ? 6")
     == "   3  SUB 195        ?    3 0 1 ?    6  "
@@ -94,7 +94,7 @@ test "a blank is printed as ?, and named like any wrong box" {
 
 // The student is the plain processor, and goes on from whatever they wrote under the smudges.
 test "any smudged row costs one mark, and shows no misunderstanding" (seed: u16) {
-  var rng = random.new(seed), session = Session.new()
+  var rng = random.new(seed), session = Session.new(:terminal)
   sheet = students.sheet_by_chance(edit rng)
   bytes = bytes_of(sheet.program)
   for smudged_at, key_row in sheet.key() {
@@ -130,7 +130,7 @@ fn Session.standing(self) -> (Text, Text) {
 
 // This starts at any row, so that rows for HALT are common. HALT is at 26.
 test "each undo goes back to before one more typed row" (start: u8, lines: List<Line>) {
-  var session = Session.new(), earlier = List<((Text, Text), Text)>()
+  var session = Session.new(:terminal), earlier = List<((Text, Text), Text)>()
   _ = session.reply("paper PFTK8-Q7CZD")
   for line in List.filled(start % 12, Line.expected) + lines + List.filled(12, Line.undo) {
     if line is :paper | :same {
@@ -155,7 +155,7 @@ test "each undo goes back to before one more typed row" (start: u8, lines: List<
 }
 
 test "undo goes back through marked and unmarked rows in the order that they were typed" {
-  var session = Session.new()
+  var session = Session.new(:terminal)
 
   // After the wrong jump to HALT, the row for HALT isn't marked, but the one that goes on is.
   for line in ["paper K7RR4-A6KGN", "ok", "ok", "ok", "next=20", "50 2 0 1 0 20", "c=?", "ok"] {
@@ -168,7 +168,7 @@ test "undo goes back through marked and unmarked rows in the order that they wer
 }
 
 test "a paper is saved when it ends, with its full code and its marked rows" {
-  var session = Session.with_book(Markbook.new())
+  var session = Session.with_book(:terminal, Markbook.new())
   for line in ["paper pft4z32qlx  Bo  Li ", "ok", "a=1", "undo", "a=-5 c=?", "next=10", "c=?"] {
     _ = session.reply(line)
   }
@@ -182,7 +182,7 @@ test "a paper is saved when it ends, with its full code and its marked rows" {
 }
 
 test "with a book, a nameless paper is refused as a wrong code is" {
-  var session = Session.with_book(Markbook.new())
+  var session = Session.with_book(:terminal, Markbook.new())
   _ = session.reply("paper PFTK8-Q7CZD Ada")
   expect session.reply(each("paper same", "paper PFT03-G70JX")) fails Refusal { .. }
   expect session.reply(each("ok", "undo", "paper same Bo")) fails Refusal { .. }
@@ -190,7 +190,7 @@ test "with a book, a nameless paper is refused as a wrong code is" {
 }
 
 test "the teacher is told when a paper will replace one, even the one just before" {
-  var session = Session.with_book(Markbook.new())
+  var session = Session.with_book(:terminal, Markbook.new())
   notice = "Next\n      this will replace an earlier paper\n"
   expect not session.reply("paper PFTK8-Q7CZD Ada").ends_with(notice)
   expect session.reply("paper same ADA").ends_with(notice)
@@ -200,7 +200,7 @@ test "the teacher is told when a paper will replace one, even the one just befor
 const odd_names: List<Text> = ["Ada", "same", "# 1", "Bo \t Li", "Zoë\r\u{b}", "\u{feff}"]
 
 test "a saved paper reads back with the same name, marks and findings" (seed: u16) {
-  var rng = random.new(seed), session = Session.with_book(Markbook.new())
+  var rng = random.new(seed), session = Session.with_book(:terminal, Markbook.new())
   sheet = students.sheet_by_chance(edit rng)
   variant = Variant.of(rng.sample(Misunderstanding.all, 2))
   _ = session.reply("paper {sheet_code.code_of(sheet)} {odd_names[rng.below(odd_names.size)]}")
@@ -219,7 +219,7 @@ test "a saved paper reads back with the same name, marks and findings" (seed: u1
   }
 
   typed = copy session.paper else panic("a paper was started")
-  var summary = List<u8>(), again = List<u8>(), reader = Session.with_book(Markbook.new())
+  var summary = List<u8>(), again = List<u8>(), reader = Session.with_book(:book, Markbook.new())
   session.finish_paper(edit summary)
   saved = session.take_unsaved()
   for line in saved.utf8_lossy().lines() { _ = reader.reply(line) }

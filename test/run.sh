@@ -39,9 +39,10 @@ expect_text out 'Likely leaves C out of ADC and SBC (40)'
 expect_text out 'Likely copies C into V (40)'
 expect_text out "Likely counts a jump from the jump's own address (40)"
 
-# A school's year of papers, from a file and from a pipe.
-awk '{ lines[NR] = $0 } END { for (i = 0; i < 625; i++) for (n = 1; n <= NR; n++) print lines[n] }' \
-  papers > year
+# A school's year of papers, from a file and from a pipe. Each class ends with "done".
+{ cat papers; echo done; } |
+  awk '{ lines[NR] = $0 } END { for (i = 0; i < 625; i++) for (n = 1; n <= NR; n++) print lines[n] }' \
+  > year
 "$PROGRAM" mark year | sed -n '/^The class/,$p' > from_file
 cat year | "$PROGRAM" mark | sed -n '/^The class/,$p' > from_pipe
 cmp from_file from_pipe
@@ -52,7 +53,7 @@ expect_text from_file 'Likely copies C into V (25000)'
 awk '$1 == "paper" { $0 = "paper " $2 " Student " ++count } { print }' year > named
 timeout 60 "$PROGRAM" mark --book book named | sed -n '/^The class/,$p' > closing
 expect_text closing 'The class: 100000 papers, 25000 finished without a slip.'
-cmp named book
+grep -vx done named | cmp - book
 expect_exit 0 timeout 60 "$PROGRAM" report book
 sed -n '/^The class/,$p' out | cmp - closing
 [ "$(grep -c '^.....  100  ' out)" -eq 25000 ]
@@ -72,7 +73,7 @@ awk 'BEGIN {
 timeout 60 "$PROGRAM" mark smudged | tail -n 2 > out
 expect_text out 'Ada: 200,000 slips in 200,000 rows'
 
-# A pipe that stays open gets an answer to each line, and "done" ends the run.
+# A pipe that stays open gets an answer to each line, and "done" ends only the paper.
 mkfifo typed answers
 "$PROGRAM" mark < typed > answers &
 exec 3> typed 4< answers
@@ -80,8 +81,14 @@ printf 'paper PFTK8-Q7CZD Ada\nok\n' >&3
 for _ in 1 2 3; do read -r answer <&4; done
 [ "$answer" = '1  LDA 125      125    0 0 0 0    2  right' ]
 echo done >&3
+read -r answer <&4
+[ "$answer" = "Ada: 0 slips in 1 row, and didn't reach HALT." ]
+echo 'paper same Bo' >&3
+exec 3>&-
+cat <&4 > out
 wait $!
-exec 3>&- 4<&-
+exec 4<&-
+expect_text out 'The class: 2 papers'
 
 # The longest worksheet, with every misunderstanding targeted.
 every_target=$("$PROGRAM" list | sed 's/ .*//; s/^/--target /')
