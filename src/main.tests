@@ -941,3 +941,45 @@ test "every paper in a file or a pipe is marked, tallied and saved" (papers: Lis
     expect_all_marked(marked, papers, has_book)
   })
 }
+
+// The tests below are of names.
+
+// Иван and Олег, in Windows-1251.
+const ivan_1251: [u8] = [0xc8, 0xe2, 0xe0, 0xed]
+const oleg_1251: [u8] = [0xce, 0xeb, 0xe5, 0xe3]
+
+// The first student gets 4/4, and the second 1/4.
+fn two_papers(first: [u8], second: [u8]) -> List<u8> {
+  concat(["paper PFT4Z-32Q1X ", first, "\nok\nok\nok\nok\npaper same ", second, "\nok\na=1\n"])
+}
+
+test "a name that isn't UTF-8 is refused, with or without a book, and in a book" with scenarios {
+  command = each("report class", "mark class", "{mark_class} class", "mark --book class")
+  with_tool(() => {
+    write_file("class", two_papers(ivan_1251, oleg_1251))
+    stopped = run_command(command)
+    expect stopped.exit_code == 2 and stopped.stdout == ""
+    expect stopped.stderr.contains("line 1: ") and stopped.stderr.contains("UTF-8")
+    expect (read_file("class.txt") else "") == ""
+  })
+}
+
+test "it ends the paper before it, as a wrong code does, and the next needs a code" with scenarios {
+  with_tool(() => {
+    pencil = start_command(mark_class, has_terminal: true)
+    pencil.type_bytes(concat([ada, "paper same ", oleg_1251, "\nok\npaper same Oleg\ndone\n"]))
+    expect pencil.wait_for_exit(1m) == 0 and read_file("class.txt") == ada
+    for message in ["UTF-8", "start a paper first", "give the code"] {
+      expect pencil.terminal_output().contains(message)
+    }
+  })
+}
+
+test "a comment needn't be UTF-8" with scenarios {
+  with_tool(() => {
+    write_file("class", concat(["# ", ivan_1251, "\n", two_papers("Иван", "Олег")]))
+    expect run_command("report class").stdout.contains("The class: 2 papers")
+    expect run_command("mark --book class", input: concat(["# ", oleg_1251, "\n", ada])).stdout
+      .contains("The class: 3 papers")
+  })
+}
