@@ -1,10 +1,11 @@
 import random
+import unicode
 import ./misunderstandings { Misunderstanding, Variant }
 import ./notation { Column, cells }
 import ./plain { bytes_of, plain_step }
 import ./students
 
-fn Session.reply(edit self, line: Str) -> Text {
+fn Session.reply(edit self, line: [u8]) -> Text {
   var output = List<u8>()
   @take_line(line, edit output)
   output.into_text() else panic("what's printed is UTF-8")
@@ -227,4 +228,47 @@ test "a saved paper reads back with the same name, marks and findings" (seed: u1
 
   reader.finish_paper(edit again)
   expect again == summary and reader.book == session.book and reader.take_unsaved() == saved
+}
+
+// The bytes from 0xc0 up are letters in code pages such as Windows-1251 and Latin-1.
+type Letter = in_ascii(u8) | in_utf8(u8) | in_code_page(u8)
+
+fn Letter.bytes(self) -> List<u8> {
+  match self {
+    :in_ascii(n) => ["aAbB"[n % 4]]
+    :in_utf8(n) => "{"éèÉИи李𠮷".char_list()[n % 7]}".into_bytes()
+    :in_code_page(n) => [0xc0 | n]
+  }
+}
+
+test "students whose names have different letters are never counted as one" (
+  names: List<(Letter, Letter?)>,
+) {
+  var session = Session.with_book(:terminal, Markbook.new()), accepted = Set<List<u8>>()
+  for (first, second) in names {
+    name = first.bytes() + (second?.bytes() else [])
+    _ = session.reply(concat(["paper PFT4Z-32Q1X ", name])) catch _ {
+      expect name.utf8() is none
+      continue
+    }
+
+    _ = accepted.add(name.lower_ascii())
+  }
+
+  var summary = List<u8>()
+  session.finish_paper(edit summary)
+  book = session.book else panic("the session was given a book")
+  expect book.in_order().map(each => each.name.lower_ascii()) == accepted.keys().sorted()
+}
+
+test "a name keeps every letter that there is" {
+  var session = Session.with_book(:terminal, Markbook.new()), name = ""
+  for code in 0..0x11_0000 {
+    if Char.of(u32(code)) is some(each) and unicode.is_letter(each) { name.push_char(each) }
+  }
+
+  expect session.reply("paper PFT4Z-32Q1X {name}").starts_with("{name}, sheet ")
+  _ = session.reply("paper same Bo")
+  book = session.book else panic("the session was given a book")
+  expect book.in_order().map(each => each.name.utf8_lossy()) == [name]
 }
