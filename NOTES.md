@@ -32,6 +32,7 @@
 15. A student who goes on from their own values by the printed rules, even with an A that isn't a
     byte, loses nothing more.
 16. If `mark` exits 0 on a file or a pipe, it has marked every paper there.
+17. Two students whose names have different letters are never counted as one.
 
 ## Other rules
 Worksheets
@@ -89,6 +90,8 @@ Marking
   row is otherwise "perhaps", which the class tally leaves out. A right row counts here only if it's
   the expected one.
 - Without a book, a paper that's typed in twice is tallied twice.
+- A name that isn't UTF-8 is refused as a wrong code is, with or without a book, and in a book too.
+  Comments needn't be UTF-8.
 - At a terminal, a bad line can be typed again. In a file or a pipe it ends the run.
 - At a terminal, `done` ends the session. In a file or a pipe it ends only the paper, if there is
   one, which is saved and summed up then. `paper same` still works after it, but a row or `undo`

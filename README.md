@@ -177,8 +177,7 @@ Proved, of scores and the markbook:
 - The book leaves out a paper's unmarked rows, and that changes none of its marks. Writing the rest
   to the book and reading them back is only tested.
 - A paper's score and findings replace those of a matching paper, unless it has no rows, and no
-  other paper changes. Which names and sheets match is only tested, and has a known bug: in a file
-  that isn't UTF-8, two students' names may match, and then only the later paper counts.
+  other paper changes. Which names and sheets match is only tested.
 - When papers are waiting to be saved, no marks are printed until the save has succeeded. That the
   save puts every paper that has ended in your book is only tested.
 - `report` changes no file.

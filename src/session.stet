@@ -132,8 +132,10 @@ pub fn Session.take_unsaved(edit self) -> List<u8> { replace(edit @unsaved, []) 
 
 fn Session.start_paper(edit self, details: [u8], edit out: List<u8>) {
   spec typed = first_word(details).0
+  spec whose = first_word(details).1
   spec named = if is_same(typed) { old @sheet } else { sheet_code.find_sheet(typed) }
-  claim @sheet == if @book is not none and first_word(details).1.is_empty() { none } else { named }
+  spec is_name_refused = whose.utf8() is none or ((old @book) is not none and whose.is_empty())
+  claim @sheet == if is_name_refused { none } else { named }
   claim fails == (@sheet is none)
   claim if succeeds { @paper is some(paper) and paper.marks.is_empty() }
 
@@ -150,19 +152,25 @@ fn Session.start_paper(edit self, details: [u8], edit out: List<u8>) {
     },
   }
 
-  if @book is not none and typed_name.is_empty() {
+  // Replacing the bytes that can't be read would give different students the same name.
+  name = typed_name.utf8() else {
+    @sheet = none
+    fail Refusal { message: "a name has to be in UTF-8" }
+  }
+
+  if @book is not none and name.is_empty() {
     @sheet = none
     fail Refusal { message: "a paper in a book needs a name, as in: paper CODE NAME" }
   }
 
   @papers_started += 1
   @name.clear()
-  if typed_name.is_empty() {
+  if name.is_empty() {
     @name.extend("Paper {@papers_started}")
-  } else if typed_name.all(byte => byte is ' '..='~') {
-    @name.extend(typed_name)
+  } else if name.bytes.all(byte => byte is ' '..='~') {
+    @name.extend(name)
   } else {
-    @name.extend(printf.replace_control_chars(typed_name.utf8_lossy()))
+    @name.extend(printf.replace_control_chars(name))
   }
 
   feedback.add_paper_heading(edit out, @name, found.code)
