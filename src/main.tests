@@ -942,6 +942,39 @@ test "every paper in a file or a pipe is marked, tallied and saved" (papers: Lis
   })
 }
 
+const save_with_lf = "save the file with LF or CR LF line endings\n"
+
+test "a file whose lines end in CR alone is refused, and so is such a book" with scenarios {
+  lines =
+    each("paper PFT03-G70JX Ada\rok\rok\r", "# Monday\rpaper PFT4Z-32Q1X Ada\rok\rok\rok\rok\r")
+  command = each("mark", mark_class, "mark class", "report class", "mark --book class")
+  with_tool(() => {
+    write_file("class", lines)
+    stopped = run_command(command, input: lines)
+    expect stopped.exit_code == 2 and stopped.stdout == ""
+    expect stopped.stderr.contains("line 1: ") and stopped.stderr.ends_with(save_with_lf)
+    expect (read_file("class.txt") else "") == ""
+  })
+}
+
+test "a line with text after a CR ends the paper above only if it's a paper line" with scenarios {
+  command = each("mark", mark_class)
+  (line, ends_paper) = each(
+    ("paper same Bo\rok", true),
+    ("\rpaper same Bo", true),
+    ("done\rpaper same Bo", false),
+    ("a=1\rb=1", false),
+    ("\rok", false),
+  )
+  with_tool(() => {
+    stopped = run_command(command, input: "{ada}{line}\nok\n")
+    expect stopped.exit_code == 2
+    expect stopped.stderr.starts_with("pencil: line 4: ") and stopped.stderr.ends_with(save_with_lf)
+    expect stopped.stdout.contains("Ada: 0 slips in 2 rows") == ends_paper
+    if command == mark_class { expect (read_file("class.txt") == ada) == ends_paper }
+  })
+}
+
 // The tests below are of names.
 
 // Иван and Олег, in Windows-1251.
