@@ -957,6 +957,40 @@ test "a file whose lines end in CR alone is refused, and so is such a book" with
   })
 }
 
+table LineEnding | text: Str {
+  lf             | "\n"
+  cr_lf          | "\r\n"
+  cr_cr_lf       | "\r\r\n"
+  cr_blanks      | "\r \t\n"
+  cr             | "\r"
+}
+
+// The endings are used in turn.
+test "however lines end, every paper is marked or the first bad line is named" (
+  papers: List<RightPaper>,
+  endings: (LineEnding, LineEnding, LineEnding),
+) with scenarios {
+  (has_book, is_file) = (each(false, true), each(false, true))
+  var input = "", line_number = 1, is_after_cr = false, bad_line: Int? = none
+  for index, line in lines_of(papers) {
+    if is_after_cr and not line.is_empty() and bad_line is none { bad_line = line_number }
+    ending = [endings.0, endings.1, endings.2][index % 3]
+    input.add("{line}{ending.text}")
+    is_after_cr = ending == :cr
+    if not is_after_cr { line_number += 1 }
+  }
+
+  with_tool(() => {
+    marked = run_on(if has_book { mark_class } else { "mark" }, input, is_file)
+    if bad_line is some(number) {
+      expect marked.exit_code == 2 and marked.stderr.starts_with("pencil: line {number}: ")
+      expect marked.stderr.ends_with(save_with_lf)
+    } else {
+      expect_all_marked(marked, papers, has_book)
+    }
+  })
+}
+
 test "a line with text after a CR ends the paper above only if it's a paper line" with scenarios {
   command = each("mark", mark_class)
   (line, ends_paper) = each(

@@ -56,7 +56,8 @@ fn transcript_in_pieces(lines: [Text]) -> Transcript {
 fn any_line() -> Text {
   match Sim.below(200) {
     0 => sim.one_of(["done", "paper", "paper PFTK8-Q7CZE", "papers", "z=2", "undo"])
-    1..=15 =>
+    1 => sim.one_of(["paper same Bo\rok", "\rpaper same", "# Monday\rpaper same", "ok\rok"])
+    2..=15 =>
       sim.one_of(["paper PFTK8-Q7CZD Pip  Pope", " \tPaper pft03g70jx", "PAPER PFT03-G70JX Zoë"])
     16..=30 => sim.one_of(["paper same", "paper SAME paper\r", "# paper same", ""])
     31..=70 => sim.one_of(["v=0", "v=1", "c=0", "a=65", "next=6", "b=?"])
