@@ -92,6 +92,8 @@ Marking
 - Without a book, a paper that's typed in twice is tallied twice.
 - A name that isn't UTF-8 is refused as a wrong code is, with or without a book, and in a book too.
   Comments needn't be UTF-8.
+- A line in which anything but white space follows a CR is a bad line, even a comment, and in a book
+  too. If it's a `paper` line, it's refused as a wrong code is.
 - At a terminal, a bad line can be typed again. In a file or a pipe it ends the run.
 - At a terminal, `done` ends the session. In a file or a pipe it ends only the paper, if there is
   one, which is saved and summed up then. `paper same` still works after it, but a row or `undo`

@@ -68,8 +68,21 @@ pub inline fn Session.take_line(edit self, line: [u8], edit out: List<u8>) {
 
 fn Session.take_other_line(edit self, line: [u8], edit out: List<u8>) {
   (word, rest) = first_word(line)
+  is_paper_line = word.equals_no_case_ascii("paper")
+
+  // Where lines end in CR alone, a whole class would pass for one name or one comment.
+  if line.trim_end().has('\r') {
+    // Like any other paper line that's refused, this puts away the last paper and its sheet.
+    if is_paper_line {
+      @finish_paper(edit out)
+      @sheet = none
+    }
+
+    fail Refusal { message: "more text follows a CR; save the file with LF or CR LF line endings" }
+  }
+
   if word.is_empty() or word[0] == '#' { return }
-  if word.equals_no_case_ascii("paper") {
+  if is_paper_line {
     @start_paper(rest, edit out)
   } else if rest.is_empty() and word.equals_no_case_ascii("undo") {
     @undo(edit out)

@@ -11,10 +11,13 @@ fn Session.reply(edit self, line: [u8]) -> Text {
   output.into_text() else panic("what's printed is UTF-8")
 }
 
-test "after a mistyped code, nothing is marked against the last sheet" {
+test "after a mistyped paper line, nothing is marked against the last sheet" {
   var session = Session.new(:terminal)
   _ = session.reply("paper PFTK8-Q7CZD Ada")
-  expect session.reply("paper PFTK8-Q7CZE Bo") fails Refusal { .. }
+  expect session.reply(each("paper PFTK8-Q7CZE Bo", "paper PFT03-G70JX Bo\rok")) fails Refusal {
+    ..,
+  }
+
   expect session.reply(each("ok", "undo", "paper same Bo")) fails Refusal { .. }
 }
 
@@ -198,7 +201,7 @@ test "the teacher is told when a paper will replace one, even the one just befor
   expect not session.reply("paper PFT03-G70JX Ada").ends_with(notice)
 }
 
-const odd_names: List<Text> = ["Ada", "same", "# 1", "Bo \t Li", "Zoë\r\u{b}", "\u{feff}"]
+const odd_names: List<Text> = ["Ada", "same", "# 1", "Bo \t Li", "Zoë\u{c}\u{b}", "\u{feff}"]
 
 test "a saved paper reads back with the same name, marks and findings" (seed: u16) {
   var rng = random.new(seed), session = Session.with_book(:terminal, Markbook.new())
