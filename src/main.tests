@@ -1050,3 +1050,39 @@ test "a comment needn't be UTF-8" with scenarios {
       .contains("The class: 3 papers")
   })
 }
+
+test "a name with a tab replaces the one with a space" with scenarios {
+  input =
+    "paper PFT4Z-32Q1X Ada\tLi; ok; ok; ok; ok; done; ok; paper same Cy; ok; ".replace("; ", "\r\n")
+  stdout = """
+    Ada Li, sheet PFT4Z-32Q1X
+    Step  Instruction    A    B Z C V Next
+          this will replace an earlier paper
+       1  LDA 65        65    0 0 0 0    2  right
+       2  SBC 100      221    0 0 1 0    4  right
+       3  JC +2        221    0 0 1 0    8  right
+       4  ADC 5        227    0 0 0 0   10  right
+    Ada Li: 0 slips in 4 rows.
+
+
+    """
+  scores = """
+    Score    %  Sheet        Name
+      4/4  100  PFT4Z-32Q1X  Ada Li
+      4/4  100  PFT4Z-32Q1X  Bo
+
+    Mean: 100%
+    The class: 2 papers, 2 finished without a slip.
+
+    """
+  with_tool(() => {
+    write_file("class.txt", typing([
+      "paper PFT4Z-32Q1X Ada Li; ok; ok; ok; a=226",
+      "paper same Bo; ok; ok; ok; ok",
+    ]))
+    stopped = run_command(mark_class, input: input)
+    expect stopped.stdout == stdout
+    expect stopped.exit_code == 2 and stopped.stderr.contains("line 7")
+    expect run_command("report class.txt") == CommandResult { stdout: scores }
+  })
+}
