@@ -275,3 +275,36 @@ test "a name keeps every letter that there is" {
   book = session.book else panic("the session was given a book")
   expect book.in_order().map(each => each.name.utf8_lossy()) == [name]
 }
+
+// All that's printed and saved for a student who leaves C out, with the tally that names them.
+fn record_of(name: Str, has_book: Bool) -> (Text, List<u8>, Tally, Markbook?) {
+  var session = if has_book {
+    Session.with_book(:file_or_pipe, Markbook.new())
+  } else {
+    Session.new(:file_or_pipe)
+  }
+
+  var printed = ""
+  for line in ["paper PFT4Z-32Q1X {name}", "ok", "ok", "ok", "a=226", "done"] {
+    printed.add(session.reply(line))
+  }
+
+  (printed, session.take_unsaved(), session.take_tally(), session.book)
+}
+
+table NamePart | typed: Str | meant: Str {
+  plain        | "Ada"      | "Ada"
+  accented     | "Zoë"      | "Zoë"
+  escape       | "\u{1b}"   | "\u{1b}"
+  space        | " "        | " "
+  tab          | "\t"       | " "
+}
+
+test "a tab in a name is a space, wherever it's shown, saved or matched" (
+  parts: List<NamePart>,
+  has_book: Bool,
+) {
+  typed = parts.map(part => part.typed).join("")
+  meant = parts.map(part => part.meant).join("")
+  expect record_of("{typed}Li{typed}", has_book) == record_of("{meant}Li{meant}", has_book)
+}
