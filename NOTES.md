@@ -92,6 +92,7 @@ Marking
 - Without a book, a paper that's typed in twice is tallied twice.
 - A name that isn't UTF-8 is refused as a wrong code is, with or without a book, and in a book too.
   Comments needn't be UTF-8.
+- A tab in a name is a space, wherever it's shown, saved or matched.
 - A line in which anything but white space follows a CR is a bad line, even a comment, and in a book
   too. If it's a `paper` line, it's refused as a wrong code is.
 - At a terminal, a bad line can be typed again. In a file or a pipe it ends the run.

@@ -183,7 +183,7 @@ fn Session.start_paper(edit self, details: [u8], edit out: List<u8>) {
   } else if name.bytes.all(byte => byte is ' '..='~') {
     @name.extend(name)
   } else {
-    @name.extend(printf.replace_control_chars(name))
+    @name.extend(printf.replace_control_chars(name.replace("\t", " ")))
   }
 
   feedback.add_paper_heading(edit out, @name, found.code)
