@@ -1,13 +1,7 @@
 # Notes
 
 ## Open questions
-- **May `make --worked N` choose other sheets than `make` does with the same seed?** It does, to keep
-  rule 3: with four rows worked, some 28 of the usual 40 would no longer catch some target. So if N
-  leaves too few rows to catch the targets in, `make` gives up with exit 1, though N is below
-  `--steps`. A code doesn't hold its targets, so `sheet --worked N` can't check this.
-- **Should a key's wrong answers allow for the worked rows?** They don't, since `key` takes no
-  `--worked`. A line whose "From step" is a worked row gives the answer of a student who did that
-  row too. `make` prefers sheets with no starred line like that.
+None.
 
 ## Rules that must always hold
 1. The key is right: it does what the rules printed on the worksheet say.
@@ -41,6 +35,10 @@ Worksheets
   number of rows doesn't give the trace away. At the usual 14, a sheet fits a page of 60 lines.
 - The best sheets are those whose key tells the targets apart. Then come those that fill three
   quarters of their rows, those with a loop, and those that catch the most other misunderstandings.
+- `make --worked N` may choose other sheets than `make` does with the same seed, to keep rule 3. If
+  N leaves too few rows to catch the targets in, it gives up with exit 1. A code doesn't hold its
+  targets, so `sheet --worked N` can't check them.
+- A key's wrong answers are for a student who does every row, even if some were worked.
 - Sheets where a target's "From step" is a worked row come after all others. `make` goes on
   searching for as long as each round of 131,072 programs replaces one.
 - `--worked N` is a whole number, below `--steps` for `make` and below the key's number of rows for
@@ -85,6 +83,7 @@ Marking
 - Where two clash, carry-sticks beats carry-not-set, which beats borrow-reversed. no-wrap beats
   stops-at-limit, overflow-not-set beats overflow-is-carry, always-jumps beats test-reversed, and
   jump-to-number beats the other ways to miscount. overflow-is-carry copies the student's own C.
+  At INC and DEC, count-sets-carry beats the other misunderstandings about C.
 - An explanation is "likely" if it fits more wrong rows than there are right rows that it would have
   got wrong, and for one of its rows no other does better. Ties are all listed. The best one for a
   row is otherwise "perhaps", which the class tally leaves out. A right row counts here only if it's

@@ -127,8 +127,9 @@ Proved, of the processor and the worksheets:
 - Each instruction is fetched from its address, and does what the worksheet's rules say, for any A
   and B. A student's 300 is carried on until a sum wraps it all the way to a byte, so 601 is 89.
 - Each misunderstanding does what its description says, alone or with others, unless A or B is
-  within 1,000 of a billion either way. (The rules and the descriptions are written out again as
-  formulas in src/machine.stet. Only a reader can check that those match the English.)
+  within 1,000 of a billion either way. Where two clash, the one that NOTES.md names wins. (The
+  rules and the descriptions are written out again as formulas in src/machine.stet. Only a reader
+  can check that those match the English.)
 - Every worksheet reaches HALT within its stated number of steps, with the key's answer. (Its
   program is run, and no worksheet can be made from one that doesn't halt.)
 - Each row of a key follows from the one before by those rules, from the start to HALT.

@@ -84,3 +84,15 @@ test "one misunderstanding works on what the other gave" {
   expect after_both("inc; jnz 6", Row { next: 2 }, :jump_from_self, :jump_by_lines)
     == Row { next: 14 }
 }
+
+test "at INC and DEC, count-sets-carry beats the other misunderstandings about C" {
+  other = each(Misunderstanding.carry_sticks, :carry_not_set, :borrow_reversed, :forgets_carry)
+  for (source, b, carry) in [
+    ("inc", 3, false),
+    ("dec", 3, false),
+    ("inc", 255, true),
+    ("dec", 0, true),
+  ] {
+    expect after_both(source, Row { b, carry: not carry }, :count_sets_carry, other)?.carry == carry
+  }
+}
