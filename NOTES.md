@@ -17,8 +17,9 @@ None.
    rightly from their blanks.
 9. Typing any valid row and then `undo` leaves the paper as it was.
 10. However a session ends, the book has every paper whose summary was printed, and no partly saved
-    paper.
-11. A paper read from the book has the marks and findings that it had when it was typed.
+    paper. (A FAT or exFAT disk can't keep this through a power cut.)
+11. A paper read from the book has the marks and findings that it had when it was typed, unless a
+    rule of marking has been corrected since.
 12. One wrong, readable row costs one point, if the student goes on rightly from it as far as the
     program and the sheet's rows allow.
 13. A worked row is exactly the key's row for that step, and no later row is filled in.

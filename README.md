@@ -55,9 +55,7 @@ Run `pencil mark`. It shows each row that it expects, and you type what the stud
 | `undo` | taking back the last typed row, marked or not. Each further `undo` goes back one more |
 | `done` | ending, with a tally of the class's misunderstandings |
 
-The same lines can come from a pipe or a file (`pencil mark FILE`), where `#` starts a comment line.
-There `done` ends only the paper, and the tally comes at the end of the input, so several days' files
-can be marked together:
+The same lines can come from a pipe or a file (`pencil mark FILE`), where `#` starts a comment line:
 
     $ printf 'paper PFT03-G70JX Ada\n175 0 0 0 0 2\nok\nok\nok\na=65\nok\n' | pencil mark
     Ada, sheet PFT03-G70JX
@@ -71,6 +69,10 @@ can be marked together:
        6  JC +2         65    2 0 1 0   14  right, from their own values
     Ada: 1 slip in 6 rows, and didn't reach HALT.
       Likely leaves C out of ADC and SBC (step 5)
+
+There `done` ends only the paper, and the tally comes at the end of the input, so several days'
+files can be marked together. Names have to be in UTF-8, and lines have to end in LF or CR LF. A bad
+line ends the run, and its number is printed.
 
 A row with blanks is one slip. The complete row after it is right if it follows from some value in
 each blank: 0 or 1 for a flag, 0 to 255 for A or B, and any instruction's address for Next.
@@ -90,8 +92,8 @@ To see what a student with some misunderstanding would hand in:
 ## Keeping a markbook
 
 `pencil mark --book marks.txt [FILE]` marks in the same way, and keeps the papers in marks.txt. Each
-needs a name. A paper is saved when it ends, so once you see its summary, a power cut can't lose it.
-The closing tally is the whole book's.
+needs a name. A paper is saved when it ends, so once you see its summary, it's on the disk. The
+closing tally is the whole book's.
 
 To correct a paper, type it again with the same sheet and name. To back out of that, end it with no
 rows. The book holds the same lines that you type, so you can also edit it by hand. Each save
@@ -112,6 +114,13 @@ ended the trace, the missing rows are free, but with under half of the key's row
 
 A paper that stops at an unreadable Next is scored as if that Next were the expected one, since it
 can't show where the student went. So if they really jumped to HALT, they lose the missing rows too.
+
+A book has these limits:
+- Names that look alike may be two students, and then a correction is counted twice. Only extra
+  spaces, tabs and ASCII case are ignored, so Émile isn't émile, a no-break space isn't a space, and
+  é as one character isn't é as two.
+- On a FAT or exFAT disk, as most USB sticks are, a power cut during a save can lose the whole book.
+  Keep it on the laptop's own disk, where a power cut can't lose a paper that's been saved.
 
 ## Exit codes
 
@@ -196,6 +205,10 @@ Only tested:
 - Finding enough good sheets that all differ, saying that a paper "didn't reach HALT", choosing
   which findings to list, the class tally, reading what's typed, and all that's printed. The tests
   compare these with plain versions or with worked examples.
+- That if `mark` exits 0 on a file or a pipe, it has marked every paper there, however its lines end
+  and wherever it has `done`.
+- That two students whose names have different letters are never counted as one, and that a tab in a
+  name is a space.
 - That the book has every paper whose summary was printed, and no part of any other, after simulated
   crashes, power cuts and disk failures. Also that a second session or an edit by hand loses nothing.
 - The report's order, percentages and mean.
