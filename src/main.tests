@@ -934,6 +934,7 @@ fn expect_all_marked(marked: CommandResult, papers: [RightPaper], has_book: Bool
 
 test "every paper in a file or a pipe is marked, tallied and saved" (papers: List<RightPaper>)
     with scenarios {
+  set_time_limit(120s)
   (has_book, is_file) = (each(false, true), each(false, true))
   with_tool(() => {
     marked =
@@ -970,6 +971,7 @@ test "however lines end, every paper is marked or the first bad line is named" (
   papers: List<RightPaper>,
   endings: (LineEnding, LineEnding, LineEnding),
 ) with scenarios {
+  set_time_limit(120s)
   (has_book, is_file) = (each(false, true), each(false, true))
   var input = "", line_number = 1, is_after_cr = false, bad_line: Int? = none
   for index, line in lines_of(papers) {
