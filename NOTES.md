@@ -8,26 +8,23 @@ None.
 2. Every worksheet halts within its stated number of steps.
 3. Each targeted misunderstanding changes the worksheet's answer, also for a student who starts
    below the rows that `make` worked.
-4. An explanation is offered only if it reproduces the student's row exactly.
-5. Later rows are marked from the student's own values, so one slip counts once.
-6. A paper is marked against the program that's printed on it, and no other.
-7. One wrong or unreadable row costs one mark, if the student goes on rightly from it, with each
-   blank in its range.
-8. A student is never said to have a misunderstanding on the strength of a row that could follow
-   rightly from their blanks.
-9. Typing any valid row and then `undo` leaves the paper as it was.
+4. A worked row is exactly the key's row for that step, and no later row is filled in. Every
+   worksheet leaves the student at least one row to do.
+5. A paper is marked against the program that's printed on it, and no other.
+6. One slip counts once. Later rows are marked from the student's own values, so a student who goes
+   on from those by the printed rules loses nothing more, even with an A that isn't a byte. One
+   wrong or unreadable row then costs one mark, with each blank taken to be in its range. If it's
+   readable, and they go on as far as the program and the sheet's rows allow, it costs one point.
+7. An explanation is offered only if it reproduces the student's row exactly. A student is never
+   said to have a misunderstanding on the strength of a row that could follow rightly from their
+   blanks.
+8. Typing any valid row and then `undo` leaves the paper as it was.
+9. If `mark` exits 0 on a file or a pipe, it has marked every paper there.
 10. However a session ends, the book has every paper whose summary was printed, and no partly saved
     paper. (A FAT or exFAT disk can't keep this through a power cut.)
 11. A paper read from the book has the marks and findings that it had when it was typed, unless a
     rule of marking has been corrected since.
-12. One wrong, readable row costs one point, if the student goes on rightly from it as far as the
-    program and the sheet's rows allow.
-13. A worked row is exactly the key's row for that step, and no later row is filled in.
-14. Every worksheet leaves the student at least one row to do.
-15. A student who goes on from their own values by the printed rules, even with an A that isn't a
-    byte, loses nothing more.
-16. If `mark` exits 0 on a file or a pipe, it has marked every paper there.
-17. Two students whose names have different letters are never counted as one.
+12. Two students whose names have different letters are never counted as one.
 
 ## Other rules
 Worksheets
