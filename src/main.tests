@@ -6,11 +6,15 @@ import server/scenarios {
 import tasks
 import ./machine { Row }
 import ./plain { plain_step }
+import ./scenes/helpers { ada, bo, mark_class, type_until, typing, with_tool }
 
 const printed_sheet: Str = embed "../test/expected/sheet.txt"
 const printed_key: Str = embed "../test/expected/key.txt"
 
-fn with_tool(scene: fn()) { scenarios.run(main, autostart: false, scene) }
+fn code_on(page: Str) -> Str { page.words().get(5) else panic("a sheet has a code") }
+
+// Only `make` knows a sheet's targets, so `key` prints this.
+fn without_stars(key: Str) -> Text { key.replace(" (* is targeted)", "").replace(" *", "") }
 
 test "a sheet and its key are printed from the code" with scenarios {
   with_tool(() => {
@@ -62,10 +66,9 @@ test "make prints the worksheets and then the keys, each on a page of its own" w
     printed = made.stdout.split_text(page_break).list()
     expect printed.map(page => page[..3]) == ["PEN", "PEN", "KEY", "KEY"]
     for index in 0..2 {
-      code = printed[index].words().get(5) else panic("a sheet has a code")
-      unstarred = printed[index + 2].replace(" (* is targeted)", "").replace(" *", "")
+      code = code_on(printed[index])
       expect printed[index] == run_command("sheet {code}").stdout
-      expect unstarred == run_command("key {code}").stdout
+      expect without_stars(printed[index + 2]) == run_command("key {code}").stdout
     }
 
     expect printed[3].count(" *\n") == 3
@@ -114,7 +117,7 @@ const right_marks = """
 
 // Ada's first rows are right. The rest are typed with "; " between them.
 fn expect_marks(right_rows: Size, typed: Str, printed: Str) {
-  input = "paper PFT03-G70JX Ada\n{"ok\n".repeat(right_rows)}{typed.replace("; ", "\n")}\n"
+  input = typing(["paper PFT03-G70JX Ada{"; ok".repeat(right_rows)}", typed])
   stdout = "{right_marks.lines()[..2 + right_rows].join("\n")}\n{printed}\n\n"
   with_tool(() => {
     expect run_command("mark", input: input) == CommandResult { stdout }
@@ -426,7 +429,7 @@ fn boxes(row: Row) -> Text {
 }
 
 fn expect_sound_pages(page: Str, key: Str, targets: Int) {
-  code = page.words().get(5) else panic("a sheet has a code")
+  code = code_on(page)
   rows = work_through(page)
   last = rows.last() else panic("a sheet has a step")
   [heading, steps, _, wrong_answers] = key.split_text("\n\n").list() else panic("a key has 4 parts")
@@ -481,18 +484,14 @@ test "make works just the first rows, and sheet and key print its pages again" w
       expect shown[..worked] == rows[..worked].map(row => boxes(row))
       expect shown[worked..].all(row => row == "")
 
-      code = page.words().get(5) else panic("a sheet has a code")
+      code = code_on(page)
       expect run_command("sheet {code} --worked {worked}").stdout == page
-      expect run_command("key {code}").stdout
-        == key.replace(" (* is targeted)", "").replace(" *", "")
+      expect run_command("key {code}").stdout == without_stars(key)
     }
   })
 }
 
 // The tests below are of the markbook.
-
-// Lines are written with "; " between them.
-fn typing(lines: [Str]) -> Text { "{lines.join("\n").replace("; ", "\n")}\n" }
 
 const report_heading = "Score    %  Sheet        Name\n"
 
@@ -556,8 +555,6 @@ test "nothing is reported from a book that's missing or has a bad line" with sce
     }
   })
 }
-
-const mark_class = "mark --book class.txt"
 
 test "a later sitting can replace a paper, or back out of replacing one" with scenarios {
   with_tool(() => {
@@ -689,10 +686,6 @@ test "a paper that a bad line cuts off isn't saved, and same doesn't reach the b
   })
 }
 
-// These are typed just as they're saved.
-const ada = "paper PFT4Z-32Q1X Ada\n65 0 0 0 0 2\n221 0 0 1 0 4\n"
-const bo = "paper PFT4Z-32Q1X Bo\n65 0 0 ? 0 2\n221 0 0 1 0 4\n"
-
 test "a paper is saved if it's ended by a paper line that's refused" with scenarios {
   refused = each("paper same", "paper PFT4Z-32Q1Y Bo")
   with_tool(() => {
@@ -725,12 +718,6 @@ test "a book that can't be written stops the session before anything is typed" w
     pencil = start_command("mark --book {book}", has_terminal: true)
     expect pencil.wait_for_exit(1m) == 3 and read_file("class.txt") == bo
   })
-}
-
-fn type_until(pencil: HostProcess, lines: Str, shown: Str) -> Bool {
-  pencil.type_text(lines)
-  _ = becomes_true(1m, () => pencil.stdout().contains(shown) or pencil.exit_code() is not none)
-  pencil.stdout().contains(shown)
 }
 
 test "whatever fails, the book has each paper that was summed up, and no part of one"
@@ -1054,8 +1041,7 @@ test "a comment needn't be UTF-8" with scenarios {
 }
 
 test "a name with a tab replaces the one with a space" with scenarios {
-  input =
-    "paper PFT4Z-32Q1X Ada\tLi; ok; ok; ok; ok; done; ok; paper same Cy; ok; ".replace("; ", "\r\n")
+  input = typing(["paper PFT4Z-32Q1X Ada\tLi; ok; ok; ok; ok; done; ok; paper same Cy; ok"], "\r\n")
   stdout = """
     Ada Li, sheet PFT4Z-32Q1X
     Step  Instruction    A    B Z C V Next
