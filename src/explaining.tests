@@ -63,7 +63,7 @@ test "the row of any one or two misunderstandings is explained as the plain sear
   }
 }
 
-test "so is any other row" (
+test "any row at all is explained as the plain search does" (
   instruction: Instruction,
   row: Row,
   has: List<Misunderstanding>,

@@ -89,7 +89,7 @@ test "any paper is worded as the plain versions do" (seed: u16) {
   expect_plain_words(students.paper_by_chance(seed))
 }
 
-test "so is one with over a thousand rows" {
+test "a paper with over a thousand rows is worded as the plain versions do" {
   set_time_limit(120s)
   var paper = blank_paper(assemble("inc; halt"))
   for _ in 0..1001 { paper.add(Entry { row: Row { a: 1 } }) }

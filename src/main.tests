@@ -80,7 +80,7 @@ test "make prints the worksheets and then the keys, each on a page of its own" w
   })
 }
 
-test "a request that's out of range is refused" with scenarios {
+test "make refuses a request that's out of range" with scenarios {
   with_tool(() => {
     for options in ["--steps 4", "--steps 61", "--sheets 0", "--target laziness"] {
       refused = run_command("make {options}")
@@ -310,7 +310,8 @@ test "after an A that isn't a byte, V goes by the sheet's rule" with scenarios {
 
 const unwrapped_key: Str = embed "../test/expected/unwrapped_key.txt"
 
-test "so it does in a key and a trace, for a student who never wraps" with scenarios {
+test "in a key and a trace, V goes by the sheet's rule for a student who never wraps"
+    with scenarios {
   with_tool(() => {
     expect run_command("key PDCH7-Z7DDZ") == CommandResult { stdout: unwrapped_key }
     expect run_command("trace PDCH7-Z7DDZ --as no-wrap").stdout.ends_with("\n757 0 1 1 1 18\n")
@@ -810,7 +811,7 @@ test "the papers after done are marked and saved" with scenarios {
   })
 }
 
-test "without a book, they're numbered on and tallied once" with scenarios {
+test "without a book, the papers after done are numbered on and tallied once" with scenarios {
   stdout = """
     Paper 1, sheet PFT4Z-32Q1X
     Step  Instruction    A    B Z C V Next
@@ -1020,7 +1021,7 @@ test "a name that isn't UTF-8 is refused, with or without a book, and in a book"
   })
 }
 
-test "it ends the paper before it, as a wrong code does, and the next needs a code" with scenarios {
+test "a name that isn't UTF-8 ends the paper above, and the next one needs a code" with scenarios {
   with_tool(() => {
     pencil = start_command(mark_class, has_terminal: true)
     pencil.type_bytes(concat([ada, "paper same ", oleg_1251, "\nok\npaper same Oleg\ndone\n"]))

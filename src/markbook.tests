@@ -27,7 +27,7 @@ test "a paper with no rows counts only if it's the first" {
   expect book.listing() == ["Ada: {rows}"]
 }
 
-test "other papers are all kept, by the bytes of the name in lower case, and then by code" {
+test "papers that differ are all kept, in order of the name's bytes in lower case, then the code" {
   var book = Markbook.new()
   for name in ["é", "É", "Zoe", "BoLi", "Bo  Li", "Bo Ja", "bo", "_"] {
     book.add_right_rows(name, "PFT4Z-32Q1X", 1)

@@ -124,6 +124,10 @@ test "pages are laid out as the plain ones are, for every number of steps" {
   }
 }
 
-test "so are any sheet's" (seed: Seed, steps: Steps, targets: List<Misunderstanding>) {
+test "any sheet's pages are laid out as the plain ones are" (
+  seed: Seed,
+  steps: Steps,
+  targets: List<Misunderstanding>,
+) {
   expect_plain_pages(Worksheet.of(seed, steps) else return, targets)
 }

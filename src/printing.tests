@@ -34,7 +34,7 @@ test "a sentence is wrapped as the plain version does" (words: u8) {
   expect written == out
 }
 
-test "so is one that takes several writes" {
+test "a sentence that takes several writes is wrapped as the plain version does" {
   names = List.filled_by(6000, number => "Zoë {number}").join(", ")
   var writes = List<List<u8>>()
   write_wrapped(

@@ -165,7 +165,7 @@ test "screening chooses what the plain search does, for each target" {
   expect_plain_choice(0, 1, each(6, 14, 30), [each(Misunderstanding.all)])
 }
 
-test "it does so where the seeds wrap round, and with no targets or repeated ones" {
+test "screening matches the plain search where seeds wrap, and with no targets or repeated ones" {
   set_time_limit(120s)
   expect_plain_choice(seed_count - 100, 1, 20, [])
   expect_plain_choice(0, 6, 20, [:carry_not_set, :forgets_carry, :forgets_carry, :no_wrap])
@@ -178,18 +178,24 @@ test "a program that two seeds propose is chosen once" {
   expect_plain_choice(0, 6, 5, [:stops_at_limit])
 }
 
-test "it does so for any seeds, steps and targets" (first: Seed, steps: Steps) {
+test "screening matches the plain search for any seeds, steps and targets" (
+  first: Seed,
+  steps: Steps,
+) {
   targets = List.filled_by(Sim.below(6), _ => sim.one_of(Misunderstanding.all))
   expect_plain_choice(first, 1, steps, targets)
 }
 
-test "it does so with rows worked, up to all but the last" {
+test "screening matches the plain search with rows worked, up to all but the last" {
   set_time_limit(120s)
   (steps, worked) = each((5, 4), (14, 4), (14, 13), (30, 15), (60, 59))
   for targets in [usual, [:forgets_carry], []] { expect_plain_choice(0, 1, steps, targets, worked) }
 }
 
-test "it does so for any number of worked rows" (first: Seed, steps: Steps) {
+test "screening matches the plain search for any number of worked rows" (
+  first: Seed,
+  steps: Steps,
+) {
   targets = List.filled_by(Sim.below(4), _ => sim.one_of(Misunderstanding.all))
   expect_plain_choice(first, 1, steps, targets, Sim.below(steps))
 }

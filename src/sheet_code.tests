@@ -56,7 +56,7 @@ fn checksum_of_programs(steps: Steps) -> u32 {
   sum
 }
 
-test "they do so for every number of steps, and old codes find the same answers" {
+test "for every number of steps, seeds and codes give the first version's programs and answers" {
   steps = each(5..=60)
   line = first_version.lines()[steps - 5]
   code = line.words().list()[2]

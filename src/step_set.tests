@@ -6,7 +6,7 @@ pub fn listed(set: StepSet) -> List<Int> {
 
 fn in_order(numbers: [u8]) -> List<Int> { Set.of(numbers.map(n => Int(n) + 1)).keys().sorted() }
 
-test "it holds early and late steps alike" (some_steps: List<u8>, others: List<u8>) {
+test "a set of steps holds early and late ones alike" (some_steps: List<u8>, others: List<u8>) {
   var set = StepSet.of(in_order(some_steps))
   other = StepSet.of(in_order(others))
   expect set.size() == in_order(some_steps).size
