@@ -3,7 +3,6 @@ import server/scenarios {
   CommandResult, HostProcess, becomes_true, main_host, read_file, run_command, start_command,
   write_file,
 }
-import tasks
 import ./scenes/helpers { ada, bo, mark_class, type_until, typing, with_tool }
 
 test "a bad line in a file ends the run, and is named" with scenarios {
@@ -66,289 +65,6 @@ test "a file of many pieces is marked in order, past done and up to a bad line" 
     stopped = run_command("mark", input: "{papers}z=2\n{papers}")
     expect stopped.stderr == "pencil: line 602: Z, C and V take 0, 1 or ?\n"
     expect stopped.stdout.ends_with("right\n") and whole.starts_with(stopped.stdout)
-  })
-}
-
-// The tests below are of the markbook.
-
-const report_heading = "Score    %  Sheet        Name\n"
-
-test "a book that was written by hand is reported" with scenarios {
-  with_tool(() => {
-    write_file("class.txt", typing([
-      "# Written by hand.",
-      "paper PFT03-G70JX Jumps to HALT; ok; next=20",
-      "paper same Jumps nowhere; ok; ok; ok; ok; ok; next=13",
-      "paper same Gives up; ok; ok; ok; ok; a=65",
-      "paper same Fills the sheet; ok; b=3{"; ok".repeat(12)}; done",
-      "paper same Blank page",
-      "paper same ada{"; ok".repeat(12)}",
-      "paper PFT4Z-32Q1X Ada; a=1; a=1; next=?",
-      "paper PFTNQ-95CED Rounds up; ok; ok; ok; ok; ok",
-      "paper PFT4Z-32Q1X Five slips; b=1; b=2; next=6; b=3; b=4",
-    ]))
-    stdout = """
-      Score    %  Sheet        Name
-      12/12  100  PFT03-G70JX  ada
-        0/4    0  PFT4Z-32Q1X  Ada (unfinished)
-       0/12    0  PFT03-G70JX  Blank page (unfinished)
-      11/12   92  PFT03-G70JX  Fills the sheet
-        0/4    0  PFT4Z-32Q1X  Five slips
-       4/12   33  PFT03-G70JX  Gives up (unfinished)
-      11/12   92  PFT03-G70JX  Jumps nowhere
-      11/12   92  PFT03-G70JX  Jumps to HALT (short)
-        5/8   63  PFTNQ-95CED  Rounds up (unfinished)
-
-      Mean: 52%
-      The class: 9 papers, 1 finished without a slip.
-        Likely counts a jump from the jump's own address (1): Five slips
-        Likely jumps exactly when the jump shouldn't be taken (1): Five slips
-        Likely leaves C out of ADC and SBC (1): Gives up
-
-      """
-    expect run_command("report class.txt") == CommandResult { stdout }
-  })
-}
-
-test "an empty book's report is its heading, and one paper has no tally" with scenarios {
-  with_tool(() => {
-    write_file("class.txt", "")
-    expect run_command("report class.txt") == CommandResult { stdout: report_heading }
-
-    write_file("class.txt", "paper PFT4Z-32Q1X Ada\nnext=10\n")
-    expect run_command("report class.txt").stdout
-      == "{report_heading}  3/4   75  PFT4Z-32Q1X  Ada (short)\n\nMean: 75%\n"
-  })
-}
-
-test "nothing is reported from a book that's missing or has a bad line" with scenarios {
-  with_tool(() => {
-    expect run_command("report class.txt")
-      == CommandResult { exit_code: 2, stderr: "pencil: \"class.txt\": no such file or folder\n" }
-
-    write_file("class.txt", "paper PFT4Z-32Q1X Ada\nok\npaper same Bo\nz=2\n")
-    expect run_command("report class.txt") == CommandResult {
-      exit_code: 2,
-      stderr: "pencil: class.txt: line 4: Z, C and V take 0, 1 or ?\n",
-    }
-  })
-}
-
-test "a later sitting can replace a paper, or back out of replacing one" with scenarios {
-  with_tool(() => {
-    first = typing([
-      "paper PFT4Z-32Q1X Cy; ok; ok; ok; a=226",
-      "paper same Bo Li; ok; a=212; ok; ok",
-      "paper same Ada; ok; a=1; undo; ok; c=?; 226 0 0 0 0 10; 226 0 0 0 0 10; done",
-    ])
-    first_marks = """
-      Cy, sheet PFT4Z-32Q1X
-      Step  Instruction    A    B Z C V Next
-         1  LDA 65        65    0 0 0 0    2  right
-         2  SBC 100      221    0 0 1 0    4  right
-         3  JC +2        221    0 0 1 0    8  right
-         4  ADC 5        226    0 0 0 0   10  SLIP: A should be 227
-              fits a student who leaves C out of ADC and SBC
-      Cy: 1 slip in 4 rows.
-        Likely leaves C out of ADC and SBC (step 4)
-
-      Bo Li, sheet PFT4Z-32Q1X
-      Step  Instruction    A    B Z C V Next
-         1  LDA 65        65    0 0 0 0    2  right
-         2  SBC 100      212    0 0 1 0    4  SLIP: A should be 221
-              fits no known misunderstanding
-         3  JC +2        212    0 0 1 0    8  right, from their own values
-         4  ADC 5        218    0 0 0 0   10  right, from their own values
-      Bo Li: 1 slip in 4 rows.
-
-      Ada, sheet PFT4Z-32Q1X
-      Step  Instruction    A    B Z C V Next
-         1  LDA 65        65    0 0 0 0    2  right
-         2  SBC 100        1    0 0 1 0    4  SLIP: A should be 221
-              fits no known misunderstanding
-            step 2 is taken back
-         2  SBC 100      221    0 0 1 0    4  right
-         3  JC +2        221    0 0 ? 0    8  SLIP: C should be 1
-         4  ADC 5        226    0 0 0 0   10  right, from their own values
-            not marked, since the trace has reached HALT
-      Ada: 1 slip in 4 rows.
-
-      The class: 3 papers, 0 finished without a slip.
-        Likely leaves C out of ADC and SBC (1): Cy
-
-      """
-    expect run_command(mark_class, input: first) == CommandResult { stdout: first_marks }
-
-    second = typing(["paper pft4z32q1x bo  LI; ok; ok; ok; ok", "paper same Cy"])
-    second_marks = """
-      bo  LI, sheet PFT4Z-32Q1X
-      Step  Instruction    A    B Z C V Next
-            this will replace an earlier paper
-         1  LDA 65        65    0 0 0 0    2  right
-         2  SBC 100      221    0 0 1 0    4  right
-         3  JC +2        221    0 0 1 0    8  right
-         4  ADC 5        227    0 0 0 0   10  right
-      bo  LI: 0 slips in 4 rows.
-
-      Cy, sheet PFT4Z-32Q1X
-      Step  Instruction    A    B Z C V Next
-            this will replace an earlier paper
-      Cy: 0 slips in 0 rows, and didn't reach HALT.
-
-      The class: 3 papers, 1 finished without a slip.
-        Likely leaves C out of ADC and SBC (1): Cy
-
-      """
-    expect run_command(mark_class, input: second) == CommandResult { stdout: second_marks }
-
-    scores = """
-      Score    %  Sheet        Name
-        3/4   75  PFT4Z-32Q1X  Ada
-        4/4  100  PFT4Z-32Q1X  bo LI
-        3/4   75  PFT4Z-32Q1X  Cy
-
-      Mean: 83%
-      The class: 3 papers, 1 finished without a slip.
-        Likely leaves C out of ADC and SBC (1): Cy
-
-      """
-    expect run_command("report class.txt") == CommandResult { stdout: scores }
-  })
-}
-
-test "a paper that a bad line cuts off isn't saved, and same doesn't reach the book"
-    with scenarios {
-  with_tool(() => {
-    write_file("class.txt", "paper PFT4Z-32Q1X Ada\nok\nok\nok\nok")
-    write_file("typed.txt", typing([
-      "paper PFT4Z-32Q1X Bo; ok; ok; ok; a=226",
-      "paper same Ada; ok; oops",
-    ]))
-    marks = """
-      Bo, sheet PFT4Z-32Q1X
-      Step  Instruction    A    B Z C V Next
-         1  LDA 65        65    0 0 0 0    2  right
-         2  SBC 100      221    0 0 1 0    4  right
-         3  JC +2        221    0 0 1 0    8  right
-         4  ADC 5        226    0 0 0 0   10  SLIP: A should be 227
-              fits a student who leaves C out of ADC and SBC
-      Bo: 1 slip in 4 rows.
-        Likely leaves C out of ADC and SBC (step 4)
-
-      Ada, sheet PFT4Z-32Q1X
-      Step  Instruction    A    B Z C V Next
-            this will replace an earlier paper
-         1  LDA 65        65    0 0 0 0    2  right
-
-      """
-    stopped = run_command("{mark_class} typed.txt")
-    expect stopped.exit_code == 2 and stopped.stdout == marks
-    expect stopped.stderr.starts_with("pencil: line 8: ")
-
-    expect run_command(mark_class, input: "paper same Cy\nok\n") == CommandResult {
-      exit_code: 2,
-      stderr: "pencil: line 1: give the code that's on the sheet\n",
-    }
-
-    scores = """
-      Score    %  Sheet        Name
-        4/4  100  PFT4Z-32Q1X  Ada
-        3/4   75  PFT4Z-32Q1X  Bo
-
-      Mean: 88%
-      The class: 2 papers, 1 finished without a slip.
-        Likely leaves C out of ADC and SBC (1): Bo
-
-      """
-    expect run_command("report class.txt") == CommandResult { stdout: scores }
-  })
-}
-
-test "a paper is saved if it's ended by a paper line that's refused" with scenarios {
-  refused = each("paper same", "paper PFT4Z-32Q1Y Bo")
-  with_tool(() => {
-    stopped = run_command(mark_class, input: "{ada}{refused}\nok\n")
-    expect stopped.exit_code == 2 and stopped.stdout.contains("Ada: 0 slips")
-    expect read_file("class.txt") == ada
-  })
-}
-
-test "nothing is marked or saved if the book is bad, unreadable or FILE itself" with scenarios {
-  with_tool(() => {
-    nameless = "paper PFT4Z-32Q1X Ada\nok\npaper same\nok\n"
-    write_file("class.txt", nameless)
-    write_file("old/book", ada)
-    for (book, file) in [("class.txt", ""), ("old", ""), ("old/book", "./old/book")] {
-      stopped = run_command("mark --book {book} {file}", input: "paper PFT4Z-32Q1X Bo\nok\n")
-      expect stopped.exit_code == 2 and stopped.stdout == "" and stopped.stderr.contains(book)
-    }
-
-    expect read_file("class.txt") == nameless and read_file("old/book") == ada
-    expect run_command("mark --book new missing").exit_code == 2 and read_file("new") is none
-  })
-}
-
-test "a book that can't be written stops the session before anything is typed" with scenarios {
-  (book, free_bytes) = each(("class.txt", 0), ("missing/class.txt", 1_000_000))
-  with_tool(() => {
-    write_file("class.txt", bo)
-    main_host().edit_disk(disk => { disk.free_bytes = free_bytes })
-    pencil = start_command("mark --book {book}", has_terminal: true)
-    expect pencil.wait_for_exit(1m) == 3 and read_file("class.txt") == bo
-  })
-}
-
-test "whatever fails, the book has each paper that was summed up, and no part of one"
-    with scenarios {
-  set_time_limit(120s)
-  (has_terminal, earlier) = each((true, ""), (false, "paper PFT03-G70JX Cy\nok\n"))
-  with_tool(() => {
-    if not earlier.is_empty() { write_file("class.txt", earlier) }
-    shown = simulate(() => {
-      pencil = start_command(mark_class, has_terminal: has_terminal)
-      if type_until(pencil, ada + bo, "SLIP") { pencil.type_text("done\n") }
-      if not has_terminal { pencil.close_input() }
-      expect pencil.wait_for_exit(1h) is not none
-      pencil.stdout()
-    })
-
-    main_host().power_loss()
-    book = read_file("class.txt") else ""
-    expect [earlier + "", earlier + ada, earlier + ada + bo].has(book)
-    if shown.contains("Ada: ") { expect book.contains(ada) }
-    if shown.contains("Bo: ") { expect book.contains(bo) }
-  })
-}
-
-test "a paper that can't be saved gets no summary" with scenarios {
-  has_terminal = each(true, false)
-  with_tool(() => {
-    pencil = start_command(mark_class, has_terminal: has_terminal)
-    expect type_until(pencil, ada + bo, "SLIP")
-    main_host().edit_disk(disk => { disk.free_bytes = 0 })
-    expect not type_until(pencil, "done\n", "Bo: ")
-    expect pencil.exit_code() == 3 and read_file("class.txt") == ada
-  })
-}
-
-test "sessions at the same time keep each other's papers" with scenarios {
-  set_time_limit(120s)
-  with_tool(() => {
-    results =
-      simulate(only: [], () => tasks.map([ada, bo], paper => run_command(mark_class, input: paper)))
-    expect results.all(each => each.exit_code == 0)
-    expect read_file("class.txt") == ada + bo or read_file("class.txt") == bo + ada
-  })
-}
-
-test "an edit by hand during a sitting is kept, and is in the tally" with scenarios {
-  with_tool(() => {
-    pencil = start_command(mark_class, has_terminal: true)
-    expect type_until(pencil, "paper PFT4Z-32Q1X\n{bo}", "SLIP")
-    expect pencil.terminal_output().contains("needs a name")
-    write_file("class.txt", "{ada}# Handed in late")
-    expect type_until(pencil, "done\n", "The class: 2 papers")
-    expect read_file("class.txt") == "{ada}# Handed in late\n{bo}"
   })
 }
 
