@@ -1,6 +1,52 @@
 // The commands that main.stet carries out by itself. The others' tests are in scenes/, by subject.
-import server/scenarios { run_command }
+import server/scenarios { CommandResult, run_command }
 import ./scenes/helpers { with_tool }
+
+test "list names each misunderstanding and says what it does" with scenarios {
+  stdout = """
+    forgets-carry      leaves C out of ADC and SBC
+    carry-not-set      writes C = 0 even when the result doesn't fit
+    carry-sticks       never puts C back to 0
+    borrow-reversed    writes C the wrong way round after subtracting
+    count-sets-carry   lets INC and DEC change C
+    overflow-is-carry  copies C into V
+    overflow-not-set   writes V = 0 even after a signed overflow
+    no-wrap            keeps a result that's above 255 or below 0
+    stops-at-limit     stops at 255 or 0 instead of wrapping
+    compare-stores     puts CMP's result in A
+    jump-from-self     counts a jump from the jump's own address
+    jump-to-number     takes a forward jump's number as its address
+    jump-by-lines      counts a jump in instructions, not bytes
+    always-jumps       jumps whatever the flag is
+    test-reversed      jumps exactly when the jump shouldn't be taken
+
+    """
+  with_tool(() => { expect run_command("list") == CommandResult { stdout } })
+}
+
+test "trace prints the rows of a student with two misunderstandings" with scenarios {
+  stdout = """
+    paper PFT03-G70JX carry-not-set + no-wrap
+    175 0 0 0 0 2
+    175 2 0 0 0 4
+    -20 2 0 0 0 6
+    -20 2 0 0 0 8
+    65 2 0 0 0 10
+    65 2 0 0 0 12
+    -150 2 0 0 0 14
+    25 2 0 0 1 16
+    25 1 0 0 1 18
+    25 1 0 0 1 14
+    200 1 0 0 0 16
+    200 0 1 0 0 18
+    200 0 1 0 0 20
+
+    """
+  with_tool(() => {
+    expect run_command("trace pfto3g7ojx --as no-wrap --as carry-not-set")
+      == CommandResult { stdout }
+  })
+}
 
 test "an imagined student's rows can be marked" with scenarios {
   with_tool(() => {

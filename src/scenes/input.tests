@@ -273,3 +273,78 @@ test "a line with text after a CR ends the paper above only if it's a paper line
     if command == mark_class { expect (read_file("class.txt") == ada) == ends_paper }
   })
 }
+
+test "a byte-order mark at the start of a pipe is skipped, and isn't a line" with scenarios {
+  input = typing(["\u{feff}paper PFT4Z-32Q1X Ada; ok; ok; ok; ok", "paper same Bo\rok"])
+  stdout = """
+    Ada, sheet PFT4Z-32Q1X
+    Step  Instruction    A    B Z C V Next
+       1  LDA 65        65    0 0 0 0    2  right
+       2  SBC 100      221    0 0 1 0    4  right
+       3  JC +2        221    0 0 1 0    8  right
+       4  ADC 5        227    0 0 0 0   10  right
+    Ada: 0 slips in 4 rows.
+
+
+    """
+  with_tool(() => {
+    stopped = run_command("mark", input: input)
+    expect stopped.exit_code == 2 and stopped.stdout == stdout and stopped.stderr.contains("line 6")
+  })
+}
+
+test "a book and a file may each have a byte-order mark and CR LF" with scenarios {
+  book = "\u{feff}paper PFT4Z-32Q1X Zoë Li\r\nok\r\nok\r\nok\r\na=226"
+  papers = [
+    "\u{feff}paper PFT4Z-32Q1X Bo; ok; ok; ok; a=226",
+    "# Late;  PAPER Same ZOë  li; ok; ok; ok; ok",
+    "paper PFT4Z-32Q1Y Cy; ok",
+  ]
+  marks = """
+    Bo, sheet PFT4Z-32Q1X
+    Step  Instruction    A    B Z C V Next
+       1  LDA 65        65    0 0 0 0    2  right
+       2  SBC 100      221    0 0 1 0    4  right
+       3  JC +2        221    0 0 1 0    8  right
+       4  ADC 5        226    0 0 0 0   10  SLIP: A should be 227
+            fits a student who leaves C out of ADC and SBC
+    Bo: 1 slip in 4 rows.
+      Likely leaves C out of ADC and SBC (step 4)
+
+    ZOë  li, sheet PFT4Z-32Q1X
+    Step  Instruction    A    B Z C V Next
+          this will replace an earlier paper
+       1  LDA 65        65    0 0 0 0    2  right
+       2  SBC 100      221    0 0 1 0    4  right
+       3  JC +2        221    0 0 1 0    8  right
+       4  ADC 5        227    0 0 0 0   10  right
+    ZOë  li: 0 slips in 4 rows.
+
+
+    """
+  scores = """
+    Score    %  Sheet        Name
+      3/4   75  PFT4Z-32Q1X  Bo
+      4/4  100  PFT4Z-32Q1X  ZOë li
+
+    Mean: 88%
+    The class: 2 papers, 1 finished without a slip.
+      Likely leaves C out of ADC and SBC (1): Bo
+
+    """
+  with_tool(() => {
+    write_file("class.txt", book)
+    write_file("typed.txt", typing(papers, "\r\n"))
+    stopped = run_command("{mark_class} typed.txt")
+    expect stopped.exit_code == 2 and stopped.stdout == marks and stopped.stderr.contains("line 12")
+    expect run_command("report class.txt") == CommandResult { stdout: scores }
+  })
+}
+
+test "a byte-order mark anywhere else makes a bad line" with scenarios {
+  (command, is_file) = (each("mark", mark_class), each(false, true))
+  with_tool(() => {
+    stopped = run_on(command, "\u{feff}{ada}\u{feff}{bo}", is_file)
+    expect stopped.exit_code == 2 and stopped.stderr.starts_with("pencil: line 4: ")
+  })
+}

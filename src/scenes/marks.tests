@@ -4,7 +4,7 @@ import ./helpers { typing, with_tool }
 
 const typed_papers: Str = embed "../../test/expected/papers.txt"
 const marked_papers: Str = embed "../../test/expected/marks.txt"
-
+const mixed_marks: Str = embed "../../test/expected/mixed_marks.txt"
 const unwrapped_key: Str = embed "../../test/expected/unwrapped_key.txt"
 
 const right_marks = """
@@ -43,6 +43,19 @@ fn expect_marks(right_rows: Size, typed: Str, printed: Str) {
 test "papers are marked, and their slips explained" with scenarios {
   with_tool(() => {
     expect run_command("mark", input: typed_papers) == CommandResult { stdout: marked_papers }
+  })
+}
+
+test "a class with pairs of misunderstandings, miscopies and a tie is marked" with scenarios {
+  input = typing([
+    "paper PFT4Z-32Q1X Ada   Li; ok; a=-35 c=0; ok; ok; ok",
+    "paper same Bo; ok; a=212; 221 0 0 1 0 8; ok",
+    "paper same Cy; ok; next=8; 221 0 0 1 0 8; ok",
+    "paper same Di; ok; ok; next=10; 221 0 0 1 0 12; undo; 227 0 0 0 0 10",
+    "paper PFT03-G70JX Ed; ok; ok; ok; next=14; ok",
+  ])
+  with_tool(() => {
+    expect run_command("mark", input: input) == CommandResult { stdout: mixed_marks }
   })
 }
 

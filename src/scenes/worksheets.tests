@@ -8,7 +8,7 @@ const page_break = "\u{c}"
 
 const printed_sheet: Str = embed "../../test/expected/sheet.txt"
 const printed_key: Str = embed "../../test/expected/key.txt"
-
+const made_sheet: Str = embed "../../test/expected/made_sheet.txt"
 const worked_sheets: Str = embed "../../test/expected/worked_sheets.txt"
 
 fn code_on(page: Str) -> Str { page.words().get(5) else panic("a sheet has a code") }
@@ -159,6 +159,15 @@ test "make prints the worksheets and then the keys, each on a page of its own" w
     }
 
     expect run_command("make -n 2 --seed 1 --no-keys").stdout == printed[..2].join(page_break)
+  })
+}
+
+test "make prints a seed's sheet with a row worked, and its key with the target starred"
+    with scenarios {
+  set_time_limit(120s)
+  with_tool(() => {
+    made = run_command("make --steps 6 --seed 1 --target forgets-carry --worked 1")
+    expect made.exit_code == 0 and made.stdout == made_sheet
   })
 }
 
