@@ -1,5 +1,5 @@
 import ./plain { assemble, bytes_of, plain_step }
-import ./students { blank_paper }
+import ./students { blank_paper, paper_after }
 import ./worksheet { Worksheet }
 
 const triple = "ldb 3; lda 0; adc 100; dec; jnz -6; halt"
@@ -9,14 +9,8 @@ fn Paper.carry_on(edit self, count: Int) {
   for _ in 0..count { @add(Entry { row: @expected() else return }) }
 }
 
-fn paper_after(rows: Int) -> Paper {
-  var paper = blank_paper(assemble(triple))
-  paper.carry_on(rows)
-  paper
-}
-
 test "a slip that's carried on counts once" {
-  var paper = paper_after(2)
+  var paper = paper_after(triple, 2)
   paper.add(Entry { row: Row { a: 101, b: 3, next: 6 } })
   paper.carry_on(20)
   expect paper.marks.map(mark => mark.verdict)[..5] == [:right, :right, :slip, :follows, :follows]
@@ -25,7 +19,7 @@ test "a slip that's carried on counts once" {
 }
 
 test "a miscopied row counts once, even after another slip" {
-  var paper = paper_after(2)
+  var paper = paper_after(triple, 2)
   paper.add(Entry { row: Row { a: 101, b: 3, next: 6 } })
   paper.add(Entry { row: Row { a: 110, b: 2, next: 8 } })
   paper.add(Entry { row: Row { a: 101, b: 2, next: 4 } })
@@ -34,7 +28,7 @@ test "a miscopied row counts once, even after another slip" {
 
 // Marking looks back one row only.
 test "off the key, the row after two miscopied ones in a row is a slip too" {
-  var paper = paper_after(2)
+  var paper = paper_after(triple, 2)
   paper.add(Entry { row: Row { a: 101, b: 3, next: 6 } })
   paper.add(Entry { row: Row { a: 110, b: 2, next: 8 } })
   paper.add(Entry { row: Row { a: 101, b: 7, next: 4 } })
@@ -43,24 +37,24 @@ test "off the key, the row after two miscopied ones in a row is a slip too" {
 }
 
 test "a paper has halted if its last Next is HALT's, or is lost and should have been" {
-  expect not paper_after(each(0, 10)).has_halted()
+  expect not paper_after(triple, each(0, 10)).has_halted()
 
   // HALT is at 10, and the key has eleven rows.
   for (rows, next, has_halted) in [(2, 10, true), (2, 5, false), (10, 5, true), (10, 4, false)] {
-    var paper = paper_after(rows)
+    var paper = paper_after(triple, rows)
     paper.add(Entry { row: Row { ..paper.key[rows], next } })
     expect paper.slips() == 1 and paper.has_halted() == has_halted
   }
 }
 
 test "after an address where nothing runs, the student's registers are still used" {
-  var paper = paper_after(2)
+  var paper = paper_after(triple, 2)
   paper.add(Entry { row: Row { a: 7, b: 3, next: each(-2, 5, 10, 12) } })
   expect paper.expected() == Row { a: 7, b: 2, next: 8 }
 }
 
 test "after a Next that's miscopied as HALT's, a row that goes on is marked, right or wrong" {
-  var paper = paper_after(3)
+  var paper = paper_after(triple, 3)
   paper.add(Entry { row: Row { a: 100, b: 2, next: 10 } })
 
   // The next instruction is a jump, so even its right row changes only Next.
@@ -70,7 +64,7 @@ test "after a Next that's miscopied as HALT's, a row that goes on is marked, rig
 }
 
 test "a row with a gap is a slip, and isn't explained" {
-  var paper = paper_after(4)
+  var paper = paper_after(triple, 4)
   paper.add(Entry { row: Row { a: 100, b: 2, next: 2 }, blanks: no_blanks.plus(:carry) })
   expect paper.slips() == 1 and paper.marks[4].explanations.is_empty()
 
@@ -133,13 +127,13 @@ test "if several instructions give the row after a blank Next, the expected or t
 
 test "a blank register holds only a byte" {
   (b, verdict) = each((0, Verdict.follows), (255, :follows), (256, :slip), (-1, :slip))
-  var paper = blank_paper(assemble(triple))
+  var paper = paper_after(triple, 0)
   paper.add(Entry { row: Row { b: 3, next: 2 }, blanks: no_blanks.plus(:b) })
   expect paper.verdict(Entry { row: Row { b, next: 4 } }) == verdict
 }
 
 test "a row may follow from a blank beside a Next where nothing runs" {
-  var paper = paper_after(2)
+  var paper = paper_after(triple, 2)
   next = each(5, 10)
   paper.add(Entry { row: Row { a: 100, b: 3, next }, blanks: no_blanks.plus(:a) })
   paper.add(Entry { row: Row { a: 7, b: 2, next: 8 } })
@@ -147,7 +141,7 @@ test "a row may follow from a blank beside a Next where nothing runs" {
 }
 
 test "a row for HALT is known by the expected values in the blanks above it" {
-  var paper = paper_after(2)
+  var paper = paper_after(triple, 2)
   paper.add(Entry { row: Row { a: 100, b: 3, next: 10 }, blanks: no_blanks.plus(:b) })
   expect paper.is_past_halt(Entry { row: Row { a: 100, b: 3, next: each(8, 10) } })
   expect not paper.is_past_halt(Entry { row: Row { a: 100, b: 9, next: 10 } })

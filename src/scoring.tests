@@ -2,37 +2,33 @@ import random
 import ./blanks { no_blanks }
 import ./machine { Row }
 import ./marking { Entry }
-import ./plain { assemble, bytes_of, plain_step }
-import ./students { blank_paper }
+import ./plain { bytes_of, plain_step }
+import ./students { blank_paper, paper_after }
 
 // The key has eight rows, and HALT is at 10.
-fn paper_after(rows: Size) -> Paper {
-  var paper = blank_paper(assemble("ldb 2; lda 0; adc 100; dec; jnz -6; halt"))
-  for index in 0..rows { paper.add(Entry { row: paper.key[index] }) }
-  paper
-}
+const double = "ldb 2; lda 0; adc 100; dec; jnz -6; halt"
 
 test "a student who stops early loses a point for each missing row" {
   rows = each(0..8)
-  expect score(paper_after(rows)) == Score { points: rows, out_of: 8, extent: :unfinished }
-  expect score(paper_after(8)) == Score { points: 8, out_of: 8, extent: :full }
+  expect score(paper_after(double, rows)) == Score { points: rows, out_of: 8, extent: :unfinished }
+  expect score(paper_after(double, 8)) == Score { points: 8, out_of: 8, extent: :full }
 }
 
 test "rows that are missing because a slip ended the trace are free, but under half is short" {
   (rows, extent) = each((1, Extent.short), (3, :short), (4, :full), (7, :full))
-  var paper = paper_after(rows - 1)
+  var paper = paper_after(double, rows - 1)
   paper.add(Entry { row: Row { ..paper.key[rows - 1], next: each(10, -2, 5, 12) } })
   expect score(paper) == Score { points: 7, out_of: 8, extent }
 }
 
 test "a blank Next counts as the expected one" {
-  var paper = paper_after(2)
+  var paper = paper_after(double, 2)
   paper.add(Entry { row: paper.key[2], blanks: no_blanks.plus(:next) })
   expect score(paper) == Score { points: 2, out_of: 8, extent: :unfinished }
 }
 
 test "no score is below 0, and a paper with the key's number of rows is never unfinished" {
-  var paper = paper_after(0)
+  var paper = paper_after(double, 0)
   for b in 0..each(8, 9) { paper.add(Entry { row: Row { b: 50 + b, next: 2 } }) }
   expect score(paper) == Score { points: 0, out_of: 8, extent: :full }
 }

@@ -5,6 +5,7 @@ import ./machine { Program, Row }
 import ./marking { Entry, Paper }
 import ./misunderstandings { Misunderstanding, Variant, correct }
 import ./notation { Column }
+import ./plain { assemble }
 import ./tracing
 import ./worksheet { Worksheet }
 
@@ -12,6 +13,13 @@ import ./worksheet { Worksheet }
 pub fn blank_paper(program: Program) -> Paper {
   expect tracing.answer(program, 60, correct) is not none
   Paper.with_key(program, tracing.trace(program, 60, correct))
+}
+
+// The student has written the key's first rows, of a program such as "lda 200; jc -4; halt".
+pub fn paper_after(source: Str, rows: Size) -> Paper {
+  var paper = blank_paper(assemble(source))
+  for index in 0..rows { paper.add(Entry { row: paper.key[index] }) }
+  paper
 }
 
 pub fn sheet_by_chance(edit rng: Rng) -> Worksheet {
