@@ -22,7 +22,7 @@ pub fn Finding.is_likely(self) -> Bool { @weight() > 0 }
 // The student wrote a complete, wrong row at this step, and the variant gives it in every box.
 spec fn explains(paper: Paper, variant: Variant, step: Int) -> Bool {
   paper.marks.get(step - 1) is some(mark)
-    and not mark.written.has_gaps()
+    and not mark.written.has_blanks()
     and mark.verdict == :slip
     and paper.program.step(mark.before, variant) == mark.written.row
 }
@@ -30,7 +30,7 @@ spec fn explains(paper: Paper, variant: Variant, step: Int) -> Bool {
 // The student wrote the whole of the expected row at this step, and the variant wouldn't have.
 spec fn contradicts(paper: Paper, variant: Variant, step: Int) -> Bool {
   paper.marks.get(step - 1) is some(mark)
-    and not mark.written.has_gaps()
+    and not mark.written.has_blanks()
     and mark.written.row == mark.expected
     and paper.program.step(mark.before, variant) != mark.written.row
 }
@@ -110,7 +110,7 @@ fn weigh(paper: Paper, variant: Variant) -> Finding {
         has_bit(left, i) == (i < index and matters(marks[i], variant))
       }
 
-      left |= u64(Int((not mark.written.has_gaps()) & may_misread(variant, mark.instruction.op)))
+      left |= u64(Int((not mark.written.has_blanks()) & may_misread(variant, mark.instruction.op)))
         << index
     }
 
@@ -124,7 +124,7 @@ fn weigh(paper: Paper, variant: Variant) -> Finding {
 
     while left != 0 {
       invariant every i in 0..64 {
-        if has_bit(left, i) { i < marks.size and not marks[i].written.has_gaps() }
+        if has_bit(left, i) { i < marks.size and not marks[i].written.has_blanks() }
       }
 
       invariant explained.is_counted(paper.marks.size) and contradicted.is_counted(paper.marks.size)
@@ -149,7 +149,7 @@ fn weigh(paper: Paper, variant: Variant) -> Finding {
 }
 
 spec fn matters(mark: Mark, variant: Variant) -> Bool {
-  not mark.written.has_gaps() and may_misread(variant, mark.instruction.op)
+  not mark.written.has_blanks() and may_misread(variant, mark.instruction.op)
 }
 
 proof fn only_some_rows_matter(paper: Paper, variant: Variant, index: Int) {

@@ -77,7 +77,7 @@ fn plain_diagnose(paper: Paper) -> List<Finding> {
 fn plain_weigh(paper: Paper, variant: Variant) -> Finding {
   var explained = List<Int>(), contradicted = List<Int>()
   for index, mark in paper.marks {
-    if mark.written.has_gaps() { continue }
+    if mark.written.has_blanks() { continue }
     reproduces = paper.program.step(mark.before, variant) == mark.written.row
     if reproduces and mark.verdict == :slip { explained.push(index + 1) }
     if not reproduces and mark.written.row == mark.expected { contradicted.push(index + 1) }

@@ -58,7 +58,7 @@ inline fn add_row(edit out: List<u8>, step: Int, instruction: Instruction, writt
     in_four_columns(row.b),
     in_four_columns(row.next),
   )
-  (false, (some(step_box), some(a), some(b), some(next))) = (written.has_gaps(), boxes) else {
+  (false, (some(step_box), some(a), some(b), some(next))) = (written.has_blanks(), boxes) else {
     out.extend(row_line("{step}", assembly(instruction), written_cells(written)))
     return
   }
@@ -106,7 +106,7 @@ fn add_slip(edit out: List<u8>, mark: Mark) {
     })
   }
 
-  if mark.explanations.is_empty() and not mark.written.has_gaps() {
+  if mark.explanations.is_empty() and not mark.written.has_blanks() {
     out.extend("        fits no known misunderstanding\n")
   }
 }

@@ -15,7 +15,7 @@ fn plain_last_mark_lines(paper: Paper) -> Text {
     text.add(plain_paragraph(8, "fits a student who {habits(variant)}"))
   }
 
-  if mark.verdict == :slip and mark.explanations.is_empty() and not mark.written.has_gaps() {
+  if mark.verdict == :slip and mark.explanations.is_empty() and not mark.written.has_blanks() {
     text.add("        fits no known misunderstanding\n")
   }
 

@@ -10,7 +10,7 @@ import ./tracing { is_key_of, row_before }
 // A row of the student's. Each blank or unreadable box holds the expected value.
 pub data Entry { row: Row, blanks: Blanks = no_blanks }
 
-pub fn Entry.has_gaps(self) -> Bool { @blanks != no_blanks }
+pub fn Entry.has_blanks(self) -> Bool { @blanks != no_blanks }
 
 pub type Verdict =
   | right    // It matches the key.
@@ -66,15 +66,15 @@ pub type Paper {
   // A row is a slip unless it's complete, and is the key's, the expected one or a recovery, or
   // follows from some values in the blanks just above it.
   claim every i, mark in @marks {
-    (row, has_gaps) = (mark.written.row, mark.written.has_gaps())
+    (row, has_blanks) = (mark.written.row, mark.written.has_blanks())
     is_on_key = @key.get(i) == row
     recovers =
       i > 0 and @marks[i - 1].verdict == :slip and @program.step(@marks[i - 1].expected) == row
     follows = row == mark.expected or recovers or filled_above(@program, @marks, i) is not none
     match mark.verdict {
-      :right => not has_gaps and is_on_key
-      :follows => not has_gaps and not is_on_key and follows
-      :slip => has_gaps or not (is_on_key or follows)
+      :right => not has_blanks and is_on_key
+      :follows => not has_blanks and not is_on_key and follows
+      :slip => has_blanks or not (is_on_key or follows)
     }
   }
 
@@ -92,21 +92,21 @@ pub type Paper {
   claim every mark in @marks {
     every variant in mark.explanations {
       mark.verdict == :slip
-        and not mark.written.has_gaps()
+        and not mark.written.has_blanks()
         and @program.step(mark.before, variant) == mark.written.row
     }
   }
 
   // A complete, wrong row gets every single misunderstanding that fits, or else every pair.
   claim every mark in @marks {
-    if mark.verdict == :slip and not mark.written.has_gaps() {
+    if mark.verdict == :slip and not mark.written.has_blanks() {
       are_the_simplest(@program, mark.before, mark.written.row, mark.explanations)
     }
   }
 
   // Nobody loses a mark for a row that follows from their last one, or that's on the key.
   claim every i, mark in @marks {
-    if mark.verdict == :slip and not mark.written.has_gaps() {
+    if mark.verdict == :slip and not mark.written.has_blanks() {
       @program.step(if i == 0 { Row {} } else { @marks[i - 1].written.row }) != mark.written.row
         and @key.get(i) != mark.written.row
     }
@@ -114,7 +114,7 @@ pub type Paper {
 
   // Nor for one that could follow from their last one, whatever was in its blanks.
   claim every i, mark in @marks {
-    if i > 0 and mark.verdict == :slip and not mark.written.has_gaps() {
+    if i > 0 and mark.verdict == :slip and not mark.written.has_blanks() {
       not could_follow(@program, @marks[i - 1].written, mark.written.row)
     }
   }
@@ -123,7 +123,7 @@ pub type Paper {
   // and flags there, or that has blanks.
   claim every i, mark in @marks {
     if i > 0 and mark.verdict == :slip and @program.halts_at(@marks[i - 1].written.row.next) {
-      not mark.written.has_gaps()
+      not mark.written.has_blanks()
         and Row { ..mark.written.row, next: 0 } != Row { ..@marks[i - 1].written.row, next: 0 }
     }
   }
@@ -212,14 +212,15 @@ pub fn Paper.is_past_halt(self, written: Entry) -> Bool {
     @marks.last() is some(last)
       and @program.halts_at(last.written.row.next)
       and @verdict_as_filled(written) == :slip
-      and (written.has_gaps() or written.row == Row { ..last.written.row, next: written.row.next })
+      and (written.has_blanks()
+        or written.row == Row { ..last.written.row, next: written.row.next })
   }
 
   if @expected() is none { return true }
   own = @marks.last()?.written.row else return false
   @program.halts_at(own.next)
     and @verdict_as_filled(written) == :slip
-    and (written.has_gaps() or written.row == Row { ..own, next: written.row.next })
+    and (written.has_blanks() or written.row == Row { ..own, next: written.row.next })
 }
 
 pub type TypedRow = marked | unmarked
@@ -255,7 +256,7 @@ pub fn Paper.add(edit self, written: Entry) {
   instruction =
     @program.fetch(@address_of(written, verdict)) else panic("a step has an instruction")
   var explanations = List<Variant>()
-  if verdict == :slip and not written.has_gaps() {
+  if verdict == :slip and not written.has_blanks() {
     explanations = explain(@program, before, written.row)
   }
 
@@ -271,7 +272,7 @@ pub fn Paper.verdict(self, written: Entry) -> Verdict {
 
 // The verdict if any blanks in the last row held the expected values.
 fn Paper.verdict_as_filled(self, written: Entry) -> Verdict {
-  if written.has_gaps() { return :slip }
+  if written.has_blanks() { return :slip }
   if @key.get(@marks.size) == written.row { return :right }
   if @expected() == written.row or @recovers(written.row) { :follows } else { :slip }
 }
@@ -284,7 +285,7 @@ fn Paper.recovers(self, row: Row) -> Bool {
 // The student's last row, with values in its blanks that give this complete one.
 fn Paper.refilled_for(self, written: Entry) -> Row? {
   last = try @marks.last()
-  if written.has_gaps() or not last.written.has_gaps() { return none }
+  if written.has_blanks() or not last.written.has_blanks() { return none }
   last.written.blanks.fill(@program, @before(), written.row)
 }
 
@@ -328,7 +329,7 @@ pub fn Paper.is_flawless(self) -> Bool { @slips() == 0 and @has_halted() }
 
 pub spec fn is_on_key(paper: Paper, index: Int) -> Bool {
   paper.marks.get(index) is some(mark)
-    and not mark.written.has_gaps()
+    and not mark.written.has_blanks()
     and paper.key.get(index) == mark.written.row
 }
 
@@ -337,7 +338,7 @@ pub spec fn is_on_key(paper: Paper, index: Int) -> Bool {
 pub spec fn is_carried_on(paper: Paper, index: Int) -> Bool {
   paper.marks.get(index - 1) is some(above)
     and paper.marks.get(index) is some(mark)
-    and not mark.written.has_gaps()
+    and not mark.written.has_blanks()
     and could_follow(paper.program, above.written, mark.written.row)
 }
 
@@ -351,7 +352,7 @@ pub proof fn first_wrong_row_is_a_slip(paper: Paper, wrong: Size) {
 
 // A student who goes on by the printed rules loses nothing more, whatever they wrote above.
 pub proof fn following_the_sheet_is_no_slip(paper: Paper, index: Size) {
-  require 0 < index < paper.marks.size, not paper.marks[index].written.has_gaps()
+  require 0 < index < paper.marks.size, not paper.marks[index].written.has_blanks()
 
   spec above = paper.marks[index - 1].written.row
   spec row = paper.marks[index].written.row
@@ -384,7 +385,7 @@ pub proof fn miscopy_is_forgiven(paper: Paper, miscopied: Size, meant: Row) {
   require 0 < miscopied < paper.marks.size - 1
   require paper.program.step(paper.marks[miscopied - 1].written.row) == meant
   require paper.program.step(meant) == paper.marks[miscopied + 1].written.row
-  require not paper.marks[miscopied + 1].written.has_gaps()
+  require not paper.marks[miscopied + 1].written.has_blanks()
 
   claim paper.marks[miscopied].verdict != :slip or paper.marks[miscopied + 1].verdict != :slip
 }

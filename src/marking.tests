@@ -63,7 +63,7 @@ test "after a Next that's miscopied as HALT's, a row that goes on is marked, rig
   expect paper.is_past_halt(Entry { row: Row { a: 100, b: 2, next: each(10, 12) } })
 }
 
-test "a row with a gap is a slip, and isn't explained" {
+test "a row with a blank is a slip, and isn't explained" {
   var paper = paper_after(triple, 4)
   paper.add(Entry { row: Row { a: 100, b: 2, next: 2 }, blanks: no_blanks.plus(:carry) })
   expect paper.slips() == 1 and paper.marks[4].explanations.is_empty()

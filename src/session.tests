@@ -34,7 +34,7 @@ table Line | text: Str {
   lost     | "next=-7"
   halted   | "next=26"
   back     | "next=2"
-  gap      | "c=?"
+  blank    | "c=?"
   undo     | "undo"
 }
 

@@ -13,7 +13,7 @@ test "only the boxes that differ have to be typed" {
   expect parse_row("next=-2", expected) == Entry { row: Row { ..expected, next: -2 } }
 }
 
-test "a gap is filled with the expected value" {
+test "a blank is filled with the expected value" {
   expect parse_row(each("45 3 0 ? 0 6", "a=45 c=?"), expected)
     == Entry { row: Row { ..expected, a: 45 }, blanks: no_blanks.plus(:carry) }
 }
