@@ -1,6 +1,7 @@
 // Collects who likely has each misunderstanding, so that the teacher knows what to go over.
 import ./diagnosis { Finding }
 import ./misunderstandings { Misunderstanding, correct }
+import ./names { single_spaced }
 
 // The students who likely have one misunderstanding. Their names are joined by commas, with one
 // space between words, and then cut into blocks.
@@ -28,12 +29,8 @@ pub fn Tally.add(edit self, name: [u8], is_flawless: Bool, findings: [Finding]) 
   }
 
   if likely == correct { return }
-  if name.contains("  ") {
-    spaced = name.words().list().join(" ")
-    for each in likely.members() { @add_names(each, 1, spaced) }
-  } else {
-    for each in likely.members() { @add_names(each, 1, name) }
-  }
+  spaced = single_spaced(name)
+  for each in likely.members() { @add_names(each, 1, spaced) }
 }
 
 // Adds the papers that were marked next.

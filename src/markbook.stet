@@ -2,12 +2,13 @@
 import ./class_tally { Tally }
 import ./diagnosis { Finding }
 import ./marking { Paper }
+import ./names { Name, name_key, single_spaced }
 import ./scoring { Score }
 import ./sheet_code { Code }
 
 // What the report and the tally need of a paper. The name has single spaces.
 pub data Outcome {
-  name: List<u8>,
+  name: Name,
   code: Code,
   score: Score,
   is_flawless: Bool,
@@ -17,9 +18,7 @@ pub data Outcome {
 // Papers with the same identity replace each other. It's also the order of the report.
 type Identity = (List<u8>, Code)
 
-fn identity_of(name: [u8], code: Code) -> Identity { (single_spaced(name).lower_ascii(), code) }
-
-fn single_spaced(name: [u8]) -> List<u8> { name.words().list().join(" ") }
+fn identity_of(name: [u8], code: Code) -> Identity { (name_key(name), code) }
 
 pub type Markbook { outcomes: Map<Identity, Outcome> = Map() }
 

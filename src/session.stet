@@ -1,10 +1,10 @@
 // A marking session, which takes the teacher's lines and returns what to print.
-import printf
 import ./class_tally { Tally }
 import ./diagnosis { diagnose }
 import ./feedback
 import ./markbook { Markbook }
 import ./marking { Entry, Paper }
+import ./names { Name, read_name }
 import ./sheet_code { Found }
 import ./typed_rows { add_typed_row, parse_row, parse_usual_row }
 
@@ -29,7 +29,7 @@ pub type Session {
 
   // The paper that's being marked, and whose it is.
   paper: Paper? = none,
-  name: List<u8> = [],
+  name: Name = [],
 
   papers_started: Size = 0,
 
@@ -165,27 +165,12 @@ fn Session.start_paper(edit self, details: [u8], edit out: List<u8>) {
     },
   }
 
-  // Replacing the bytes that can't be read would give different students the same name.
-  name = typed_name.utf8() else {
+  @name = read_name(typed_name, @book is not none, @papers_started + 1) catch problem {
     @sheet = none
-    fail Refusal { message: "a name has to be in UTF-8" }
-  }
-
-  if @book is not none and name.is_empty() {
-    @sheet = none
-    fail Refusal { message: "a paper in a book needs a name, as in: paper CODE NAME" }
+    fail Refusal { message: problem.message }
   }
 
   @papers_started += 1
-  @name.clear()
-  if name.is_empty() {
-    @name.extend("Paper {@papers_started}")
-  } else if name.bytes.all(byte => byte is ' '..='~') {
-    @name.extend(name)
-  } else {
-    @name.extend(printf.replace_control_chars(name.replace("\t", " ")))
-  }
-
   feedback.add_paper_heading(edit out, @name, found.code)
   if @book is some(book) and book.has(@name, found.code) {
     out.extend("      this will replace an earlier paper\n")
