@@ -2,6 +2,7 @@
 // depends on earlier ones only for their number and the last sheet, so cuts go between papers.
 import ./class_tally { Tally }
 import ./session { Session }
+import ./typed_lines { paper_initials, read_paper_line }
 
 pub data Marked {
   output: List<u8>,
@@ -61,10 +62,10 @@ pub fn Cutter.new() -> Cutter { Cutter {} }
 // it goes, so that whoever is writing to a pipe gets an answer to each line.
 pub fn Cutter.cut(edit self, lines: [u8]) -> (Piece, Size) {
   var papers: Size = 0, last_code: [u8]? = none, end: Size = 0
-  var current = session.find_paper_line(lines, 0)
+  var current = find_paper_line(lines, 0)
   while current is some(paper) {
     end = paper.start
-    following = session.find_paper_line(lines, paper.end) else break
+    following = find_paper_line(lines, paper.end) else break
     papers += 1
     last_code = paper.code else last_code
     current = following
@@ -78,6 +79,22 @@ pub fn Cutter.cut(edit self, lines: [u8]) -> (Piece, Size) {
 
   later = @session.skipping(papers, last_code)
   (:whole_papers(replace(edit @session, later), copy lines[..end]), end)
+}
+
+// Where a line that starts a paper is, and its code unless that's "same".
+type PaperStart { start: Size, end: Size, code: [u8]? }
+
+// Searches from the start or the end of a line.
+fn find_paper_line(lines: [u8], from: Size) -> PaperStart? {
+  var end = from
+  loop {
+    found = end + try lines[end..].find_in(paper_initials)
+    start = if lines[end..found].find_last('\n') is some(newline) { end + newline + 1 } else { end }
+    end = found + lines[found..].find_or_end('\n')
+    if read_paper_line(lines[start..end]) is some(paper) {
+      return PaperStart { start, end, code: paper.code }
+    }
+  }
 }
 
 // The piece that finishes the last paper, at the end of the input.

@@ -6,6 +6,7 @@ import ./markbook { Markbook }
 import ./marking { Entry, Paper }
 import ./names { Name, read_name }
 import ./sheet_code { Found }
+import ./typed_lines { PaperLine, kind_of }
 import ./typed_rows { add_typed_row, parse_row, parse_usual_row }
 
 pub const instructions = """
@@ -67,66 +68,24 @@ pub inline fn Session.take_line(edit self, line: [u8], edit out: List<u8>) {
 }
 
 fn Session.take_other_line(edit self, line: [u8], edit out: List<u8>) {
-  (word, rest) = first_word(line)
-  is_paper_line = word.equals_no_case_ascii("paper")
-
-  // Where lines end in CR alone, a whole class would pass for one name or one comment.
-  if line.trim_end().has('\r') {
-    // Like any other paper line that's refused, this puts away the last paper and its sheet.
-    if is_paper_line {
-      @finish_paper(edit out)
-      @sheet = none
-    }
-
-    fail Refusal { message: "more text follows a CR; save the file with LF or CR LF line endings" }
-  }
-
-  if word.is_empty() or word[0] == '#' { return }
-  if is_paper_line {
-    @start_paper(rest, edit out)
-  } else if rest.is_empty() and word.equals_no_case_ascii("undo") {
-    @undo(edit out)
-  } else if rest.is_empty() and word.equals_no_case_ascii("done") {
-    match @origin {
+  match kind_of(line) {
+    :paper(paper) => @start_paper(paper, edit out)
+    :undo => @undo(edit out)
+    :done => match @origin {
       :terminal => @is_done = true
       :file_or_pipe => @finish_paper(edit out)
       :book => {}
     }
-  } else {
-    @add_row(line, edit out)
+    :ignored => {}
+    :run_together => fail Refusal { message: run_together }
+    :row => @add_row(line, edit out)
   }
 }
+
+const run_together = "more text follows a CR; save the file with LF or CR LF line endings"
 
 inline fn without_return(line: [u8]) -> [u8] {
   if line.last() == '\r' { line[..line.size - 1] } else { line }
-}
-
-fn first_word(line: [u8]) -> ([u8], [u8]) {
-  text = line.trim()
-  word = text.words().first() else text
-  (word, text[word.size..].trim())
-}
-
-fn is_same(code: [u8]) -> Bool { code.equals_no_case_ascii("same") }
-
-const paper_initials = ascii_set("pP")
-
-// Where a line that starts a paper is, and its code unless that's "same".
-pub data PaperLine { start: Size, end: Size, code: [u8]? }
-
-// Searches from the start or the end of a line.
-pub fn find_paper_line(lines: [u8], from: Size) -> PaperLine? {
-  var end = from
-  loop {
-    found = end + try lines[end..].find_in(paper_initials)
-    start = if lines[end..found].find_last('\n') is some(newline) { end + newline + 1 } else { end }
-    end = found + lines[found..].find_or_end('\n')
-    (word, rest) = first_word(lines[start..end])
-    if word.equals_no_case_ascii("paper") {
-      (code, _) = first_word(rest)
-      return PaperLine { start, end, code: if is_same(code) { none } else { code } }
-    }
-  }
 }
 
 // The session as it will be between papers, once this many more have been marked. `last_code` is
@@ -143,30 +102,22 @@ pub fn Session.take_tally(edit self) -> Tally { replace(edit @tally, Tally.new()
 // saved before the output is printed, since that has their summaries.
 pub fn Session.take_unsaved(edit self) -> List<u8> { replace(edit @unsaved, []) }
 
-fn Session.start_paper(edit self, details: [u8], edit out: List<u8>) {
-  spec typed = first_word(details).0
-  spec whose = first_word(details).1
-  spec named = if is_same(typed) { old @sheet } else { sheet_code.find_sheet(typed) }
-  spec is_name_refused = whose.utf8() is none or ((old @book) is not none and whose.is_empty())
-  claim @sheet == if is_name_refused { none } else { named }
+fn Session.start_paper(edit self, line: PaperLine, edit out: List<u8>) {
+  spec named = if line.code is some(code) { sheet_code.find_sheet(code) } else { old @sheet }
+  spec is_name_refused =
+    line.name.utf8() is none or ((old @book) is not none and line.name.is_empty())
+  claim @sheet == if line.is_run_together or is_name_refused { none } else { named }
   claim fails == (@sheet is none)
   claim if succeeds { @paper is some(paper) and paper.marks.is_empty() }
 
-  // The last paper and its sheet are put away even if this code is mistyped, so that the rows that
-  // come next can't be marked against them.
+  // The last paper and its sheet are put away before anything can refuse this line, so that the
+  // rows that come next can't be marked against them.
   @finish_paper(edit out)
-  (code, typed_name) = first_word(details)
-  if not is_same(code) { @sheet = sheet_code.find_sheet(code) }
-  found = @sheet else fail Refusal {
-    message: if is_same(code) or code.is_empty() {
-      "give the code that's on the sheet"
-    } else {
-      "no worksheet has the code {code.utf8_lossy()}"
-    },
-  }
+  last_sheet = @sheet.take()
 
-  @name = read_name(typed_name, @book is not none, @papers_started + 1) catch problem {
-    @sheet = none
+  if line.is_run_together { fail Refusal { message: run_together } }
+  found = named_sheet(line.code, last_sheet)
+  @name = read_name(line.name, @book is not none, @papers_started + 1) catch problem {
     fail Refusal { message: problem.message }
   }
 
@@ -177,6 +128,19 @@ fn Session.start_paper(edit self, details: [u8], edit out: List<u8>) {
   }
 
   @paper = Paper.with_key(found.sheet.program, found.key)
+  @sheet = found
+}
+
+// The sheet that has this code, or the last one for "same".
+fn named_sheet(code: [u8]?, take last: Found?) -> Found {
+  found = if code is some(typed) { sheet_code.find_sheet(typed) } else { last }
+  found else fail Refusal {
+    message: if code is some(typed) and not typed.is_empty() {
+      "no worksheet has the code {typed.utf8_lossy()}"
+    } else {
+      "give the code that's on the sheet"
+    },
+  }
 }
 
 fn Session.add_row(edit self, line: [u8], edit out: List<u8>) {
