@@ -11,6 +11,11 @@ fn Session.reply(edit self, line: [u8]) -> Text {
   output.into_text() else panic("what's printed is UTF-8")
 }
 
+fn Session.paper(self) -> Paper {
+  :in_paper(current) = @stage else panic("a paper was started")
+  current.paper
+}
+
 test "after a mistyped paper line, nothing is marked against the last sheet" {
   var session = Session.new(:terminal)
   _ = session.reply("paper PFTK8-Q7CZD Ada")
@@ -209,7 +214,7 @@ test "a saved paper reads back with the same name, marks and findings" (seed: u1
   variant = Variant.of(rng.sample(Misunderstanding.all, 2))
   _ = session.reply("paper {sheet_code.code_of(sheet)} {odd_names[rng.below(odd_names.size)]}")
   for _ in 0..rng.below(80) {
-    before = session.paper?.before() else panic("a paper was started")
+    before = session.paper().before()
     line = match rng.below(12) {
       0 => "undo"
       1 => Line.huge.text
@@ -222,12 +227,12 @@ test "a saved paper reads back with the same name, marks and findings" (seed: u1
     _ = session.reply(line) catch _ { expect line == "undo" }
   }
 
-  typed = copy session.paper else panic("a paper was started")
+  typed = session.paper()
   var summary = List<u8>(), again = List<u8>(), reader = Session.with_book(:book, Markbook.new())
   session.finish_paper(edit summary)
   saved = session.take_unsaved()
   for line in saved.utf8_lossy().lines() { _ = reader.reply(line) }
-  expect reader.paper?.marks == typed.marks
+  expect reader.paper().marks == typed.marks
 
   reader.finish_paper(edit again)
   expect again == summary and reader.book == session.book and reader.take_unsaved() == saved
