@@ -1,8 +1,9 @@
 // A markbook's file, which holds the same lines that `mark` takes, and may be edited by hand.
 import file_changes
 import io
+import ./desk { Desk, Event, Refusal }
+import ./diagnosis { diagnose }
 import ./markbook { Markbook }
-import ./session { Session }
 
 // Why a book can't be read. The message names the book.
 pub data BadBook { message: Text }
@@ -11,23 +12,27 @@ pub data BadBook { message: Text }
 pub fn load(path: Path) -> Markbook {
   claim never uses files except [files.read]
 
-  var marking = Session.with_book(:book, Markbook.new()), unprinted = List<u8>(), line_number = 0
+  var book = Markbook.new(), desk = Desk.new(:book, needs_names: true), line_number = 0
   io.reader(path).each_line(line => {
     line_number += 1
-    marking.take_line(line, edit unprinted)
-    unprinted.clear()
-    _ = marking.take_unsaved()
+    desk.take_line(line, event => keep_if_ended(edit book, event))
   }) catch e {
     fail BadBook {
       message: match e {
-        session.Refusal(refusal) => "{path.display()}: line {line_number}: {refusal.message}"
+        Refusal(refusal) => "{path.display()}: line {line_number}: {refusal.message}"
         io.Error(error) => "{error}"
       },
     }
   }
 
-  marking.finish_paper(edit unprinted)
-  marking.book else panic("the session was given a book")
+  desk.finish_paper(event => keep_if_ended(edit book, event))
+  book
+}
+
+inline fn keep_if_ended(edit book: Markbook, event: Event) {
+  if event is :ended(ended) {
+    book.add(ended.name, ended.sheet.code, ended.paper, diagnose(ended.paper))
+  }
 }
 
 // Loads a book that papers will be added to, or creates it.

@@ -8,6 +8,7 @@ import unicode
 import ./book_file { BadBook }
 import ./candidates { Steps }
 import ./class_tally { Tally }
+import ./desk { Origin }
 import ./feedback
 import ./handout { Handout }
 import ./misunderstandings { Misunderstanding, Variant, correct }
@@ -15,7 +16,7 @@ import ./notation
 import ./pages
 import ./pieces { Cutter, Marked, Piece }
 import ./screening { Request, SheetCount }
-import ./session { Origin, Session }
+import ./session { Session }
 import ./sheet_code
 import ./tracing
 import ./worksheet { Worksheet }
@@ -171,7 +172,7 @@ fn mark_into_book(take input: io.Reader, is_typed: Bool, book: Path) {
 fn mark_as_typed(take given: io.Reader, edit marking: Session, book: Path?) {
   var input = given, output = List<u8>()
   io.print_error(session.instructions)
-  while not marking.is_done {
+  while not marking.desk.is_done {
     _ = Stderr.write(marking.prompt())
     read = input.read_line() catch e { fail unreadable(e) }
     line = read else break

@@ -1,8 +1,13 @@
 import random
+import system { FakeDisk }
 import unicode
+import ./book_file
+import ./desk { Refusal }
+import ./marking { Paper }
 import ./misunderstandings { Misunderstanding, Variant }
 import ./notation { Column, cells }
 import ./plain { bytes_of, plain_step }
+import ./sheet_code
 import ./students
 
 fn Session.reply(edit self, line: [u8]) -> Text {
@@ -11,10 +16,9 @@ fn Session.reply(edit self, line: [u8]) -> Text {
   output.into_text() else panic("what's printed is UTF-8")
 }
 
-fn Session.paper(self) -> Paper {
-  :in_paper(current) = @stage else panic("a paper was started")
-  current.paper
-}
+fn Session.paper(self) -> Paper { @desk.paper() else panic("a paper was started") }
+
+fn Session.book(self) -> Markbook { @records.book else panic("the session was given a book") }
 
 test "after a mistyped paper line, nothing is marked against the last sheet" {
   var session = Session.new(:terminal)
@@ -208,7 +212,8 @@ test "the teacher is told when a paper will replace one, even the one just befor
 
 const odd_names: List<Text> = ["Ada", "same", "# 1", "Bo \t Li", "Zoë\u{c}\u{b}", "\u{feff}"]
 
-test "a saved paper reads back with the same name, marks and findings" (seed: u16) {
+test "a saved paper reads back with the same name, marks and findings" (seed: u16)
+    with Fs, Disk, FileInfo, FileControl = FakeDisk.new() {
   var rng = random.new(seed), session = Session.with_book(:terminal, Markbook.new())
   sheet = students.sheet_by_chance(edit rng)
   variant = Variant.of(rng.sample(Misunderstanding.all, 2))
@@ -235,7 +240,10 @@ test "a saved paper reads back with the same name, marks and findings" (seed: u1
   expect reader.paper().marks == typed.marks
 
   reader.finish_paper(edit again)
-  expect again == summary and reader.book == session.book and reader.take_unsaved() == saved
+  expect again == summary and reader.book() == session.book() and reader.take_unsaved() == saved
+
+  Fs.files["class.txt"] = saved
+  expect book_file.load("class.txt") == session.book()
 }
 
 // The bytes from 0xc0 up are letters in code pages such as Windows-1251 and Latin-1.
@@ -265,7 +273,7 @@ test "students whose names have different letters are never counted as one" (
 
   var summary = List<u8>()
   session.finish_paper(edit summary)
-  book = session.book else panic("the session was given a book")
+  book = session.book()
   expect book.in_order().map(each => each.name.lower_ascii()) == accepted.keys().sorted()
 }
 
@@ -277,7 +285,7 @@ test "a name keeps every letter that there is" {
 
   expect session.reply("paper PFT4Z-32Q1X {name}").starts_with("{name}, sheet ")
   _ = session.reply("paper same Bo")
-  book = session.book else panic("the session was given a book")
+  book = session.book()
   expect book.in_order().map(each => each.name.utf8_lossy()) == [name]
 }
 
@@ -294,7 +302,7 @@ fn record_of(name: Str, has_book: Bool) -> (Text, List<u8>, Tally, Markbook?) {
     printed.add(session.reply(line))
   }
 
-  (printed, session.take_unsaved(), session.take_tally(), session.book)
+  (printed, session.take_unsaved(), session.take_tally(), session.records.book)
 }
 
 table NamePart | typed: Str | meant: Str {
