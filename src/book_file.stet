@@ -12,14 +12,13 @@ pub data BadBook { message: Text }
 pub fn load(path: Path) -> Markbook {
   claim never uses files except [files.read]
 
-  var book = Markbook.new(), desk = Desk.new(:book, needs_names: true), line_number = 0
+  var book = Markbook.new(), desk = Desk.new(:book, needs_names: true)
   io.reader(path).each_line(line => {
-    line_number += 1
     desk.take_line(line, event => keep_if_ended(edit book, event))
   }) catch e {
     fail BadBook {
       message: match e {
-        Refusal(refusal) => "{path.display()}: line {line_number}: {refusal.message}"
+        Refusal(refusal) => "{path.display()}: {refusal.numbered_message()}"
         io.Error(error) => "{error}"
       },
     }

@@ -6,8 +6,13 @@ import ./sheet_code { Found, find_sheet }
 import ./typed_lines { PaperLine, kind_of }
 import ./typed_rows { parse_row, parse_usual_row }
 
-// Why a line was refused.
-pub data Refusal { message: Text }
+// Which line was refused, counting from 1, and why.
+pub data Refusal { line_number: Size, message: Text }
+
+pub fn Refusal.numbered_message(self) -> Text { "line {@line_number}: {@message}" }
+
+// What's wrong with the line that's being taken.
+type Problem { message: Text }
 
 const run_together = "more text follows a CR; save the file with LF or CR LF line endings"
 
@@ -48,6 +53,7 @@ pub type Desk {
   needs_names: Bool,
   stage: Stage = :no_sheet,
   papers_started: Size = 0,
+  lines_taken: Size = 0,
 
   // The teacher has typed "done" at a terminal. Other input is always read to its end.
   pub readonly is_done: Bool = false,
@@ -62,6 +68,8 @@ pub fn Desk.paper(self) -> read Paper? {
 
 // A paper may end even if the line is refused.
 pub inline fn Desk.take_line(edit self, line: [u8], tell: fn(Event)) {
+  @lines_taken += 1
+
   // Most lines are rows, so try that before looking for a command.
   if edit @stage is :in_paper(current)
       and current.paper.expected() is some(expected)
@@ -69,7 +77,9 @@ pub inline fn Desk.take_line(edit self, line: [u8], tell: fn(Event)) {
     typed = current.paper.enter(Entry { row })
     tell(:entered(current.paper, typed))
   } else {
-    @take_other_line(line, tell)
+    @take_other_line(line, tell) catch problem {
+      fail Refusal { line_number: @lines_taken, message: problem.message }
+    }
   }
 }
 
@@ -87,7 +97,7 @@ fn Desk.take_other_line(edit self, line: [u8], tell: fn(Event)) {
       :book => {}
     }
     :ignored => {}
-    :run_together => fail Refusal { message: run_together }
+    :run_together => fail Problem { message: run_together }
     :row => @add_row(line, tell)
   }
 }
@@ -105,10 +115,10 @@ fn Desk.start_paper(edit self, line: PaperLine, tell: fn(Event)) {
   // rows that come next can't be marked against them.
   last_sheet = @put_away(tell)
 
-  if line.is_run_together { fail Refusal { message: run_together } }
+  if line.is_run_together { fail Problem { message: run_together } }
   sheet = named_sheet(line.code, last_sheet)
   name = read_name(line.name, @needs_names, @papers_started + 1) catch problem {
-    fail Refusal { message: problem.message }
+    fail Problem { message: problem.message }
   }
 
   paper = Paper.with_key(sheet.sheet.program, sheet.key)
@@ -121,7 +131,7 @@ fn Desk.start_paper(edit self, line: PaperLine, tell: fn(Event)) {
 // The sheet that has this code, or the last one for "same".
 fn named_sheet(code: [u8]?, take last: Found?) -> Found {
   found = if code is some(typed) { find_sheet(typed) } else { last }
-  found else fail Refusal {
+  found else fail Problem {
     message: if code is some(typed) and not typed.is_empty() {
       "no worksheet has the code {typed.utf8_lossy()}"
     } else {
@@ -132,12 +142,12 @@ fn named_sheet(code: [u8]?, take last: Found?) -> Found {
 
 fn Desk.add_row(edit self, line: [u8], tell: fn(Event)) {
   :in_paper(current) = edit @stage
-    else fail Refusal { message: "start a paper first, with: paper CODE NAME" }
+    else fail Problem { message: "start a paper first, with: paper CODE NAME" }
 
   // A row after the end isn't marked, but anything else there is more likely a mistyped command.
   expected = current.paper.expected() else current.paper.before()
   entry = parse_row(line.utf8_lossy(), expected) catch problem {
-    fail Refusal { message: problem.message }
+    fail Problem { message: problem.message }
   }
 
   typed = current.paper.enter(entry)
@@ -148,7 +158,7 @@ fn Desk.undo(edit self, tell: fn(Event)) {
   if edit @stage is :in_paper(current) and current.paper.undo() is some(typed) {
     tell(:taken_back(current.paper, typed))
   } else {
-    fail Refusal { message: "there's no row to take back" }
+    fail Problem { message: "there's no row to take back" }
   }
 }
 
@@ -169,14 +179,15 @@ fn Desk.put_away(edit self, tell: fn(Event)) -> Found? {
   }
 }
 
-// The desk as it will be between papers, once this many more have been marked. `last_code` is the
-// last that any of them gave.
-pub fn Desk.skipping(self, papers: Size, last_code: [u8]?) -> Desk {
+// The desk as it will be between papers, once this many more lines and papers have been taken.
+// `last_code` is the last that any of those papers gave.
+pub fn Desk.skipping(self, lines: Size, papers: Size, last_code: [u8]?) -> Desk {
   sheet = if last_code is some(code) { find_sheet(code) } else { sheet_of(@stage) }
   Desk {
     origin: @origin,
     needs_names: @needs_names,
     stage: if sheet is some(found) { :between_papers(found) } else { :no_sheet },
     papers_started: @papers_started + papers,
+    lines_taken: @lines_taken + lines,
   }
 }

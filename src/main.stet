@@ -8,7 +8,7 @@ import unicode
 import ./book_file { BadBook }
 import ./candidates { Steps }
 import ./class_tally { Tally }
-import ./desk { Origin }
+import ./desk { Origin, Refusal }
 import ./feedback
 import ./handout { Handout }
 import ./misunderstandings { Misunderstanding, Variant, correct }
@@ -193,15 +193,14 @@ fn mark_as_typed(take given: io.Reader, edit marking: Session, book: Path?) {
 const batch_size = 4 * 1024 * 1024
 
 fn mark_in_batches(take given: io.Reader, edit marking: Session, book: Path) {
-  var input = given, output = List<u8>(), line_number = 0
+  var input = given, output = List<u8>()
   loop {
     read = input.read_line() catch e { fail unreadable(e) }
     line = read else break
 
-    line_number += 1
     marking.take_line(line, edit output) catch refusal {
       save_and_print(edit marking, edit output, book)
-      fail bad_line(line_number, refusal.message)
+      fail refusal
     }
 
     may_wait = input.size() is none and not input.buffered().has('\n')
@@ -232,27 +231,23 @@ fn print_class_summary(tally: Tally) {
   }
 }
 
-// What's been printed so far.
-type Progress { tally: Tally = Tally.new(), lines: Size = 0 }
-
 fn mark_in_pieces(take input: io.Reader) {
-  (progress, _) = cores.fold_stream(
+  (tally, _) = cores.fold_stream(
     Source { input },
     Source.next,
     :in_order,
-    Progress {},
+    Tally.new(),
     (take piece) => piece.mark(),
-    (edit progress, take marked) => progress.print(marked),
+    (edit so_far, take marked) => print_piece(marked, edit so_far),
   )
 
-  print_class_summary(progress.tally)
+  print_class_summary(tally)
 }
 
-fn Progress.print(edit self, marked: Marked) {
+fn print_piece(marked: Marked, edit tally: Tally) {
   io.write_stdout(marked.output)
-  @tally.append(marked.tally)
-  @lines += marked.lines_taken
-  if marked.refusal is some(message) { fail bad_line(@lines, message) }
+  tally.append(marked.tally)
+  if marked.refusal is some(refusal) { fail refusal }
 }
 
 // A piece of this size makes enough output for one write, and still fits a core's cache.
@@ -290,10 +285,6 @@ fn Source.read_whole_lines(edit self) -> Size {
 }
 
 fn unreadable(error: io.Error) -> Failure { Failure { exit_code: 2, message: "{error}" } }
-
-fn bad_line(number: Int, message: Str) -> Failure {
-  Failure { exit_code: 2, message: "line {number}: {message}" }
-}
 
 fn report(path: Path) {
   claim never uses files except [files.read]
@@ -342,6 +333,7 @@ fn main() -> u8 {
     return match e {
       Failure(failure) =>
         io.report(failure.exit_code, "pencil: {system.unquoted_line(failure.message)}")
+      Refusal(refusal) => io.report(2, "pencil: {system.unquoted_line(refusal.numbered_message())}")
       BadBook(bad) => io.report(2, "pencil: {system.unquoted_line(bad.message)}")
       io.Error(error) => io.report(3, "pencil: {error}")
     }

@@ -1,16 +1,16 @@
 // Cuts a file or a pipe of typed lines into pieces that can be marked at the same time. A paper
-// depends on earlier ones only for their number and the last sheet, so cuts go between papers.
+// depends on earlier ones only for the last sheet and for numbering, so cuts go between papers.
 import ./class_tally { Tally }
+import ./desk { Refusal }
 import ./session { Session }
 import ./typed_lines { paper_initials, read_paper_line }
 
 pub data Marked {
   output: List<u8>,
   tally: Tally,
-  lines_taken: Size,
 
-  // Why the last line that was taken was refused, if it was.
-  refusal: Text? = none,
+  // The line that ended the marking, if one was refused.
+  refusal: Refusal? = none,
 }
 
 pub type Piece = whole_papers(Session, List<u8>) | marked(Marked)
@@ -31,20 +31,19 @@ pub fn Piece.mark(take self) -> Marked {
 const output_room = 1024 * 1024
 
 fn mark_lines(edit session: Session, lines: [u8], ends_paper: Bool) -> Marked {
-  var output = List<u8>(), lines_taken: Size = 0, at = 0
+  var output = List<u8>(), at = 0
   output.reserve(output_room)
   while at < lines.size {
     end = at + lines[at..].find_or_end('\n')
-    lines_taken += 1
     session.take_line(lines[at..end], edit output) catch refusal {
-      return Marked { output, tally: Tally.new(), lines_taken, refusal: refusal.message }
+      return Marked { output, tally: Tally.new(), refusal }
     }
 
     at = end + 1
   }
 
   if ends_paper { session.finish_paper(edit output) }
-  Marked { output, tally: session.take_tally(), lines_taken }
+  Marked { output, tally: session.take_tally() }
 }
 
 pub type Cutter {
@@ -77,8 +76,9 @@ pub fn Cutter.cut(edit self, lines: [u8]) -> (Piece, Size) {
     return (:marked(marked), lines.size)
   }
 
-  later = @session.skipping(papers, last_code)
-  (:whole_papers(replace(edit @session, later), copy lines[..end]), end)
+  whole_papers = copy lines[..end]
+  later = @session.skipping(whole_papers.count(byte => byte == '\n'), papers, last_code)
+  (:whole_papers(replace(edit @session, later), whole_papers), end)
 }
 
 // Where a line that starts a paper is, and its code unless that's "same".

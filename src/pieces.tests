@@ -37,14 +37,13 @@ fn transcript_in_pieces(lines: [Text]) -> Transcript {
     waiting.remove_range(0, size)
   }
 
-  var transcript = Transcript {}, tally = Tally.new(), lines_taken = 0
+  var transcript = Transcript {}, tally = Tally.new()
   for piece in take pieces {
     marked = piece.mark()
     transcript.output.extend(marked.output)
     tally.append(marked.tally)
-    lines_taken += marked.lines_taken
-    if marked.refusal is some(message) {
-      transcript.refusal = (lines_taken, message)
+    if marked.refusal is some(refusal) {
+      transcript.refusal = (refusal.line_number, refusal.message)
       return transcript
     }
   }

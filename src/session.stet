@@ -52,8 +52,8 @@ pub fn Session.prompt(self) -> Text {
 }
 
 // The same as `Desk.skipping`, for a session with no book. The tally starts again.
-pub fn Session.skipping(self, papers: Size, last_code: [u8]?) -> Session {
-  Session { desk: @desk.skipping(papers, last_code) }
+pub fn Session.skipping(self, lines: Size, papers: Size, last_code: [u8]?) -> Session {
+  Session { desk: @desk.skipping(lines, papers, last_code) }
 }
 
 // Returns the tally of the papers that were finished since the last call.

@@ -162,7 +162,7 @@ test "each undo goes back to before one more typed row" (start: u8, lines: List<
       expect session.reply("undo") == "      {row} is taken back\n"
       expect session.standing() == standing
     } else {
-      expect session.reply("undo") fails Refusal { message: "there's no row to take back" }
+      expect session.reply("undo") fails Refusal { message: "there's no row to take back", .. }
     }
   }
 }
