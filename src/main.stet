@@ -9,12 +9,14 @@ import ./book_file { BadBook }
 import ./candidates { Steps }
 import ./class_tally { Tally }
 import ./desk { Origin, Refusal }
+import ./failure { Failure, unreadable }
 import ./feedback
 import ./handout { Handout }
 import ./misunderstandings { Misunderstanding, Variant, correct }
 import ./notation
 import ./pages
-import ./pieces { Cutter, Marked, Piece }
+import ./piece_reader { PieceReader }
+import ./pieces { Marked }
 import ./screening { Request, SheetCount }
 import ./session { Session }
 import ./sheet_code
@@ -67,8 +69,6 @@ const jobs_at_once = 32
 
 // A worksheet of thirty steps is about this size.
 const page_size = 6500
-
-type Failure { exit_code: u8, message: Text }
 
 fn make(options: Make) {
   targets = if options.targets.is_empty() { usual_targets } else { options.targets }
@@ -233,8 +233,8 @@ fn print_class_summary(tally: Tally) {
 
 fn mark_in_pieces(take input: io.Reader) {
   (tally, _) = cores.fold_stream(
-    Source { input },
-    Source.next,
+    PieceReader.new(input),
+    PieceReader.next,
     :in_order,
     Tally.new(),
     (take piece) => piece.mark(),
@@ -249,42 +249,6 @@ fn print_piece(marked: Marked, edit tally: Tally) {
   tally.append(marked.tally)
   if marked.refusal is some(refusal) { fail refusal }
 }
-
-// A piece of this size makes enough output for one write, and still fits a core's cache.
-const piece_size = 16 * 1024
-
-const byte_order_mark = "\u{feff}"
-
-type Source { input: io.Reader, cutter: Cutter = Cutter.new() }
-
-fn Source.next(edit self) -> Piece? {
-  if @cutter.has_ended { return none }
-  end = @read_whole_lines() catch e { fail unreadable(e) }
-  if end == 0 { return @cutter.finish() }
-
-  lines = @input.buffered()[..end]
-  has_mark = @input.position() == 0 and lines.starts_with(byte_order_mark)
-  start = if has_mark { byte_order_mark.size } else { 0 }
-  (piece, size) = @cutter.cut(lines[start..])
-  @input.skip(start + size)
-  piece
-}
-
-// Returns the size of some whole lines at the front of the buffer, or 0 at the end of the input. It
-// waits for a pipe only if there are none.
-fn Source.read_whole_lines(edit self) -> Size {
-  if @input.size() is not none { _ = @input.fill(piece_size) }
-  var searched: Size = 0
-  while @input.fill(searched + 1) > searched {
-    more = @input.buffered()[searched..].first_items(piece_size)
-    if more.find_last('\n') is some(last) { return searched + last + 1 }
-    searched += more.size
-  }
-
-  searched
-}
-
-fn unreadable(error: io.Error) -> Failure { Failure { exit_code: 2, message: "{error}" } }
 
 fn report(path: Path) {
   claim never uses files except [files.read]
