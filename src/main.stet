@@ -1,24 +1,20 @@
 // pencil makes worksheets for tracing a tiny processor by hand, and marks them.
 import cli
-import cores
 import io
 import parallel
 import system
 import unicode
 import ./book_file { BadBook }
 import ./candidates { Steps }
-import ./class_tally { Tally }
-import ./desk { Origin, Refusal }
-import ./failure { Failure, unreadable }
+import ./desk { Refusal }
+import ./failure { Failure }
 import ./feedback
 import ./handout { Handout }
+import ./mark_command { mark, print_class_summary }
 import ./misunderstandings { Misunderstanding, Variant, correct }
 import ./notation
 import ./pages
-import ./piece_reader { PieceReader }
-import ./pieces { Marked }
 import ./screening { Request, SheetCount }
-import ./session { Session }
 import ./sheet_code
 import ./tracing
 import ./worksheet { Worksheet }
@@ -131,123 +127,6 @@ fn key_page(sheet: Worksheet, targets: [Misunderstanding]) -> List<u8> {
   var page = List<u8>()
   pages.add_key_page(edit page, sheet, targets)
   page
-}
-
-// At a terminal, a mistyped line can be typed again. Elsewhere it ends the run, because skipping it
-// would put each later row against the wrong step.
-fn mark(file: Path?, book: Path?) {
-  is_typed = file is none and Terminal.is_terminal(:input)
-  input = io.reader_or_stdin(file) catch e { fail unreadable(e) }
-  if book is some(path) {
-    if file is some(source) and (io.is_same_file(source, path) catch e { fail unreadable(e) }) {
-      fail Failure {
-        exit_code: 2,
-        message: "{path.display()} is both the book and the file to mark",
-      }
-    }
-
-    mark_into_book(input, is_typed, path)
-  } else if is_typed {
-    var marking = Session.new(:terminal)
-    mark_as_typed(input, edit marking, none)
-    print_class_summary(marking.take_tally())
-  } else {
-    mark_in_pieces(input)
-  }
-}
-
-fn mark_into_book(take input: io.Reader, is_typed: Bool, book: Path) {
-  origin = if is_typed { Origin.terminal } else { :file_or_pipe }
-  var marking = Session.with_book(origin, book_file.open(book))
-  if is_typed {
-    mark_as_typed(input, edit marking, book)
-  } else {
-    mark_in_batches(input, edit marking, book)
-  }
-
-  // The book may have been edited meanwhile, or added to by another session.
-  print_class_summary(book_file.load(book).tally())
-}
-
-fn mark_as_typed(take given: io.Reader, edit marking: Session, book: Path?) {
-  var input = given, output = List<u8>()
-  io.print_error(session.instructions)
-  while not marking.desk.is_done {
-    _ = Stderr.write(marking.prompt())
-    read = input.read_line() catch e { fail unreadable(e) }
-    line = read else break
-
-    var refused: Text? = none
-    marking.take_line(line, edit output) catch refusal { refused = refusal.message }
-    save_and_print(edit marking, edit output, book)
-    if refused is some(message) { io.print_error(message) }
-  }
-
-  io.print_error("")
-  marking.finish_paper(edit output)
-  save_and_print(edit marking, edit output, book)
-}
-
-// Each save rewrites the book, so lines that have already arrived are saved together, until they
-// have made this much output.
-const batch_size = 4 * 1024 * 1024
-
-fn mark_in_batches(take given: io.Reader, edit marking: Session, book: Path) {
-  var input = given, output = List<u8>()
-  loop {
-    read = input.read_line() catch e { fail unreadable(e) }
-    line = read else break
-
-    marking.take_line(line, edit output) catch refusal {
-      save_and_print(edit marking, edit output, book)
-      fail refusal
-    }
-
-    may_wait = input.size() is none and not input.buffered().has('\n')
-    if may_wait or output.size >= batch_size { save_and_print(edit marking, edit output, book) }
-  }
-
-  marking.finish_paper(edit output)
-  save_and_print(edit marking, edit output, book)
-}
-
-// A summary tells the teacher that its paper is safe, so the save comes first.
-fn save_and_print(edit marking: Session, edit output: List<u8>, book: Path?) {
-  claim before io.write_stdout(_) {
-    any Session.take_unsaved(_) returned taken {
-      book is none or taken.is_empty() or book_file.append(papers: taken) returned _
-    }
-  }
-
-  papers = marking.take_unsaved()
-  if book is some(path) and not papers.is_empty() { book_file.append(path, papers) }
-  io.write_stdout(output)
-  output.clear()
-}
-
-fn print_class_summary(tally: Tally) {
-  if tally.papers > 1 {
-    feedback.write_class_summary(tally, text => io.write_stdout(text))
-  }
-}
-
-fn mark_in_pieces(take input: io.Reader) {
-  (tally, _) = cores.fold_stream(
-    PieceReader.new(input),
-    PieceReader.next,
-    :in_order,
-    Tally.new(),
-    (take piece) => piece.mark(),
-    (edit so_far, take marked) => print_piece(marked, edit so_far),
-  )
-
-  print_class_summary(tally)
-}
-
-fn print_piece(marked: Marked, edit tally: Tally) {
-  io.write_stdout(marked.output)
-  tally.append(marked.tally)
-  if marked.refusal is some(refusal) { fail refusal }
 }
 
 fn report(path: Path) {

@@ -10,16 +10,16 @@ fn Transcript.add_summary(edit self, tally: Tally) {
 
 // The plain version, which gives every line to one session.
 fn plain_transcript(lines: [Text]) -> Transcript {
-  var transcript = Transcript {}, marking = Session.new(:file_or_pipe)
+  var transcript = Transcript {}, session = Session.new(:file_or_pipe)
   for index, line in lines {
-    marking.take_line(line, edit transcript.output) catch refusal {
+    session.take_line(line, edit transcript.output) catch refusal {
       transcript.refusal = (index + 1, refusal.message)
       return transcript
     }
   }
 
-  marking.finish_paper(edit transcript.output)
-  transcript.add_summary(marking.take_tally())
+  session.finish_paper(edit transcript.output)
+  transcript.add_summary(session.take_tally())
   transcript
 }
 
