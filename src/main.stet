@@ -1,10 +1,10 @@
 // pencil makes worksheets for tracing a tiny processor by hand, and marks them.
 import cli
 import io
-import parallel
 import system
 import unicode
 import ./book_file { BadBook }
+import ./booklet { Booklet }
 import ./candidates { Steps }
 import ./desk { Refusal }
 import ./failure { Failure }
@@ -57,14 +57,6 @@ Trace is cli.Cli { misunderstandings as "--as" }
 Make is cli.Cli { sheets as "-n --sheets", targets as "-t --target" }
 
 const usual_targets: List<Misunderstanding> = [:forgets_carry, :overflow_is_carry, :jump_from_self]
-const page_break = "\u{c}"
-
-// Pages are laid out on all cores, a few to a job.
-const pages_per_job = 5
-const jobs_at_once = 32
-
-// A worksheet of thirty steps is about this size.
-const page_size = 6500
 
 fn make(options: Make) {
   targets = if options.targets.is_empty() { usual_targets } else { options.targets }
@@ -80,36 +72,9 @@ fn make(options: Make) {
     }
   }
 
-  page_count = if options.no_keys { request.sheets } else { 2 * request.sheets }
-  io.with_stdout(add => {
-    for first in 0..page_count by pages_per_job * jobs_at_once {
-      jobs = min((page_count - first).ceil_div(pages_per_job), jobs_at_once)
-      texts = parallel.filled_by(jobs, job => {
-        start = first + job * pages_per_job
-        some_pages(selection.sheets, targets, start, min(start + pages_per_job, page_count))
-      })
-
-      for text in texts { add(text) }
-    }
-  })
-
+  booklet = Booklet { sheets: selection.sheets, targets, has_keys: not options.no_keys }
+  io.with_stdout(add => booklet.write(add))
   io.print_error("Screened {selection.screened.with_commas()} programs, with --seed {seed}.")
-}
-
-// The worksheets' pages are numbered from 0, and the keys' follow them.
-fn some_pages(sheets: [Handout], targets: [Misunderstanding], first: Int, end: Int) -> List<u8> {
-  var out = List<u8>()
-  out.reserve(pages_per_job * page_size)
-  for page in first..end {
-    if page > 0 { out.extend(page_break) }
-    if page < sheets.size {
-      pages.add_worksheet_page(edit out, sheets[page])
-    } else {
-      pages.add_key_page(edit out, sheets[page - sheets.size].sheet, targets)
-    }
-  }
-
-  out
 }
 
 fn worksheet_page(sheet: Worksheet, worked: Size) -> List<u8> {
@@ -123,9 +88,10 @@ fn worksheet_page(sheet: Worksheet, worked: Size) -> List<u8> {
   page
 }
 
-fn key_page(sheet: Worksheet, targets: [Misunderstanding]) -> List<u8> {
+// A code doesn't hold its targets, so none is starred.
+fn key_page(sheet: Worksheet) -> List<u8> {
   var page = List<u8>()
-  pages.add_key_page(edit page, sheet, targets)
+  pages.add_key_page(edit page, sheet, [])
   page
 }
 
@@ -162,7 +128,7 @@ fn run(command: Command) {
   match command {
     :make(options) => make(options)
     :sheet(code, options) => io.write_stdout(worksheet_page(find_sheet(code), options.worked))
-    :key(code) => io.write_stdout(key_page(find_sheet(code), []))
+    :key(code) => io.write_stdout(key_page(find_sheet(code)))
     :mark(file, options) => mark(file?.path(), options.book?.path())
     :report(book) => report(book.path())
     :trace(code, options) => io.write_stdout(imagined_paper(find_sheet(code), options))
