@@ -1,5 +1,6 @@
 // Turns a marked paper into a score.
-import ./marking { Paper, is_carried_on, is_on_key }
+import ./fairness { is_carried_on, is_on_key }
+import ./marking { Paper }
 
 pub type Extent =
   | full        // No row is missing, or a slip ended the trace halfway or later.
@@ -52,7 +53,7 @@ pub proof fn one_wrong_row_costs_one_point(paper: Paper, wrong: Size, sheet_rows
 
   claim score(paper).points == paper.key.size - 1
 
-  marking.one_slip_counts_once(paper, wrong)
+  fairness.one_slip_counts_once(paper, wrong)
 }
 
 // Nobody gets every point by stopping early or by jumping to HALT.
@@ -61,7 +62,7 @@ pub proof fn only_a_flawless_paper_gets_every_point(paper: Paper) {
 
   claim (score(paper).points == paper.key.size) == paper.is_flawless()
 
-  if paper.slips() == 0 { marking.stays_on_key(paper, paper.marks.size) }
+  if paper.slips() == 0 { fairness.stays_on_key(paper, paper.marks.size) }
 }
 
 // Every key has a row, since every program starts with LDA.
