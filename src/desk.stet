@@ -72,7 +72,7 @@ pub inline fn Desk.take_line(edit self, line: [u8], tell: fn(Event)) {
 
   // Most lines are rows, so try that before looking for a command.
   if edit @stage is :in_paper(current)
-      and current.paper.expected() is some(expected)
+      and current.paper.expected is some(expected)
       and parse_usual_row(without_return(line), expected) is some(row) {
     typed = current.paper.enter(Entry { row })
     tell(:entered(current.paper, typed))
@@ -145,7 +145,7 @@ fn Desk.add_row(edit self, line: [u8], tell: fn(Event)) {
     else fail Problem { message: "start a paper first, with: paper CODE NAME" }
 
   // A row after the end isn't marked, but anything else there is more likely a mistyped command.
-  expected = current.paper.expected() else current.paper.before()
+  expected = current.paper.expected else current.paper.before
   entry = parse_row(line.utf8_lossy(), expected) catch problem {
     fail Problem { message: problem.message }
   }

@@ -10,7 +10,7 @@ import ./tracing
 fn findings_for(source: Str, variants: [Variant]) -> List<Finding> {
   var paper = blank_paper(assemble(source))
   for variant in variants {
-    paper.add(Entry { row: paper.program.step(paper.before(), variant) else panic("it ended") })
+    paper.add(Entry { row: paper.program.step(paper.before, variant) else panic("it ended") })
   }
 
   diagnose(paper)

@@ -34,7 +34,7 @@ fn instruction_at(program: Program, before: Row) -> Text {
 
 // The row that the student should have written next, laid out like a marked one.
 pub fn expected_line(paper: Paper, expected: Row) -> Text {
-  row_line("{paper.marks.size + 1}", instruction_at(paper.program, paper.before()), cells(expected))
+  row_line("{paper.marks.size + 1}", instruction_at(paper.program, paper.before), cells(expected))
 }
 
 pub fn add_last_mark(edit out: List<u8>, paper: Paper) {

@@ -39,14 +39,17 @@ pub type Paper {
   // after it, if a wrong Next was HALT's.
   unmarked: List<Size> = [],
 
-  // What `before` and `expected` return, which is worked out once for each row.
-  start: Row = Row {},
-  following: Row?,
+  // The row that the student's next one is worked out from.
+  pub readonly before: Row = Row {},
+
+  // What their next row should be, or none if no more can be marked.
+  pub readonly expected: Row?,
 }
   claim is_key_of(@program, @key)
   claim every method { @program == old @program and @key == old @key }
   claim @unmarked.is_sorted() and every count in @unmarked { count <= @marks.size }
-  claim @start == start_after(@program, @marks) and @following == @program.step(@start)
+  claim @before == row_to_go_on_from(@program, @marks) and @expected == @program.step(@before)
+  claim (@expected is not none) == runs_at(@program, @before.next)
 
   // Each row is expected to be one real step on from the student's own values.
   claim every i, mark in @marks {
@@ -164,28 +167,24 @@ pub fn Paper.with_key(program: Program, take key: List<Row>) -> Paper {
 
   var marks = List<Mark>()
   marks.reserve(key.size + spare_rows)
-  Paper { program, key, marks, following: program.step(Row {}) }
+  Paper { program, key, marks, expected: program.step(Row {}) }
 }
 
 // A student who takes a wrong turn often writes a few more rows than the key has.
 const spare_rows = 8
 
-// The row that the student's next one is worked out from, which is their own last one. But nothing
-// follows from a wrong address where no instruction runs, so there the expected one is used.
-pub fn Paper.before(self) -> Row {
-  claim if @marks.last() is some(last) {
+// Marking goes on from the student's own last row. But nothing follows from a wrong address where
+// no instruction runs, so there the expected one is used.
+fn row_to_go_on_from(program: Program, marks: [Mark]) -> Row {
+  claim if marks.last() is some(last) {
     result == Row { ..last.written.row, next: result.next }
-      and if @program.step(last.written.row) is not none { result == last.written.row }
+      and if program.step(last.written.row) is not none { result == last.written.row }
   } else {
     result == Row {}
   }
 
-  claim if @marks.last() is some(last) { goes_on_from(@program, last, result) }
+  claim if marks.last() is some(last) { goes_on_from(program, last, result) }
 
-  @start
-}
-
-fn start_after(program: Program, marks: [Mark]) -> Row {
   last = marks.last() else return Row {}
   own = last.written.row
   if last.verdict == :slip and program.step(own) is none {
@@ -195,21 +194,13 @@ fn start_after(program: Program, marks: [Mark]) -> Row {
   }
 }
 
-// What the student's next row should be, or none if no more can be marked.
-pub fn Paper.expected(self) -> Row? {
-  claim result == @program.step(@before())
-  claim (result is not none) == runs_at(@program, @before().next)
-
-  @following
-}
-
 // Whether this row comes after the end of the student's trace, and so isn't marked. A wrong Next
 // that is HALT's may only have been miscopied, so there a row that goes on is still marked.
 pub fn Paper.is_past_halt(self, written: Entry) -> Bool {
-  claim if @expected() is none { result }
+  claim if @expected is none { result }
 
   // While there are rows to come, only a wrong one goes unmarked, and only at the student's HALT.
-  claim if result and @expected() is not none {
+  claim if result and @expected is not none {
     @marks.last() is some(last)
       and @program.halts_at(last.written.row.next)
       and @verdict_as_filled(written) == :slip
@@ -217,7 +208,7 @@ pub fn Paper.is_past_halt(self, written: Entry) -> Bool {
         or written.row == Row { ..last.written.row, next: written.row.next })
   }
 
-  if @expected() is none { return true }
+  if @expected is none { return true }
   own = @marks.last()?.written.row else return false
   @program.halts_at(own.next)
     and @verdict_as_filled(written) == :slip
@@ -247,12 +238,12 @@ pub fn Paper.add(edit self, written: Entry) {
   claim @unmarked == old @unmarked
   claim @marks.last() is some(mark)
     and mark.written == written
-    and mark.before == (old self).before()
-    and mark.expected == (old self).expected()
+    and mark.before == old @before
+    and mark.expected == old @expected
     and mark.verdict == (old self).verdict(written)
 
-  before = @before()
-  expected = @expected() else panic("the trace hasn't ended")
+  before = @before
+  expected = @expected else panic("the trace hasn't ended")
   verdict = @verdict(written)
   instruction =
     @program.fetch(@address_of(written, verdict)) else panic("a step has an instruction")
@@ -262,8 +253,8 @@ pub fn Paper.add(edit self, written: Entry) {
   }
 
   @marks.push(Mark { before, expected, written, instruction, verdict, explanations })
-  @start = start_after(@program, @marks)
-  @following = @program.step(@start)
+  @before = row_to_go_on_from(@program, @marks)
+  @expected = @program.step(@before)
 }
 
 pub fn Paper.verdict(self, written: Entry) -> Verdict {
@@ -275,7 +266,7 @@ pub fn Paper.verdict(self, written: Entry) -> Verdict {
 fn Paper.verdict_as_filled(self, written: Entry) -> Verdict {
   if written.has_blanks() { return :slip }
   if @key.get(@marks.size) == written.row { return :right }
-  if @expected() == written.row or @recovers(written.row) { :follows } else { :slip }
+  if @expected == written.row or @recovers(written.row) { :follows } else { :slip }
 }
 
 // A student who miscopies a row, and carries on from what they meant, has made only one slip.
@@ -287,7 +278,7 @@ fn Paper.recovers(self, row: Row) -> Bool {
 fn Paper.refilled_for(self, written: Entry) -> Row? {
   last = try @marks.last()
   if written.has_blanks() or not last.written.has_blanks() { return none }
-  last.written.blanks.fill(@program, @before(), written.row)
+  last.written.blanks.fill(@program, @before, written.row)
 }
 
 // Where a row's instruction is. If the row is right but isn't the expected one, the last Next may
@@ -295,7 +286,7 @@ fn Paper.refilled_for(self, written: Entry) -> Row? {
 fn Paper.address_of(self, written: Entry, verdict: Verdict) -> Int {
   proved require verdict == @verdict(written)
 
-  if verdict == :slip or @expected() == written.row { return @before().next }
+  if verdict == :slip or @expected == written.row { return @before.next }
   if verdict == :right { return row_before(@key, @marks.size).next }
   if not @recovers(written.row) and @refilled_for(written) is some(filled) { return filled.next }
   last = @marks.last() else panic("a row that recovers comes after a slip")
@@ -313,15 +304,15 @@ pub fn Paper.undo(edit self) -> TypedRow? {
   }
 
   _ = try @marks.pop()
-  @start = start_after(@program, @marks)
-  @following = @program.step(@start)
+  @before = row_to_go_on_from(@program, @marks)
+  @expected = @program.step(@before)
   :marked
 }
 
 pub fn Paper.slips(self) -> Int { @marks.count(mark => mark.verdict == :slip) }
 
 pub fn Paper.has_halted(self) -> Bool {
-  @marks.last() is some(last) and (@program.halts_at(last.written.row.next) or @expected() is none)
+  @marks.last() is some(last) and (@program.halts_at(last.written.row.next) or @expected is none)
 }
 
 pub fn Paper.is_flawless(self) -> Bool { @slips() == 0 and @has_halted() }

@@ -6,7 +6,7 @@ const triple = "ldb 3; lda 0; adc 100; dec; jnz -6; halt"
 
 // Adds `count` rows that are just as expected.
 fn Paper.carry_on(edit self, count: Int) {
-  for _ in 0..count { @add(Entry { row: @expected() else return }) }
+  for _ in 0..count { @add(Entry { row: @expected else return }) }
 }
 
 test "a slip that's carried on counts once" {
@@ -50,7 +50,7 @@ test "a paper has halted if its last Next is HALT's, or is lost and should have 
 test "after an address where nothing runs, the student's registers are still used" {
   var paper = paper_after(triple, 2)
   paper.add(Entry { row: Row { a: 7, b: 3, next: each(-2, 5, 10, 12) } })
-  expect paper.expected() == Row { a: 7, b: 2, next: 8 }
+  expect paper.expected == Row { a: 7, b: 2, next: 8 }
 }
 
 test "after a Next that's miscopied as HALT's, a row that goes on is marked, right or wrong" {
@@ -99,7 +99,7 @@ test "one slip anywhere costs exactly one mark" (seed: u16, slip: Slip, is_carri
     var paper = blank_paper(sheet.program), row = Row {}
     for index in 0..30 {
       meant = plain_step(bytes, row) else break
-      if paper.expected() is none { break }
+      if paper.expected is none { break }
       written = if index == slip_at { slip.applied_to(meant) } else { meant }
       paper.add(Entry { row: written })
       row = if is_carried { written } else { meant }

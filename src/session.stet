@@ -47,7 +47,7 @@ pub fn Session.finish_paper(edit self, edit out: List<u8>) {
 // Shows the expected row, so that the teacher only has to compare it with the paper.
 pub fn Session.prompt(self) -> Text {
   paper = @desk.paper() else return "> "
-  expected = paper.expected() else return "At HALT. Next paper, or done > "
+  expected = paper.expected else return "At HALT. Next paper, or done > "
   "{feedback.expected_line(paper, expected)}  ? "
 }
 

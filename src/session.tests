@@ -219,7 +219,7 @@ test "a saved paper reads back with the same name, marks and findings" (seed: u1
   variant = Variant.of(rng.sample(Misunderstanding.all, 2))
   _ = session.reply("paper {sheet_code.code_of(sheet)} {odd_names[rng.below(odd_names.size)]}")
   for _ in 0..rng.below(80) {
-    before = session.paper().before()
+    before = session.paper().before
     line = match rng.below(12) {
       0 => "undo"
       1 => Line.huge.text

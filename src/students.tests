@@ -43,7 +43,7 @@ pub fn paper_by_chance(seed: Int) -> Paper {
   var paper = blank_paper(sheet.program)
   for _ in 0..rng.below(120) {
     var row =
-      sheet.program.step(paper.before(), if rng.chance(0.9) { variant } else { correct }) else break
+      sheet.program.step(paper.before, if rng.chance(0.9) { variant } else { correct }) else break
     match rng.below(40) {
       0 => row.a += 1
       1 => row.a = rng.between(-20_000, 20_000)
