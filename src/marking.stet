@@ -194,6 +194,45 @@ fn row_to_go_on_from(program: Program, marks: [Mark]) -> Row {
   }
 }
 
+// Why a row is right, if it is.
+table Reason   | verdict: Verdict {
+  on_key       | :right
+  as_expected  | :follows
+  recovery     | :follows
+  fills_blanks | :follows
+  wrong        | :slip
+}
+
+// The address is that of the row's instruction. If the row is right but isn't the expected one, the
+// last Next may have been miscopied or blank, so it's the address that the student meant.
+type Judgement { reason: Reason, address: Int }
+
+fn Paper.judge(self, written: Entry) -> Judgement {
+  wrong = Judgement { reason: :wrong, address: @before.next }
+  if written.has_blanks() { return wrong }
+
+  row = written.row
+  is_expected = @expected == row
+  if @key.get(@marks.size) == row {
+    above = if is_expected { @before } else { row_before(@key, @marks.size) }
+    return Judgement { reason: :on_key, address: above.next }
+  }
+
+  if is_expected {
+    return Judgement { reason: :as_expected, address: @before.next }
+  }
+
+  // A student who miscopies a row, and carries on from what they meant, has made only one slip.
+  last = @marks.last() else return wrong
+  if last.verdict == :slip and @program.step(last.expected) == row {
+    return Judgement { reason: :recovery, address: last.expected.next }
+  }
+
+  if not last.written.has_blanks() { return wrong }
+  filled = last.written.blanks.fill(@program, @before, row) else return wrong
+  Judgement { reason: :fills_blanks, address: filled.next }
+}
+
 // Whether this row comes after the end of the student's trace, and so isn't marked. A wrong Next
 // that is HALT's may only have been miscopied, so there a row that goes on is still marked.
 pub fn Paper.is_past_halt(self, written: Entry) -> Bool {
@@ -203,16 +242,18 @@ pub fn Paper.is_past_halt(self, written: Entry) -> Bool {
   claim if result and @expected is not none {
     @marks.last() is some(last)
       and @program.halts_at(last.written.row.next)
-      and @verdict_as_filled(written) == :slip
+      and @judge(written).reason is :wrong | :fills_blanks
       and (written.has_blanks()
         or written.row == Row { ..last.written.row, next: written.row.next })
   }
 
   if @expected is none { return true }
   own = @marks.last()?.written.row else return false
+
+  // A row for HALT is known as if any blanks above it held the expected values.
   @program.halts_at(own.next)
-    and @verdict_as_filled(written) == :slip
     and (written.has_blanks() or written.row == Row { ..own, next: written.row.next })
+    and @judge(written).reason is :wrong | :fills_blanks
 }
 
 pub type TypedRow = marked | unmarked
@@ -240,13 +281,13 @@ pub fn Paper.add(edit self, written: Entry) {
     and mark.written == written
     and mark.before == old @before
     and mark.expected == old @expected
-    and mark.verdict == (old self).verdict(written)
+    and mark.verdict == (old self).judge(written).reason.verdict
 
   before = @before
   expected = @expected else panic("the trace hasn't ended")
-  verdict = @verdict(written)
-  instruction =
-    @program.fetch(@address_of(written, verdict)) else panic("a step has an instruction")
+  Judgement { reason, address } = @judge(written)
+  verdict = reason.verdict
+  instruction = @program.fetch(address) else panic("a step has an instruction")
   var explanations = List<Variant>()
   if verdict == :slip and not written.has_blanks() {
     explanations = explain(@program, before, written.row)
@@ -255,42 +296,6 @@ pub fn Paper.add(edit self, written: Entry) {
   @marks.push(Mark { before, expected, written, instruction, verdict, explanations })
   @before = row_to_go_on_from(@program, @marks)
   @expected = @program.step(@before)
-}
-
-pub fn Paper.verdict(self, written: Entry) -> Verdict {
-  verdict = @verdict_as_filled(written)
-  if verdict == :slip and @refilled_for(written) is not none { :follows } else { verdict }
-}
-
-// The verdict if any blanks in the last row held the expected values.
-fn Paper.verdict_as_filled(self, written: Entry) -> Verdict {
-  if written.has_blanks() { return :slip }
-  if @key.get(@marks.size) == written.row { return :right }
-  if @expected == written.row or @recovers(written.row) { :follows } else { :slip }
-}
-
-// A student who miscopies a row, and carries on from what they meant, has made only one slip.
-fn Paper.recovers(self, row: Row) -> Bool {
-  @marks.last() is some(last) and last.verdict == :slip and @program.step(last.expected) == row
-}
-
-// The student's last row, with values in its blanks that give this complete one.
-fn Paper.refilled_for(self, written: Entry) -> Row? {
-  last = try @marks.last()
-  if written.has_blanks() or not last.written.has_blanks() { return none }
-  last.written.blanks.fill(@program, @before, written.row)
-}
-
-// Where a row's instruction is. If the row is right but isn't the expected one, the last Next may
-// have been miscopied or blank, so it's the address that the student meant.
-fn Paper.address_of(self, written: Entry, verdict: Verdict) -> Int {
-  proved require verdict == @verdict(written)
-
-  if verdict == :slip or @expected == written.row { return @before.next }
-  if verdict == :right { return row_before(@key, @marks.size).next }
-  if not @recovers(written.row) and @refilled_for(written) is some(filled) { return filled.next }
-  last = @marks.last() else panic("a row that recovers comes after a slip")
-  last.expected.next
 }
 
 // Takes back the last typed row that's still there. Returns none if there isn't one.

@@ -129,7 +129,8 @@ test "a blank register holds only a byte" {
   (b, verdict) = each((0, Verdict.follows), (255, :follows), (256, :slip), (-1, :slip))
   var paper = paper_after(triple, 0)
   paper.add(Entry { row: Row { b: 3, next: 2 }, blanks: no_blanks.plus(:b) })
-  expect paper.verdict(Entry { row: Row { b, next: 4 } }) == verdict
+  paper.add(Entry { row: Row { b, next: 4 } })
+  expect paper.marks[1].verdict == verdict
 }
 
 test "a row may follow from a blank beside a Next where nothing runs" {
