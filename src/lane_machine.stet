@@ -189,42 +189,66 @@ inline fn flag_if(is_set: Bool, flag: u8) -> u8 {
   if is_set { flag } else { 0 }
 }
 
+inline fn has_trait(op: u8, wanted: u8) -> Bool { traits_table[op % 16] & wanted != 0 }
+
+// The flag that this instruction reads, if that's set, and otherwise 0.
+inline fn State.flag_for(self, op: u8) -> u8 { @flags & flag_table[op % 16] }
+
 // At HALT, nothing changes. The variant has at most one misunderstanding.
 inline fn State.step(self, op: u8, operand: u8, variant: Variant) -> State {
-  kind = traits_table[op % 16]
-  read = @flags & flag_table[op % 16]
-  is_down = kind & subtracts != 0
-  is_calculation = kind & calculates != 0
-  is_count = kind & counts != 0
+  sum = @sum(op, operand, variant)
+  is_count = has_trait(op, counts)
+  is_stored = has_trait(op, if variant.has(:compare_stores) { calculates } else { stores })
+  State {
+    a: if is_stored { sum.low } else if op == opcode(:lda) { operand } else { @a },
+    a_high: if is_stored { sum.high } else if op == opcode(:lda) { 0 } else { @a_high },
+    b: if is_count { sum.low } else if op == opcode(:ldb) { operand } else { @b },
+    b_high: if is_count { sum.high } else if op == opcode(:ldb) { 0 } else { @b_high },
+    flags: @flags_after(op, sum, variant),
+    next: @address_after(op, operand, variant),
+  }
+}
 
-  // One adder serves A and B. It subtracts by adding to the complement, and complementing the sum.
-  flip = flag_if(is_down, 255)
+// The result that the student keeps, and whether the exact one fits a byte and a signed byte. It's
+// worked out for every instruction, and ignored by those that neither calculate nor count.
+type Sum { low: u8, high: u8, is_outside: Bool, overflows: Bool }
+
+// One adder serves A and B. It subtracts by adding to the complement, and complementing the sum.
+inline fn State.sum(self, op: u8, operand: u8, variant: Variant) -> Sum {
+  is_count = has_trait(op, counts)
+  flip = flag_if(has_trait(op, subtracts), 255)
   left = (if is_count { @b } else { @a }) ^ flip
   right = if is_count { 1 } else { operand }
   plain_sum = left +% right
-  sum = if (read != 0) & (not variant.has(:forgets_carry)) { plain_sum +% 1 } else { plain_sum }
+  adds_carry = (@flag_for(op) != 0) & (not variant.has(:forgets_carry))
+  sum = if adds_carry { plain_sum +% 1 } else { plain_sum }
   wraps = (left & right) | ((left | right) & ~sum) >= 128
-  overflows = (left ^ sum) & (right ^ sum) >= 128
 
-  kept = (if variant.has(:stops_at_limit) & wraps { 255 } else { sum }) ^ flip
-  old_high = if is_count { @b_high } else { @a_high }
-  high: u8 = if variant.has(:no_wrap) { old_high +% flag_if(wraps, flip | 1) } else { 0 }
-  is_outside = if variant.has(:no_wrap) { high != 0 } else { wraps }
+  if variant.has(:no_wrap) {
+    direction = flip | 1
+    low = sum ^ flip
+    high = (if is_count { @b_high } else { @a_high }) +% flag_if(wraps, direction)
 
-  var carry = flag_if(is_outside, carry_flag)
-  if variant.has(:borrow_reversed) { carry ^= flip & carry_flag }
+    // For V, 256 is taken from A and from the operand, which changes only the result's high byte.
+    a_is_over_127 = (@a_high < 128) & (@a_high | (@a & 128) != 0)
+    signed_high = high -% flag_if(a_is_over_127, 1) -% flag_if(operand > 127, direction)
+    Sum { low, high, is_outside: high != 0, overflows: signed_high != flag_if(low > 127, 255) }
+  } else {
+    low = (if variant.has(:stops_at_limit) & wraps { 255 } else { sum }) ^ flip
+    Sum { low, high: 0, is_outside: wraps, overflows: (left ^ sum) & (right ^ sum) >= 128 }
+  }
+}
+
+inline fn State.flags_after(self, op: u8, sum: Sum, variant: Variant) -> u8 {
+  zero = flag_if(sum.low | sum.high == 0, zero_flag)
+
+  var carry = flag_if(sum.is_outside, carry_flag)
+  if variant.has(:borrow_reversed) { carry ^= flag_if(has_trait(op, subtracts), carry_flag) }
   if variant.has(:carry_not_set) { carry = 0 }
   if variant.has(:carry_sticks) { carry |= @flags & carry_flag }
 
-  var overflow = flag_if(overflows, overflow_flag)
-  if variant.has(:no_wrap) {
-    // Taking 256 from A or from the operand changes only the result's high byte.
-    a_is_over_127 = (@a_high < 128) & (@a_high | (@a & 128) != 0)
-    signed_high = high -% flag_if(a_is_over_127, 1) -% flag_if(operand > 127, flip | 1)
-    overflow = flag_if(signed_high != flag_if(kept > 127, 255), overflow_flag)
-  }
-
-  if variant.has(:overflow_is_carry) { overflow = flag_if(is_outside, overflow_flag) }
+  var overflow = flag_if(sum.overflows, overflow_flag)
+  if variant.has(:overflow_is_carry) { overflow = flag_if(sum.is_outside, overflow_flag) }
   if variant.has(:overflow_not_set) { overflow = 0 }
 
   count_flags = if variant.has(:count_sets_carry) {
@@ -233,15 +257,16 @@ inline fn State.step(self, op: u8, operand: u8, variant: Variant) -> State {
     @flags & ~zero_flag
   }
 
-  new_flags =
-    (if is_count { count_flags } else { carry | overflow }) | flag_if(kept | high == 0, zero_flag)
+  new_flags = (if has_trait(op, counts) { count_flags } else { carry | overflow }) | zero
+  if has_trait(op, calculates | counts) { new_flags } else { @flags }
+}
 
-  is_met = read == taken_table[op % 16]
-  is_jump = kind & jumps != 0
+inline fn State.address_after(self, op: u8, operand: u8, variant: Variant) -> u8 {
+  is_met = @flag_for(op) == taken_table[op % 16]
   is_taken = if variant.has(:always_jumps) {
-    is_jump
+    has_trait(op, jumps)
   } else if variant.has(:test_reversed) {
-    is_jump & (not is_met)
+    has_trait(op, jumps) & (not is_met)
   } else {
     is_met
   }
@@ -254,13 +279,5 @@ inline fn State.step(self, op: u8, operand: u8, variant: Variant) -> State {
     destination = if operand < 128 { operand } else { destination }
   }
 
-  is_stored = if variant.has(:compare_stores) { is_calculation } else { kind & stores != 0 }
-  State {
-    a: if is_stored { kept } else if op == opcode(:lda) { operand } else { @a },
-    a_high: if is_stored { high } else if op == opcode(:lda) { 0 } else { @a_high },
-    b: if is_count { kept } else if op == opcode(:ldb) { operand } else { @b },
-    b_high: if is_count { high } else if op == opcode(:ldb) { 0 } else { @b_high },
-    flags: if kind & (calculates | counts) != 0 { new_flags } else { @flags },
-    next: if is_taken { destination } else { following },
-  }
+  if is_taken { destination } else { following }
 }
