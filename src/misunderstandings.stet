@@ -21,6 +21,8 @@ pub table Misunderstanding | habit: Str {
   test_reversed            | "jumps exactly when the jump shouldn't be taken"
 }
 
+pub const misunderstanding_count = Misunderstanding.all.size
+
 // The name that the teacher reads and types.
 pub fn Misunderstanding.label(self) -> Text { @name.replace("_", "-") }
 

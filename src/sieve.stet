@@ -8,7 +8,7 @@ import ./lane_candidates { SeedSource, Shape }
 import ./lane_machine { Outcomes }
 import ./lanes { Batch, LaneSet, Lanes, byte_table, first_lanes, opcode, width }
 import ./machine { Op, max_instructions }
-import ./misunderstandings { Misunderstanding, Variant }
+import ./misunderstandings { Misunderstanding, Variant, misunderstanding_count }
 import ./shortlist { Passed, Rank, Shortlist }
 import ./worksheet { Worksheet }
 
@@ -60,7 +60,7 @@ pub fn sift(
 }
 
 // Only speed depends on this order.
-const rarest_first: [Misunderstanding; 15] = [
+const rarest_first: [Misunderstanding; misunderstanding_count] = [
   :jump_to_number,
   :overflow_not_set,
   :jump_by_lines,
@@ -263,38 +263,65 @@ simd fn costs_of(
   targets: [Misunderstanding],
 ) -> [Rank; width] {
   simd512.enable()
-  targeted = Variant.of(targets)
+  var answers = Answers {}, comparison = Comparison {}
+  answers.run_all(batch, steps, shape)
+  answers.compare(Variant.of(targets), edit comparison)
+  price(batch, steps, worked, targets, answers, comparison)
+}
 
-  // `rivals` is 0 for a wrong answer that's in bytes, since only those can be the same as another.
-  var outcomes = [Outcomes {}; 15], rivals = [[u8(1); width]; 15], caught = [[u8(0); width]; 15]
+// A row of lanes for each misunderstanding.
+type LanesForEach = [Lanes; misunderstanding_count]
+
+// What a batch's programs give with each misunderstanding.
+type Answers {
+  outcomes: [Outcomes; misunderstanding_count] = [Outcomes {}; misunderstanding_count],
+
+  // This is 1 if the program halts with a wrong answer.
+  caught: LanesForEach = [[0; width]; misunderstanding_count],
+
+  // This is 0 for a wrong answer that's in bytes, since only those can be the same as another.
+  apart: LanesForEach = [[1; width]; misunderstanding_count],
+}
+
+inline fn Answers.run_all(edit self, batch: Batch, steps: Steps, shape: Shape) {
   for index, each in Misunderstanding.all {
     if shape == :looping and each == :always_jumps { continue }
-    lane_machine.run_with(batch, steps, each, edit outcomes[index])
-    outcome = outcomes[index]
-    var is_wrong = [u8(0); width], apart = [u8(0); width]
+    lane_machine.run_with(batch, steps, each, edit @outcomes[index])
+    outcome = @outcomes[index]
+    var caught = [u8(0); width], apart = [u8(0); width]
     for lane in 0..width {
-      is_wrong[lane] = if is_caught(batch, outcome, lane) { 1 } else { 0 }
-      apart[lane] = (is_wrong[lane] ^ 1) | outcome.excess[lane]
+      caught[lane] = if is_caught(batch, outcome, lane) { 1 } else { 0 }
+      apart[lane] = (caught[lane] ^ 1) | outcome.excess[lane]
     }
 
-    caught[index] = is_wrong
-    rivals[index] = apart
+    @caught[index] = caught
+    @apart[index] = apart
   }
+}
 
-  var unseen = [u8(0); width], confusable = [[u8(0); width]; 15]
-  for index in 0..15 {
+type Comparison {
+  // How many misunderstandings have no wrong answer of their own.
+  unseen: Lanes = [0; width],
+
+  // This is 1 if the key could mislead the teacher about that misunderstanding.
+  confusable: LanesForEach = [[0; width]; misunderstanding_count],
+}
+
+inline fn Answers.compare(self, targeted: Variant, edit comparison: Comparison) {
+  var unseen = [u8(0); width]
+  for index in 0..misunderstanding_count {
     var is_unseen = [u8(0); width], is_confusable = [u8(0); width]
-    for lane in 0..width { is_unseen[lane] = caught[index][lane] ^ 1 }
-    mine = outcomes[index]
+    for lane in 0..width { is_unseen[lane] = @caught[index][lane] ^ 1 }
+    mine = @outcomes[index]
     for other, each in Misunderstanding.all {
       if other == index { continue }
-      theirs = outcomes[other]
+      theirs = @outcomes[other]
       step_bits: u8 = if targeted.has(each) { 0 } else { 255 }
       for lane in 0..width {
         difference = (mine.a[lane] ^ theirs.a[lane])
           | (mine.b[lane] ^ theirs.b[lane])
-          | rivals[index][lane]
-          | rivals[other][lane]
+          | @apart[index][lane]
+          | @apart[other][lane]
         step_difference = (mine.right_rows[lane] ^ theirs.right_rows[lane]) & step_bits
         is_unseen[lane] = if difference == 0 { 1 } else { is_unseen[lane] }
         is_confusable[lane] = if difference | step_difference == 0 {
@@ -305,19 +332,30 @@ simd fn costs_of(
       }
     }
 
-    confusable[index] = is_confusable
+    comparison.confusable[index] = is_confusable
     for lane in 0..width { unseen[lane] = unseen[lane] +% is_unseen[lane] }
   }
 
+  comparison.unseen = unseen
+}
+
+inline fn price(
+  batch: Batch,
+  steps: Steps,
+  worked: Size,
+  targets: [Misunderstanding],
+  answers: Answers,
+  comparison: Comparison,
+) -> [Rank; width] {
   var costs = [0; width]
   for lane in 0..width {
     wasted_rows = max(steps * 3 / 4 - batch.key_size[lane], 0)
-    costs[lane] = wasted_rows * wasted_row_cost + Int(unseen[lane]) * unseen_cost
+    costs[lane] = wasted_rows * wasted_row_cost + Int(comparison.unseen[lane]) * unseen_cost
   }
 
   for target in targets {
-    is_confusable = confusable[Int(target)]
-    right_rows = outcomes[Int(target)].right_rows
+    is_confusable = comparison.confusable[Int(target)]
+    right_rows = answers.outcomes[Int(target)].right_rows
     for lane in 0..width {
       costs[lane] += Int(right_rows[lane] < worked) * early_target_cost
       costs[lane] += Int(is_confusable[lane]) * confusable_target_cost
