@@ -197,6 +197,8 @@ inline fn State.flag_for(self, op: u8) -> u8 { @flags & flag_table[op % 16] }
 // At HALT, nothing changes. The variant has at most one misunderstanding.
 inline fn State.step(self, op: u8, operand: u8, variant: Variant) -> State {
   sum = @sum(op, operand, variant)
+  flags = @flags_after(op, sum, variant)
+  next = @address_after(op, operand, variant)
   is_count = has_trait(op, counts)
   is_stored = has_trait(op, if variant.has(:compare_stores) { calculates } else { stores })
   State {
@@ -204,8 +206,8 @@ inline fn State.step(self, op: u8, operand: u8, variant: Variant) -> State {
     a_high: if is_stored { sum.high } else if op == opcode(:lda) { 0 } else { @a_high },
     b: if is_count { sum.low } else if op == opcode(:ldb) { operand } else { @b },
     b_high: if is_count { sum.high } else if op == opcode(:ldb) { 0 } else { @b_high },
-    flags: @flags_after(op, sum, variant),
-    next: @address_after(op, operand, variant),
+    flags,
+    next,
   }
 }
 

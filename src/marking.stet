@@ -207,7 +207,7 @@ table Reason   | verdict: Verdict {
 // last Next may have been miscopied or blank, so it's the address that the student meant.
 type Judgement { reason: Reason, address: Int }
 
-fn Paper.judge(self, written: Entry) -> Judgement {
+inline fn Paper.judge(self, written: Entry) -> Judgement {
   wrong = Judgement { reason: :wrong, address: @before.next }
   if written.has_blanks() { return wrong }
 
@@ -235,7 +235,7 @@ fn Paper.judge(self, written: Entry) -> Judgement {
 
 // Whether this row comes after the end of the student's trace, and so isn't marked. A wrong Next
 // that is HALT's may only have been miscopied, so there a row that goes on is still marked.
-pub fn Paper.is_past_halt(self, written: Entry) -> Bool {
+pub inline fn Paper.is_past_halt(self, written: Entry) -> Bool {
   claim if @expected is none { result }
 
   // While there are rows to come, only a wrong one goes unmarked, and only at the student's HALT.

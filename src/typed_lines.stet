@@ -30,7 +30,7 @@ pub fn kind_of(line: [u8]) -> LineKind {
 pub const paper_initials = ascii_set("pP")
 
 pub inline fn read_paper_line(line: [u8]) -> PaperLine? {
-  (word, rest) = first_word(line)
+  (word, rest) = first_word(line.trim())
   if not word.equals_no_case_ascii("paper") { return none }
   (code, name) = first_word(rest)
   PaperLine {
@@ -43,8 +43,10 @@ pub inline fn read_paper_line(line: [u8]) -> PaperLine? {
 // Where lines end in CR alone, a whole class would pass for one name or one comment.
 fn is_run_together(line: [u8]) -> Bool { line.trim_end().has('\r') }
 
-fn first_word(line: [u8]) -> ([u8], [u8]) {
-  text = line.trim()
-  word = text.words().first() else text
-  (word, text[word.size..].trim())
+const white_space = ascii_set_where(byte => byte.is_space())
+
+// Splits some trimmed text into its first word and the rest.
+fn first_word(text: [u8]) -> ([u8], [u8]) {
+  end = text.find_in_or_end(white_space)
+  (text[..end], text[end..].trim_start())
 }
