@@ -14,7 +14,8 @@ pub const seed_count = 1 << 30
 pub type Seed = Int where 0 <= it < seed_count
 
 // Five steps have room for a carry and a jump, and sixty are about an hour of tracing.
-pub type Steps = Int where 5 <= it <= 60
+pub const max_steps = 60
+pub type Steps = Int where 5 <= it <= max_steps
 
 // An entry that's repeated is drawn more often.
 pub const calculations: [Op; 8] = [:add, :add, :adc, :adc, :sub, :sub, :sbc, :cmp]

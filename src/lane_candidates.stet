@@ -1,7 +1,7 @@
 // Proposes the programs that candidates.stet does, for 64 seeds at once.
 import masks
 import cpu/simd512
-import ./candidates { Seed, Steps, calculations, jumps, seed_count }
+import ./candidates { Seed, Steps, calculations, jumps, max_steps, seed_count }
 import ./lanes { Batch, LaneSet, Lanes, byte_table, opcode, width }
 import ./machine { max_instructions }
 
@@ -189,7 +189,7 @@ inline fn write_straight(edit batch: Batch, edit dice: Dice, steps: Steps) {
 
 // For each number of steps, the most passes that a loop can make with a body of each size.
 const most_passes_table: List<[u8; 16]> =
-  List.filled_by(61, steps => byte_table(body => u8(max(2, (steps - 4) / (body + 2)))))
+  List.filled_by(max_steps + 1, steps => byte_table(body => u8(max(2, (steps - 4) / (body + 2)))))
 
 inline fn write_loop(edit batch: Batch, edit dice: Dice, steps: Steps) {
   room = u8(room_for(steps))

@@ -1,4 +1,5 @@
 // Lays out worksheets and keys as plain text, at most 80 columns wide.
+import ./candidates { max_steps }
 import ./handout { Handout }
 import ./machine { Instruction, Program, Row, instruction_size }
 import ./misunderstandings { Misunderstanding }
@@ -40,7 +41,7 @@ const rule_lines: List<Text> =
   rules.lines().map(line => "{" ".repeat(listing_width)}| {line}".trim_end() + "\n")
 
 // A sheet's grid is the top of this one, which has the most steps.
-const tallest_grid = grid(60)
+const tallest_grid = grid(max_steps)
 const grid_line_size = tallest_grid.bytes.find_or_end('\n') + 1
 
 const name_blank = "_".repeat(25)
