@@ -47,7 +47,18 @@ pub fn add_last_mark(edit out: List<u8>, paper: Paper) {
   }
 }
 
-const blank_row = " ".repeat(38)
+// The layout is `row_line`'s. These are its size, and where it puts each part.
+const blank_row = row_line("", "", headings().map(_ => ""))
+const instruction_start = row_line("", "?", []).bytes.find_or_end('?')
+const a_start = box_start(:a)
+const b_start = box_start(:b)
+const zero_start = box_start(:zero)
+const carry_start = box_start(:carry)
+const overflow_start = box_start(:overflow)
+const next_start = box_start(:next)
+
+// A box comes one space after those to its left.
+fn box_start(column: Column) -> Size { row_line("", "", headings()[..Int(column)]).size + 1 }
 
 // Adds what `row_line` returns. If the numbers are small, each box is always in the same place.
 inline fn add_row(edit out: List<u8>, step: Int, instruction: Instruction, written: Entry) {
@@ -67,13 +78,13 @@ inline fn add_row(edit out: List<u8>, step: Int, instruction: Instruction, writt
   out.extend(blank_row)
   edit line = out[start..][..blank_row.size]
   line.store_le32(0, step_box)
-  line.store_le64(6, padded_assembly(instruction))
-  line.store_le32(18, a)
-  line.store_le32(23, b)
-  line[28] = digit(row.zero)
-  line[30] = digit(row.carry)
-  line[32] = digit(row.overflow)
-  line.store_le32(34, next)
+  line.store_le64(instruction_start, padded_assembly(instruction))
+  line.store_le32(a_start, a)
+  line.store_le32(b_start, b)
+  line[zero_start] = digit(row.zero)
+  line[carry_start] = digit(row.carry)
+  line[overflow_start] = digit(row.overflow)
+  line.store_le32(next_start, next)
 }
 
 fn written_cells(written: Entry) -> List<Text> {
