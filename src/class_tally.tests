@@ -1,17 +1,17 @@
-import ./step_set { StepSet }
+import ./step_set { StepSet, set_of }
 
 test "a student is counted once, and only for what's likely" {
   no_wrap = Misunderstanding.no_wrap.alone()
   pair = Finding {
     variant: no_wrap.plus(:carry_not_set),
-    explained: StepSet.of([2]),
-    contradicted: StepSet.of([]),
+    explained: set_of([2]),
+    contradicted: set_of([]),
   }
 
-  single = Finding { variant: no_wrap, explained: StepSet.of([1]), contradicted: StepSet.of([]) }
+  single = Finding { variant: no_wrap, explained: set_of([1]), contradicted: set_of([]) }
   var tally = Tally.new()
   tally.add("Ada", false, [single, pair])
-  tally.add("Bo   Li", false, [single, Finding { ..pair, contradicted: StepSet.of([3]) }])
+  tally.add("Bo   Li", false, [single, Finding { ..pair, contradicted: set_of([3]) }])
   groups = tally.commonest_first()
     .map(group => "{group.misunderstanding.label()}: {group.names.flatten().utf8_lossy()}")
   expect groups == ["no-wrap: Ada, Bo Li", "carry-not-set: Ada"]
@@ -21,7 +21,7 @@ test "a large class's names are all kept, in order" {
   found = [
     Finding {
       variant: Misunderstanding.no_wrap.alone(),
-      explained: StepSet.of([1]),
+      explained: set_of([1]),
       contradicted: StepSet.new(),
     },
   ]

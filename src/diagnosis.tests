@@ -2,7 +2,7 @@ import ./marking { Entry }
 import ./misunderstandings { Misunderstanding, correct }
 import ./plain { assemble }
 import ./screening { Request }
-import ./step_set
+import ./step_set { set_of }
 import ./students { blank_paper }
 import ./tracing
 
@@ -20,14 +20,14 @@ test "a right row settles which of two explanations is likely" {
   always = Misunderstanding.always_jumps.alone()
   expect findings_for("jc 2; inc; jnc 2; inc; halt", [always]).size == 2
   expect findings_for("jc 2; inc; jnc 2; inc; halt", [always, always])
-    == [Finding { variant: always, explained: StepSet.of([1]), contradicted: StepSet.new() }]
+    == [Finding { variant: always, explained: set_of([1]), contradicted: StepSet.new() }]
 }
 
 test "a mistake that's avoided as often as it's made isn't called likely" {
   forgets = Misunderstanding.forgets_carry.alone()
   findings = findings_for("sub 1; adc 5; adc 5; halt", [correct, correct, forgets])
   expect findings
-    == [Finding { variant: forgets, explained: StepSet.of([3]), contradicted: StepSet.of([2]) }]
+    == [Finding { variant: forgets, explained: set_of([3]), contradicted: set_of([2]) }]
   expect not findings[0].is_likely()
 }
 
@@ -83,7 +83,7 @@ fn plain_weigh(paper: Paper, variant: Variant) -> Finding {
     if not reproduces and mark.written.row == mark.expected { contradicted.push(index + 1) }
   }
 
-  Finding { variant, explained: StepSet.of(explained), contradicted: StepSet.of(contradicted) }
+  Finding { variant, explained: set_of(explained), contradicted: set_of(contradicted) }
 }
 
 test "any paper is diagnosed as the plain version does" (seed: u16) {

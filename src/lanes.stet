@@ -19,14 +19,6 @@ pub inline fn first_lanes(count: Size) -> LaneSet {
   if count >= width { ~u64(0) } else { (u64(1) << count) - 1 }
 }
 
-pub inline fn for_each_lane(lanes: LaneSet, visit: fn(Lane)) {
-  var left = lanes
-  while left != 0 {
-    visit(masks.first_set_bit(left))
-    left = masks.clear_first_set_bit(left)
-  }
-}
-
 pub inline fn opcode(op: Op) -> u8 { u8(Int(op)) }
 
 // A table that's small enough for all lanes to look up at once.

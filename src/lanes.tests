@@ -1,3 +1,11 @@
+pub fn for_each_lane(lanes: LaneSet, visit: fn(Lane)) {
+  var left = lanes
+  while left != 0 {
+    visit(masks.first_set_bit(left))
+    left = masks.clear_first_set_bit(left)
+  }
+}
+
 test "a batch is filled with the chosen lanes in order, until it's full" (chosen: u64, used: Lane) {
   var source = Batch { size: width }, batch = Batch { size: used }
   for lane in 0..width {

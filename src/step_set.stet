@@ -23,13 +23,6 @@ pub fn StepSet.new() -> StepSet {
   StepSet {}
 }
 
-// The steps have to be in order.
-pub fn StepSet.of(steps: [Int]) -> StepSet {
-  var set = StepSet {}
-  for step in steps { set.push_if(true, step) }
-  set
-}
-
 // The step has to come after all that are there.
 pub inline fn StepSet.push_if(edit self, is_member: Bool, step: Int) {
   claim every each: Int {
