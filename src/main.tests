@@ -1,6 +1,31 @@
-// The commands that main.stet carries out by itself. The others' tests are in scenes/, by subject.
+// The README's example, `list` and `trace`. The other end-to-end tests are in scenes/, by subject.
 import server/scenarios { CommandResult, run_command }
 import ./scenes/helpers { with_tool }
+
+const readme: Str = embed "../README.md"
+
+// How the README shows a command and what it prints.
+fn shown(command: Str, printed: Str) -> Text {
+  lines = "$ {command}\n{printed.trim_end()}".lines().map(line => "    {line}".trim_end() + "\n")
+  "\n{lines.join("")}\n"
+}
+
+test "the README's first example runs as shown" with scenarios {
+  set_time_limit(120s)
+  with_tool(() => {
+    making = "make --sheets 40 --steps 6 --target forgets-carry --seed 1"
+    made = run_command(making)
+    expect readme.contains(shown("pencil {making} > class.txt", made.stderr))
+    expect made.stdout.starts_with("PENCIL AND PAPER PROCESSOR   Sheet PFTE9-J32WZ ")
+
+    marking = "mark --book marks.txt"
+    rows = `paper PFTE9-J32WZ Ada\nok\nok\nok\nok\na=151\n`
+    marks = run_command(marking, input: rows.replace(`\n`, "\n")).stdout
+    expect readme.contains(shown("printf '{rows}' | pencil {marking}", marks))
+
+    expect readme.contains(shown("pencil report marks.txt", run_command("report marks.txt").stdout))
+  })
+}
 
 test "list names each misunderstanding and says what it does" with scenarios {
   stdout = """

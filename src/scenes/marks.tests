@@ -236,6 +236,13 @@ test "after an A that isn't a byte, V goes by the sheet's rule" with scenarios {
   })
 }
 
+test "a sum of 601 that's wrapped only once, to 345, is a slip" with scenarios {
+  with_tool(() => {
+    marked = run_command("mark", input: typing(["paper PFSST-675AB Di; ok; ok; a=425; ok; a=345"]))
+    expect marked.stdout.contains("345    2 0 1 0   14  SLIP: A should be 89\n")
+  })
+}
+
 test "in a key and a trace, V goes by the sheet's rule for a student who never wraps"
     with scenarios {
   with_tool(() => {
