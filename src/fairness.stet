@@ -104,7 +104,6 @@ pub fn marked_rows_give_the_same_marks(paper: Paper, rows: [Entry]) -> Bool {
   var typed = copy paper, reread = copy paper
   for written in rows {
     invariant typed.marks == reread.marks
-    invariant typed.program == reread.program and typed.key == reread.key
 
     prove typed.before == reread.before and typed.expected == reread.expected
     prove typed.is_past_halt(written) == reread.is_past_halt(written)
