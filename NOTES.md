@@ -64,9 +64,9 @@ Marking
   HALT".
 - `undo` says which step it took back, or "the unmarked row is taken back", which changes no marks.
   It doesn't reach an earlier paper.
-- A finding is listed if, for one of its rows, no other has a greater lead of wrong rows that it
-  fits over expected rows that it would have got wrong. Ties are all listed. The class tally leaves
-  out those that are only "Perhaps".
+- An explanation's lead is the wrong rows that it fits, less the expected rows that it would have
+  got wrong. It's listed as a finding if, for one of its wrong rows, no other that fits has a
+  greater lead. Ties are all listed. The class tally leaves out findings that are only "Perhaps".
 
 Lines and names
 - A paper ends at the next `paper` line, even one that's refused, at `done`, or at the end of the
